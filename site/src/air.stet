@@ -1,0 +1,72 @@
+// The air that someone orders: its temperature and wind at each height, and its moisture.
+
+pub const level_count = 9
+pub const level_spacing = 2000
+pub const ceiling = (level_count - 1) * level_spacing
+pub const strongest_wind = 120
+
+// One of the heights at which the air can be set. Level 0 is the ground.
+pub type Level = Int where 0 <= it < level_count
+
+// Meters above the ground.
+pub type Height = Int where 0 <= it <= ceiling
+
+// Whole degrees Celsius.
+pub type Degrees = Int where -95 <= it <= 45
+
+// Hundredths of a degree Celsius. The rules use whole numbers, so that comparisons are exact.
+pub type Temperature = Int
+
+// Kilometers an hour. A positive wind blows toward the right of the picture.
+pub type Wind = Int where -strongest_wind <= it <= strongest_wind
+
+// The relative humidity at the ground, in percent.
+pub type Humidity = Int where 10 <= it <= 90
+
+pub data Air {
+  temperatures: [Degrees; level_count],
+  winds: [Wind; level_count],
+  humidity: Humidity,
+}
+
+// Each level can be set within 60 degrees, in a range that is colder higher up.
+pub fn coldest(level: Level) -> Degrees { -15 - 10 * level }
+pub fn warmest(level: Level) -> Degrees { 45 - 10 * level }
+
+pub fn Air.set_temperature(edit self, level: Level, degrees: Int) {
+  @temperatures[level] = degrees.clamp(coldest(level), warmest(level))
+}
+
+pub fn Air.set_wind(edit self, level: Level, wind: Int) {
+  @winds[level] = wind.clamp(-strongest_wind, strongest_wind)
+}
+
+pub fn Air.temperature_at(self, height: Height) -> Temperature {
+  // The air that the bubbles meet passes through every point that was set.
+  claim if height % level_spacing == 0 { result == @temperatures[height / level_spacing] * 100 }
+
+  below = level_below(height)
+  between(@temperatures[below] * 100, @temperatures[below + 1] * 100, height)
+}
+
+pub fn Air.wind_at(self, height: Height) -> Int {
+  below = level_below(height)
+  between(@winds[below], @winds[below + 1], height)
+}
+
+fn level_below(height: Height) -> Level { min(height / level_spacing, level_count - 2) }
+
+fn between(lower: Int, upper: Int, height: Height) -> Int {
+  lower + (upper - lower) * (height - level_below(height) * level_spacing) / level_spacing
+}
+
+// The temperature at which the ground's air would fog, by the Magnus formula.
+pub fn Air.dew_point(self) -> Temperature {
+  ground = F64(@temperatures[0])
+  vapor = (F64(@humidity) / 100.0).ln() + 17.625 * ground / (243.04 + ground)
+  (100.0 * 243.04 * vapor / (17.625 - vapor)).round().to_int_clamped(-20_000, 4500)
+}
+
+// The height at which rising air turns to cloud. By Espy's rule, it's 125 m for each degree between
+// the ground's temperature and its dew point.
+pub fn Air.condensation_height(self) -> Int { (@temperatures[0] * 100 - @dew_point()) * 125 / 100 }

@@ -1,0 +1,46 @@
+// Skies to start from.
+import ./air { Air }
+
+pub table Preset | label: Str {
+  puffs          | "Fair puffs"
+  towers         | "Towers"
+  lid            | "Under a lid"
+  thunderhead    | "Thunderhead"
+  gale           | "Gale aloft"
+  desert         | "Desert storm"
+}
+
+pub fn Preset.air(self) -> Air {
+  match self {
+    :puffs => Air {
+      temperatures: [24, 7, 7, -7, -22, -38, -52, -55, -55],
+      winds: [10, 15, 20, 25, 30, 35, 40, 30, 20],
+      humidity: 55,
+    }
+    :towers => Air {
+      temperatures: [28, 12, 0, -9, -15, -32, -50, -55, -55],
+      winds: [0, 5, 10, 15, 15, 20, 20, 15, 10],
+      humidity: 58,
+    }
+    :lid => Air {
+      temperatures: [22, 5, -10, 0, -18, -36, -52, -55, -55],
+      winds: [0, -5, -30, -40, -30, -20, -10, 0, 0],
+      humidity: 62,
+    }
+    :thunderhead => Air {
+      temperatures: [30, 14, 1, -12, -26, -41, -48, -48, -50],
+      winds: [-10, 0, 10, 20, 30, 45, 55, 40, 25],
+      humidity: 55,
+    }
+    :gale => Air {
+      temperatures: [27, 11, -2, -15, -30, -42, -44, -46, -48],
+      winds: [-20, 20, 55, 85, 110, 120, 120, 90, 60],
+      humidity: 60,
+    }
+    :desert => Air {
+      temperatures: [41, 21, 3, -11, -25, -40, -52, -52, -54],
+      winds: [5, 5, 0, 0, -5, -5, -10, -5, 0],
+      humidity: 22,
+    }
+  }
+}
