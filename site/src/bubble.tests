@@ -1,0 +1,47 @@
+import ./presets { Preset }
+
+const sealed_bubble = Bubble { radius: 500, warmth: 200, mixing: 0 }
+const stormy = Preset.thunderhead.air()
+
+test "a bubble cools by 9.8 degrees a kilometer until it condenses, and then more slowly" {
+  trail = fly(sealed_bubble, stormy).trail
+  expect (trail[0].height, trail[0].temperature) == (0, 3200)
+  expect (trail[10].height, trail[10].temperature) == (1000, 2220)
+
+  // The condensation height is 1,252 m.
+  expect trail[12].temperature - trail[13].temperature == 98
+  expect 35 <= trail[13].temperature - trail[14].temperature <= 45
+}
+
+test "a cloud cools at the rates that textbooks give" {
+  (temperature, height, published) = each((2000, 0, 43), (0, 0, 65), (-2000, 5500, 78))
+  reading = Reading { time: 0, x: 0, height, temperature, speed: 0 }
+  expect (moist_cooling(reading) - published).abs() <= 2
+}
+
+test "a bubble overshoots, and settles where it was last as warm as the air" {
+  flight = fly(Bubble { ..sealed_bubble, mixing: 8 }, stormy)
+  :stalled(settles_at) = flight.ending else panic("it should stall")
+  expect flight.peak().height > settles_at + 500
+  for reading in flight.trail {
+    is_cooler = reading.temperature < stormy.temperature_at(reading.height)
+    if reading.height >= settles_at { expect is_cooler == (reading.height > settles_at) }
+  }
+}
+
+test "a bubble that stays warmer than the air never stalls" {
+  flight =
+    fly(sealed_bubble, Air { ..stormy, temperatures: [30, 10, -5, -20, -35, -50, -65, -80, -95] })
+  expect flight.ending == :escaped
+  expect flight.peak().height == ceiling
+}
+
+test "a bubble that mixes more stops lower" {
+  peaks = [8, 30, 90].map(mixing => fly(Bubble { ..sealed_bubble, mixing }, stormy).peak().height)
+  expect peaks[0] > peaks[1] > peaks[2]
+}
+
+test "a bubble drifts with the wind" {
+  wind = each(-60, 0, 60)
+  expect fly(sealed_bubble, Air { ..stormy, winds: [wind; 9] }).peak().x.sign() == wind.sign()
+}
