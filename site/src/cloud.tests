@@ -1,0 +1,46 @@
+import ./presets { Preset }
+
+const stormy = Preset.thunderhead.air()
+
+fn sheets_of(air: Air) -> List<Billow> {
+  grow(air, 1).billows().filter(billow => billow.shape == :sheet)
+}
+
+test "a cloud begins within a stride of the condensation height" {
+  sample = each(Preset.all).air()
+  lowest = grow(sample, 1).billows().map(billow => billow.height).min() else panic("it's clear")
+  expect 0 <= lowest - sample.condensation_height() < 100
+}
+
+test "air that's too dry for any bubble to condense stays clear" {
+  expect grow(Air { ..Preset.puffs.air(), humidity: 10 }, 1).billows().is_empty()
+}
+
+test "a storm spreads near its top, and wider than its tower" {
+  anvil = sheets_of(stormy)
+  expect anvil.size > 100
+  expect anvil.all(sheet => 8000 < sheet.height < 12_000)
+  expect anvil.any(sheet => sheet.x > 6000)
+}
+
+test "nothing spreads while the bubbles stay warmer than the air" {
+  unstable = Air { ..stormy, temperatures: [30, 10, -10, -30, -50, -65, -75, -85, -95] }
+  escaped =
+    grow(Air { ..unstable, humidity: 90 }, 1).plumes.filter(it => it.flight.ending == :escaped)
+  expect escaped.size > 0
+  expect escaped.all(plume => plume.billows.all(billow => billow.shape == :heap))
+}
+
+test "the anvil blows downwind" {
+  wind = each(-100, 100)
+  anvil = sheets_of(Air { ..stormy, winds: [0, 0, 0, 0, wind, wind, wind, wind, wind] })
+  expect anvil.sum(sheet => sheet.x) / anvil.size * wind.sign() > 2500
+}
+
+test "another seed grows another cloud" {
+  expect grow(stormy, 1).billows() != grow(stormy, 2).billows()
+}
+
+test "any air grows billows that have a size" (sample: Air, seed: Seed) {
+  expect grow(sample, seed).billows().all(billow => billow.radius > 0 and billow.rise > 0)
+}
