@@ -1,0 +1,35 @@
+// All that the picture shows: the weather that was ordered, the cloud that it grew, and the hour.
+import ./air { Air }
+import ./cloud { Cloud, grow }
+import ./daylight { TimeOfDay }
+import ./thermals { Seed }
+
+pub data Weather { air: Air, seed: Seed }
+
+pub type Scene {
+  pub readonly weather: Weather,
+  pub readonly cloud: Cloud,
+  pub readonly time: TimeOfDay,
+}
+  // The cloud is never out of date, and depends on nothing but the weather.
+  claim @cloud == grow(@weather.air, @weather.seed)
+
+pub fn Scene.new(weather: Weather, time: TimeOfDay) -> Scene {
+  claim result.weather == weather and result.time == time
+
+  Scene { weather, cloud: grow(weather.air, weather.seed), time }
+}
+
+pub fn Scene.set_weather(edit self, weather: Weather) {
+  claim @weather == weather and @time == old @time
+
+  self = Scene(weather, @time)
+}
+
+pub fn Scene.set_time(edit self, time: TimeOfDay) {
+  // The third rule: changing the light leaves the list of billows exactly as it was.
+  claim identical(@cloud.billows(), old @cloud.billows())
+  claim @time == time and @weather == old @weather
+
+  @time = time
+}
