@@ -1,0 +1,44 @@
+// Where the painter stands, and how places in the sky fall on the picture.
+import shading { Vec3, vec3 }
+import ../cloud { Cloud }
+
+// The share of the picture's height that's sky.
+const sky_share = 0.79
+
+// The painter stands on the ground at `x`, `distance` meters in front of the main tower. A meter at
+// the tower covers `scale` pixels. The picture is upright, so that heights are evenly spaced on it.
+pub data Camera { width: Int, height: Int, x: F64, distance: F64, scale: F64 }
+
+// Stands back far enough to take in the whole cloud, and a little downwind.
+pub fn Camera.framing(cloud: Cloud, width: Int, height: Int) -> Camera {
+  meters_of_sky = 2300.0 + 1.08 * F64(cloud.stature)
+  sheets = cloud.billows().filter(billow => billow.shape == :sheet)
+  Camera {
+    width,
+    height,
+    x: 0.7 * F64(sheets.sum(sheet => sheet.x)) / F64(max(sheets.size, 1)),
+    distance: 2.2 * meters_of_sky,
+    scale: min(horizon_of(height), F64(width) * 0.8) / meters_of_sky,
+  }
+}
+
+// The row of the horizon, in a picture of this height.
+pub fn horizon_of(height: Int) -> F64 { F64(height) * sky_share }
+
+pub fn Camera.horizon(self) -> F64 { horizon_of(@height) }
+
+// How many pixels a meter covers, at z meters behind the tower.
+pub fn Camera.scale_at(self, z: Int) -> F64 { @scale * @distance / (@distance + F64(z)) }
+
+pub fn Camera.project(self, x: Int, height: Int, z: Int) -> (F64, F64) {
+  scale = @scale_at(z)
+  (F64(@width) / 2.0 + (F64(x) - @x) * scale, @horizon() - F64(height) * scale)
+}
+
+pub fn Camera.eye(self) -> Vec3 { vec3(F32(@x), 0.0, F32(-@distance)) }
+
+// The direction in which a point of the picture is seen.
+pub fn Camera.ray(self, x: F64, y: F64) -> Vec3 {
+  ray = vec3(F32(x - F64(@width) / 2.0), F32(@horizon() - y), F32(@scale * @distance))
+  ray / ray.length()
+}
