@@ -64,3 +64,5 @@ h1 { font-size: 1.35rem }
 /* The controls. */
 
 .desk { display: flex; flex-direction: column; gap: 0.8rem; padding: 1rem 1.25rem; overflow-y: auto }
+.presets { display: grid; grid-template-columns: repeat(3, 1fr); gap: 0.35rem }
+.desk button[aria-pressed="true"] { border-color: var(--primary); color: var(--primary-text) }

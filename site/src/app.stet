@@ -1,6 +1,10 @@
+import site
 import ./daylight { clock_text, name_of_light }
 import ./picture { Picture }
+import ./presets { Preset }
 import ./state
+
+const config = site.Config { base: "./", wasm: ["site/src/vapor/studio"] }
 
 view Page() {
   <main class="dark">
@@ -10,6 +14,7 @@ view Page() {
     </section>
     <aside class="desk">
       <h1>"An Afternoon Thunderhead"</h1>
+      <Presets/>
     </aside>
   </main>
 }
@@ -29,5 +34,19 @@ view Hour() {
       value={time}
       on.input={state.set_time(value)}
     />
+  </div>
+}
+
+view Presets() {
+  <div class="presets" role="group" aria-label="Skies to start from">
+    for preset in Preset.all {
+      <button
+        class="small"
+        aria-pressed={state.scene.weather.air == preset.air()}
+        on.click={state.choose(preset)}
+      >
+        {preset.label}
+      </button>
+    }
   </div>
 }

@@ -1,4 +1,5 @@
 import test_tabs { css, open_tab, wait }
+import ./helpers { cloud_at, open_still, outline, wait_for_paint }
 
 with test_tabs
 
@@ -11,4 +12,33 @@ test "the hour colors the sky" {
   wait(100ms)
   expect tab.texts(css(".hour p > *")) == ["1:00 am", "Moonlight"]
   expect tab.color_at(css("#sky"), 500.0, 5.0).b < 40
+}
+
+test "the page opens on a tower of cloud, and a preset grows another" {
+  tab = open_still()
+  expect cloud_at(tab, 0.45, 0.5) == 255 and cloud_at(tab, 0.02, 0.02) == 0
+  storm = outline(tab)
+  tab.click("Fair puffs")
+  wait_for_paint(tab)
+  expect tab.texts(css(".presets [aria-pressed=true]")) == ["Fair puffs"]
+  expect outline(tab) != storm
+}
+
+test "the hour recolors the cloud, and leaves its outline exactly as it was" {
+  tab = open_still()
+  (before, by_day) = (outline(tab), tab.color_at(css("#cloud"), 420.0, 400.0))
+  tab.type("Hour", "1270")
+  wait_for_paint(tab)
+  expect outline(tab) == before
+  expect tab.color_at(css("#cloud"), 420.0, 400.0).r < by_day.r - 40
+}
+
+test "a change that's taken back while it's being painted leaves the first picture" {
+  tab = open_still()
+  before = outline(tab)
+  tab.click("Fair puffs")
+  wait(60ms)
+  tab.click("Thunderhead")
+  wait_for_paint(tab)
+  expect outline(tab) == before
 }

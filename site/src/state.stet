@@ -9,3 +9,7 @@ const first_time = 17 * 60 + 45
 pub var scene = Scene(first_weather, first_time)
 
 pub fn set_time(time: TimeOfDay) { @scene.set_time(time) }
+
+pub fn choose(preset: Preset) {
+  @scene.set_weather(Weather { ..@scene.weather, air: preset.air() })
+}

@@ -22,6 +22,17 @@ pub fn Camera.framing(cloud: Cloud, width: Int, height: Int) -> Camera {
   }
 }
 
+// The same view, in a picture that has about this many pixels at most.
+pub fn Camera.shrunk_to(self, pixels: F64) -> Camera {
+  ratio = min((pixels / F64(@width * @height)).sqrt(), 1.0)
+  Camera {
+    ..self,
+    width: (F64(@width) * ratio).round().to_int_clamped(1),
+    height: (F64(@height) * ratio).round().to_int_clamped(1),
+    scale: @scale * ratio,
+  }
+}
+
 // The row of the horizon, in a picture of this height.
 pub fn horizon_of(height: Int) -> F64 { F64(height) * sky_share }
 

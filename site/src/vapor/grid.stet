@@ -52,6 +52,15 @@ pub inline fn Grid.holds(self, point: Vec3) -> Bool {
     and 0.0 <= point.z <= F32(@layers - 1)
 }
 
+// How far along a ray it enters the grid and leaves it, or none if it misses.
+pub fn Grid.crossing(self, from: Vec3, direction: Vec3) -> (F32, F32)? {
+  (low, high) = ((Vec3.zero() - from) / direction, (@far_corner() - from) / direction)
+  (near, far) = (low.min(high), low.max(high))
+  entry = max(max(near.x, near.y), max(near.z, 0.0))
+  exit = min(min(far.x, far.y), far.z)
+  if entry < exit { (entry, exit) } else { none }
+}
+
 pub inline fn Grid.nearest(self, point: Vec3) -> F32 {
   middle = point + 0.5
   @get(

@@ -1,0 +1,33 @@
+// The size of the painting, which all of its canvases share.
+import browser
+
+// A larger painting is stretched from this many pixels, so that it doesn't take too long.
+const most_pixels = 1_800_000.0
+
+// In the canvases' own pixels. It's none until the page has been laid out.
+pub var size: (Int, Int)? = none
+
+pub fn follow_size_of(frame: HTMLElement) { ResizeObserver(_ => measure(frame)).observe(frame) }
+
+fn measure(frame: HTMLElement) {
+  (width, height) = (F64(max(frame.client_width, 1)), F64(max(frame.client_height, 1)))
+  ratio = min(window.device_pixel_ratio, (most_pixels / (width * height)).sqrt())
+  @size = ((width * ratio).to_int_clamped(1), (height * ratio).to_int_clamped(1))
+}
+
+// Gives a canvas the painting's size, and keeps what's on it unless that's a change.
+pub fn pen_for(canvas: HTMLCanvasElement?) -> CanvasRenderingContext2D? {
+  (found, (width, height)) = (try canvas, try @size)
+  if (found.width, found.height) != (width, height) {
+    found.width = width
+    found.height = height
+  }
+
+  found.get_context("2d")
+}
+
+pub fn wiped(canvas: HTMLCanvasElement?) -> CanvasRenderingContext2D? {
+  pen = try pen_for(canvas)
+  pen.reset()
+  pen
+}

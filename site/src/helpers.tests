@@ -1,0 +1,26 @@
+// Steps and questions that the page's tests share.
+import test_tabs { BrowserTab, becomes_true, css, open_blank_tab }
+
+// Opens the page without its animations, and waits for the cloud.
+pub fn open_still(address: Str = "/") -> BrowserTab {
+  tab = open_blank_tab()
+  tab.set_reduced_motion(true)
+  tab.visit(address)
+  wait_for_paint(tab)
+  tab
+}
+
+pub fn wait_for_paint(tab: BrowserTab) {
+  expect becomes_true(20s, () => tab.attribute(css(".picture"), "aria-busy") == "false")
+}
+
+// How opaque the cloud's canvas is at a point, given as shares of its width and height.
+pub fn cloud_at(tab: BrowserTab, across: F64, down: F64) -> Int {
+  frame = tab.bounding_box(css(".picture"))
+  tab.color_at(css("#cloud"), across * frame.width, down * frame.height).a
+}
+
+// The same, at 48 points all over the sky.
+pub fn outline(tab: BrowserTab) -> List<Int> {
+  List.filled_by(48, i => cloud_at(tab, 0.15 + F64(i % 8) * 0.1, 0.2 + F64(i / 8) * 0.1))
+}

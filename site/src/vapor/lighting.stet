@@ -1,0 +1,86 @@
+// How the billows shade one another, and what color that makes them.
+import shading { Rgb, Vec3, mix, saturate, smoothstep, vec3 }
+import ../daylight { Sun }
+import ../paint/palette { Palette }
+import ./grid { Grid }
+import ./vapor { Vapor }
+import ./volume { block }
+
+const earth_radius: F32 = 6_371_000
+const band_height: F32 = 50
+const band_count = 360
+
+// The creases close to a place shade it too. These are the strides out through them, in lumps.
+const near_strides: [F32; 3] = [0.1, 0.2, 0.4]
+
+const toward_open_sky = [vec3(0, 0.8, -0.6), vec3(-0.85, 0.35, -0.4), vec3(0.85, 0.35, -0.4)]
+
+pub type Lighting {
+  toward_light: Vec3,
+
+  // For each block, how much cloud lies between it and the light, and how much of the sky it sees.
+  cover: Grid,
+  openness: Grid,
+
+  // The paints for each band of height.
+  palettes: List<Palette>,
+}
+
+pub fn Lighting.new(vapor: Vapor, sun: Sun) -> Lighting {
+  toward_light = sun.toward_light()
+  blocks = vapor.volume.clearance
+  Lighting {
+    toward_light,
+    cover: blocks.mapped((place, clearance) => {
+      if clearance > 3.0 { 0.0 } else { vapor.cloud_toward(place * block, toward_light) }
+    }),
+    openness: blocks.mapped((place, clearance) => {
+      if clearance > 0.0 { 1.0 } else { openness_at(vapor, place * block) }
+    }),
+    palettes: List.filled_by(band_count, band => palette_at(F32(band) * band_height, sun)),
+  }
+}
+
+fn openness_at(vapor: Vapor, place: Vec3) -> F32 {
+  toward_open_sky.sum(direction => 1.0 / (1.0 + vapor.cloud_toward(place, direction))) / 3.0
+}
+
+// The earth curves away beneath a tall cloud, so its top stays lit after the sun has left its base.
+fn palette_at(height: F32, sun: Sun) -> Palette {
+  dip = if sun.is_gone() { 0.0 } else { (2.0 * height / earth_radius).sqrt().to_degrees() }
+  Palette.at(sun.elevation + dip)
+}
+
+pub fn Lighting.color_at(self, vapor: Vapor, place: Vec3) -> Rgb {
+  softness = vapor.softness_at(place)
+  band = (vapor.volume.meters_of(place).y / band_height).to_int_clamped(0, band_count - 1)
+  colors = @palettes[band]
+  shadow = colors.hollow.mix(colors.shade, @skylight_at(vapor, place, softness))
+  light = @sunlight_at(vapor, place, softness)
+  shadow.mix(colors.grazed, saturate(light * 2.0)).mix(colors.lit, smoothstep(0.3, 0.95, light))
+}
+
+fn Lighting.sunlight_at(self, vapor: Vapor, place: Vec3, softness: F32) -> F32 {
+  var point = place
+  var nearby: F32 = 0
+  for stride in near_strides {
+    point += @toward_light * (stride * vapor.lump)
+    nearby += vapor.density_at(point, softness) * stride * vapor.lump
+  }
+
+  far = @cover.sample(point / block)
+
+  // Some light comes straight, and is soon stopped. The rest is scattered, and soaks in further.
+  straight = fade(nearby * 0.3 + far * mix(2.5, 0.8, softness))
+  scattered = fade(nearby * 0.035 + far * 0.5)
+  0.58 * straight + 0.42 * scattered
+}
+
+fn Lighting.skylight_at(self, vapor: Vapor, place: Vec3, softness: F32) -> F32 {
+  overhang = vapor.depth_at(place + vec3(0, 0.3, -0.08) * vapor.lump, softness) / vapor.lump
+  near_base = mix(0.45, 1, smoothstep(0, 1.2, place.y / vapor.lump))
+  (0.2 + @openness.sample(place / block)) * mix(1, 0.6, smoothstep(-0.2, 0.3, overhang)) * near_base
+}
+
+// The share of light that gets through. It's close to exp(-thickness), and quicker.
+pub inline fn fade(thickness: F32) -> F32 { 1.0 / (1.0 + thickness * (1.0 + 0.6 * thickness)) }

@@ -1,0 +1,46 @@
+// Follows a line of sight into the cloud.
+import shading { Rgba, Vec3, black, mix, transparent }
+import ./lighting { Lighting, fade }
+import ./vapor { Vapor }
+
+// Working out a color is slow, so it's done once for each share of a ray that the cloud stops.
+const share_for_a_color: F32 = 0.3
+
+// What's seen from a place, in a direction.
+pub fn look(vapor: Vapor, lighting: Lighting, from: Vec3, direction: Vec3) -> Rgba {
+  (entry, exit) = vapor.volume.depth.crossing(from, direction) else return transparent
+  var along = entry, unblocked: F32 = 1, color = black
+
+  // The share that has been stopped since the last color, and its distance weighted by that share.
+  var share: F32 = 0, moment: F32 = 0
+  while along < exit and unblocked > 0.0 {
+    (stride, opacity) = stride_from(vapor, from + direction * along)
+    stopped = if unblocked * (1.0 - opacity) < 0.04 { unblocked } else { unblocked * opacity }
+    unblocked -= stopped
+    share += stopped
+    moment += stopped * along
+    along += stride
+    is_over = opacity == 0.0 or unblocked == 0.0 or along >= exit
+    if share > share_for_a_color or (is_over and share > 0.0) {
+      color += lighting.color_at(vapor, from + direction * (moment / share)) * share
+      (share, moment) = (0.0, 0.0)
+    }
+  }
+
+  if unblocked == 1.0 {
+    transparent
+  } else {
+    (color / (1.0 - unblocked)).with_alpha(1.0 - unblocked)
+  }
+}
+
+// How far a ray can go next, and the share of its light that's stopped on the way.
+inline fn stride_from(vapor: Vapor, place: Vec3) -> (F32, F32) {
+  run = vapor.volume.clear_run(place)
+  if run > 0.0 { return (run, 0.0) }
+  softness = vapor.softness_at(place)
+  depth = vapor.depth_at(place, softness)
+  stride = vapor.lump * mix(0.035, 0.25, softness)
+  if depth <= 0.0 { return (stride - depth * 0.8, 0.0) }
+  (stride, 1.0 - fade(vapor.density_of(depth, softness) * stride))
+}

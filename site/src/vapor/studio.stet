@@ -1,0 +1,42 @@
+// Turns billows into pixels. The page runs this as Wasm, in a worker.
+import ../cloud { Billow }
+import ../daylight { Sun }
+import ../paint/camera { Camera }
+import ../paint/palette { byte }
+import ./creases { Creases }
+import ./lighting { Lighting }
+import ./rays { look }
+import ./vapor { Vapor }
+import ./volume { Volume }
+
+// A cloud at one moment of its growth.
+pub data Subject { billows: List<Billow>, base: Int, stature: Int, age: Int }
+
+pub unique type Studio { vapor: Vapor, lighting: Lighting? = none }
+
+export fn open_studio() -> Studio {
+  Studio { vapor: Vapor { volume: Volume([], 0, 0), creases: Creases(), lump: 1.0 } }
+}
+
+export fn Studio.pose(edit self, subject: Subject) {
+  @vapor.volume = Volume(subject.billows, subject.base, subject.age)
+  @vapor.lump = (150.0 + 0.06 * F32(subject.stature)) / @vapor.volume.cell
+  @lighting = none
+}
+
+export fn Studio.light(edit self, sun: Sun) { @lighting = Lighting(@vapor, sun) }
+
+// The red, green, blue and alpha of each pixel in some rows of the camera's picture.
+export fn Studio.paint(self, camera: Camera, first_row: Int, rows: Int) -> List<u8> {
+  lighting = @lighting else panic("a cloud is lit before it's painted")
+  eye = @vapor.volume.place_of(camera.eye())
+  var bytes = List<u8>()
+  for y in first_row..first_row + rows {
+    for x in 0..camera.width {
+      color = look(@vapor, lighting, eye, camera.ray(F64(x) + 0.5, F64(y) + 0.5))
+      bytes.extend([byte(color.r), byte(color.g), byte(color.b), byte(color.a)])
+    }
+  }
+
+  bytes
+}

@@ -1,0 +1,62 @@
+import shading
+import ../cloud { grow }
+import ../presets { Preset }
+
+const noon = 13 * 60
+const evening = 19 * 60
+
+fn heap_at(x: Int) -> Billow {
+  Billow { shape: :heap, x, height: 2000, z: 0, radius: 700, rise: 700, time: 0 }
+}
+
+fn lit_studio(subject: Subject, time: Int) -> Studio {
+  var studio = open_studio()
+  studio.pose(subject)
+  studio.light(Sun.at(time))
+  studio
+}
+
+// How red the picture is at a point that's level with the middle of the heaps.
+fn red_at(x: Int, billows: [Billow], time: Int) -> Int {
+  camera = Camera { width: 100, height: 100, x: 0.0, distance: 20_000.0, scale: 0.02 }
+  studio = lit_studio(Subject { billows, base: 1000, stature: 3000, age: 999 }, time)
+  (column, row) = camera.project(x, 2000, 0)
+  studio.paint(camera, row.to_int_clamped(), 1)[column.to_int_clamped() * 4]
+}
+
+test "the evening sun lights a billow's left side" {
+  expect red_at(-450, [heap_at(0)], evening) > red_at(450, [heap_at(0)], evening) + 50
+}
+
+test "a billow shades the one that's behind it from the sun" {
+  // The shield stands between the sun and the spot that's looked at, on the heap's near side.
+  toward = shading.vec3(-450, 0, -500) + Sun.at(evening).direction * 1800.0
+  shield = Billow {
+    ..heap_at(toward.x.to_int_clamped()),
+    height: 2000 + toward.y.to_int_clamped(),
+    z: toward.z.to_int_clamped(),
+  }
+
+  expect red_at(-450, [heap_at(0), shield], evening) < red_at(-450, [heap_at(0)], evening) - 50
+}
+
+test "no vapor is left below the base, though the billows reach under it" {
+  grown = grow(each(Preset.puffs, Preset.desert).air(), 1)
+  billows = grown.billows().filter(it => it.height - it.rise < grown.base - 100)
+  expect billows.size > 50
+  var studio = open_studio()
+  studio.pose(Subject { billows, base: grown.base, stature: grown.stature, age: 9999 })
+  (offset, is_cloudy) = each((-1, false), (60, true))
+  cloudy = billows.count(billow => {
+    meters = shading.vec3(F32(billow.x), F32(grown.base + offset), F32(billow.z))
+    studio.vapor.density_at(studio.vapor.volume.place_of(meters), 0.0) > 0.0
+  })
+
+  expect if is_cloudy { cloudy > billows.size / 2 } else { cloudy == 0 }
+}
+
+test "with no billows, the picture is clear" {
+  camera = Camera { width: 20, height: 20, x: 0.0, distance: 9000.0, scale: 0.004 }
+  studio = lit_studio(Subject { billows: [], base: 1000, stature: 900, age: 0 }, noon)
+  expect studio.paint(camera, 0, 20) == List.filled(20 * 20 * 4, u8(0))
+}
