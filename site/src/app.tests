@@ -3,15 +3,19 @@ import ./helpers { cloud_at, open_still, outline, wait_for_paint }
 
 with test_tabs
 
-test "the hour colors the sky" {
+test "the hour colors the sky and the land" {
   tab = open_tab("/")
   wait(100ms)
   expect tab.texts(css(".hour p > *")) == ["5:45 pm", "Afternoon"]
-  expect tab.color_at(css("#sky"), 500.0, 5.0).b > 160
+  expect tab.color_at(css("#backdrop"), 500.0, 5.0).b > 160
+  expect tab.color_at(css("#backdrop"), 250.0, 640.0).g > 60
+  expect tab.color_at(css("#foreground"), 20.0, 720.0).g > 55
   tab.type("Hour", "60")
   wait(100ms)
   expect tab.texts(css(".hour p > *")) == ["1:00 am", "Moonlight"]
-  expect tab.color_at(css("#sky"), 500.0, 5.0).b < 40
+  expect tab.color_at(css("#backdrop"), 500.0, 5.0).b < 40
+  expect tab.color_at(css("#backdrop"), 250.0, 640.0).g < 50
+  expect tab.color_at(css("#foreground"), 20.0, 720.0).g < 40
 }
 
 test "the page opens on a tower of cloud, and a preset grows another" {

@@ -3,6 +3,9 @@ import browser
 import ./canvases
 import ./cloud_layer { CloudLayer }
 import ./daylight { Sun }
+import ./paint/brush { Brush }
+import ./paint/foreground { paint_foreground }
+import ./paint/plain { paint_plain }
 import ./paint/sky { paint_sky }
 import ./state
 
@@ -14,14 +17,18 @@ pub view Picture() {
     aria-busy={not cloud_layer.is_finished}
     on.mount={canvases.follow_size_of(element)}
   >
-    <canvas id="sky" role="img" aria-label="A painted sky"></canvas>
+    <canvas id="backdrop" role="img" aria-label="A painted sky"></canvas>
     <CloudLayer/>
+    <canvas id="foreground"></canvas>
   </div>
 }
 
-task repaint_sky {
+task repaint_landscape {
   run while canvases.size is not none
   restart on canvases.size, @sun
 
-  paint_sky(canvases.wiped(document.element("canvas#sky")) else return, @sun)
+  backdrop = canvases.wiped(document.element("canvas#backdrop")) else return
+  paint_sky(backdrop, @sun)
+  paint_plain(Brush(backdrop, @sun))
+  paint_foreground(Brush(canvases.wiped(document.element("canvas#foreground")) else return, @sun))
 }
