@@ -40,8 +40,8 @@ h1 { font-size: 1.35rem }
   border-radius: 1rem;
   cursor: pointer;
   box-shadow: inset 0 0 0 1px #fff2;
-  background: linear-gradient(90deg, #0c1330 17%, #655082 22%, #f0ab88 25.5%, #9cc2e2 32%,
-    #4d8fd6 54%, #9cc2e2 75%, #f3c78f 80.5%, #ee8f7c 83.5%, #655082 86%, #0c1330 91%);
+  background: linear-gradient(90deg, #0c1330 13%, #655082 18.5%, #f0ab88 21.5%, #9cc2e2 29%,
+    #4d8fd6 50%, #9cc2e2 70%, #f3c78f 76%, #ee8f7c 79%, #655082 82%, #0c1330 87%);
 }
 
 .hour input::-webkit-slider-thumb {

@@ -31,7 +31,7 @@ test "the page opens on a tower of cloud, and a preset grows another" {
 test "the hour recolors the cloud, and leaves its outline exactly as it was" {
   tab = open_still()
   (before, by_day) = (outline(tab), tab.color_at(css("#cloud"), 420.0, 400.0))
-  tab.type("Hour", "1270")
+  tab.type("Hour", "1210")
   wait_for_paint(tab)
   expect outline(tab) == before
   expect tab.color_at(css("#cloud"), 420.0, 400.0).r < by_day.r - 40

@@ -1,14 +1,13 @@
 // Turns the trails of bubbles into billows.
-import math { tau }
 import random { Rng }
 import ./air { Air, Height }
 import ./bubble { Bubble, Flight, fly }
-import ./thermals { Seed, whole, within }
+import ./thermals { Seed, least_mixing, whole, within }
 
 // A bubble that mixes more than this has too little left to spread, and just evaporates.
-const most_mixing_to_spread = 16
+const most_mixing_to_spread = 11
 
-const sheets_in_a_spread = 12
+const sheets_on_a_side = 14
 
 // A climbing bubble leaves heaps behind it, and a spreading one leaves sheets.
 pub type Shape = heap | sheet
@@ -92,7 +91,7 @@ fn heaps(flight: Flight, base: Int, edit dice: Rng) -> List<Billow> {
 
     // A billow is never higher than its bubble went.
     room = flight.peak().height - reading.height
-    radius = min(flight.bubble.radius * dice.between(65, 135) / 100, room)
+    radius = min(flight.bubble.radius * dice.between(55, 140) / 100, room)
     if radius * 3 < flight.bubble.radius { break }
     billows.push(Billow {
       shape: :heap,
@@ -104,7 +103,7 @@ fn heaps(flight: Flight, base: Int, edit dice: Rng) -> List<Billow> {
       time: reading.time,
     })
 
-    last_top = reading.height + radius * 2 / 3
+    last_top = reading.height + radius * 4 / 5
   }
 
   billows
@@ -116,26 +115,37 @@ fn sheets(flight: Flight, height: Height, air: Air, edit dice: Rng) -> List<Bill
 
   peak = flight.peak()
   depth = F64(height - air.condensation_height())
-  size = min(F64(flight.bubble.radius), depth * 0.2 + 50.0)
-  angle = dice.float() * tau
-  reach = depth * within(edit dice, 0.3, 0.55)
-  downwind = depth * F64(air.wind_at(height)) * within(edit dice, 0.004, 0.009)
+  angle = within(edit dice, -1.0, 1.0)
+  reach = depth * within(edit dice, 0.8, 0.95) * staying_power(flight, air)
+  size = min(F64(flight.bubble.radius), reach * 0.2 + 50.0)
+  roof = min(size * 1.35, F64(peak.height - height) * 0.6)
+  downwind = reach * F64(air.wind_at(height)) / 170.0
   var billows = List<Billow>()
-  for step in 1..=sheets_in_a_spread {
-    along = F64(step) / F64(sheets_in_a_spread)
-    rise = size * (1.25 - 1.05 * along.sqrt())
+  for step in -sheets_on_a_side..=sheets_on_a_side {
+    along = F64(step) / F64(sheets_on_a_side)
+    rise = size * (0.22 + 1.13 * (1.0 - along.abs()).pow(1.5))
     billows.push(Billow {
       shape: :sheet,
-      x: peak.x + whole((angle.cos() * reach + downwind) * along),
+      x: peak.x + whole(angle.cos() * reach * along + downwind * along.abs()),
 
       // The sheets thin from below, which keeps their tops level.
-      height: height + max(whole(size - rise), 0),
-      z: flight.bubble.z + whole(angle.sin() * reach * along),
-      radius: whole(size * within(edit dice, 2.0, 3.0)),
+      height: height + max(whole(roof - rise), 0),
+      z: flight.bubble.z + whole(angle.sin() * reach * along * 0.2),
+      radius: whole(size * within(edit dice, 1.6, 2.4)),
       rise: whole(rise),
-      time: peak.time + step * 20,
+      time: peak.time + (step.abs() + 1) * 20,
     })
   }
 
   billows
+}
+
+// How far a bubble spreads before it evaporates, from 0 to 1. Ice lasts, and so does cloud that's
+// pressed out quickly under much warmer air. A bubble that has mixed more has less to spread.
+fn staying_power(flight: Flight, air: Air) -> F64 {
+  peak = flight.peak()
+  iciness = F64(-2500 - peak.temperature) / 1500.0
+  pressure = F64(air.temperature_at(peak.height) - peak.temperature - 600) / 400.0
+  max(iciness, pressure).clamp(0.2, 1.0) * F64(least_mixing)
+    / F64(max(flight.bubble.mixing, least_mixing))
 }

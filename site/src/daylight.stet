@@ -6,12 +6,10 @@ pub const minutes_in_a_day = 1440
 
 const latitude = F64(40).to_radians()
 const declination = F64(20).to_radians()
-
-// The clocks are on summer time.
-const solar_noon = 13 * 60
+const solar_noon = 12 * 60
 
 // The view is to the northeast. So dawn breaks behind the cloud, and the afternoon lights its face.
-const facing = F64(36).to_radians()
+const facing = F64(30).to_radians()
 
 // Once the sun is this many degrees down, a full moon lights the scene from the opposite side.
 const end_of_twilight: F32 = -10

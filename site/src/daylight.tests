@@ -1,17 +1,17 @@
 test "the sun peaks at 70 degrees, behind the viewer" {
-  noon = Sun.at(13 * 60)
+  noon = Sun.at(12 * 60)
   expect noon.elevation.is_near(70.0, 0.01)
   expect noon.direction.z < 0.0
 }
 
-test "the sun rises on the right at 5:49, and sets on the left at 8:11" {
-  (sunrise, sunset) = (Sun.at(5 * 60 + 49), Sun.at(20 * 60 + 11))
+test "the sun rises on the right at 4:49, and sets on the left at 7:11" {
+  (sunrise, sunset) = (Sun.at(4 * 60 + 49), Sun.at(19 * 60 + 11))
   expect sunrise.elevation.abs() < 0.2 and sunrise.direction.x > 0.0
   expect sunset.elevation.abs() < 0.2 and sunset.direction.x < 0.0
 }
 
 test "at night the light comes from above the horizon" {
-  expect Sun.at(60).toward_light().y.is_near(0.5, 0.001)
+  expect Sun.at(0).toward_light().y.is_near(0.5, 0.001)
 }
 
 test "times read as on a twelve-hour clock" {

@@ -13,17 +13,17 @@ pub table Preset | label: Str {
 pub fn Preset.air(self) -> Air {
   match self {
     :puffs => Air {
-      temperatures: [24, 7, 7, -7, -22, -38, -52, -55, -55],
+      temperatures: [24, 9, 8, -7, -22, -38, -52, -55, -55],
       winds: [10, 15, 20, 25, 30, 35, 40, 30, 20],
-      humidity: 55,
+      humidity: 52,
     }
     :towers => Air {
-      temperatures: [28, 12, 0, -9, -15, -32, -50, -55, -55],
+      temperatures: [28, 12, 0, -9, -20, -33, -50, -55, -55],
       winds: [0, 5, 10, 15, 15, 20, 20, 15, 10],
       humidity: 58,
     }
     :lid => Air {
-      temperatures: [22, 5, -10, 0, -18, -36, -52, -55, -55],
+      temperatures: [22, 7, -5, 4, -14, -36, -52, -55, -55],
       winds: [0, -5, -30, -40, -30, -20, -10, 0, 0],
       humidity: 62,
     }

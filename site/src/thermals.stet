@@ -1,15 +1,14 @@
 // Where the bubbles start: a crowd under the main tower, and small huddles all over the plain.
-import math { tau }
 import random { Rng }
 import ./air { Air }
 import ./bubble { Bubble, fly }
 
 const tower_bubbles = 44
-const huddles = 46
-const bubbles_in_a_huddle = 5
+const huddles = 38
+const bubbles_in_a_huddle = 7
 
 // A bubble in the middle of the tower is shielded by the others, so it hardly mixes.
-const least_mixing = 7
+pub const least_mixing = 7
 
 // Chooses among the ways in which the same air can bubble.
 pub type Seed = Int where 0 <= it < 10_000
@@ -21,49 +20,62 @@ pub fn stature(air: Air) -> Int {
 }
 
 pub fn release(air: Air, seed: Seed) -> List<Bubble> {
-  scale = F64(stature(air))
+  top = F64(stature(air))
+  depth = max(top - F64(air.condensation_height()), 0.0)
   var dice = random.new(seed)
   var bubbles = List<Bubble>()
-  for rank in 0..tower_bubbles { bubbles.push(tower_bubble(rank, scale, edit dice)) }
-  for _ in 0..huddles { bubbles.append(huddle(scale, edit dice)) }
+  for rank in 0..tower_bubbles { bubbles.push(tower_bubble(rank, depth, edit dice)) }
+  for number in 0..huddles {
+    bubbles.append(huddle(site_of_huddle(number, top, depth, edit dice), depth, edit dice))
+  }
 
   bubbles
 }
 
 // The bubbles lie in a sunflower's spiral. The outer ones mix more and stop lower, which heaps the
 // cloud up toward its middle.
-fn tower_bubble(rank: Int, scale: F64, edit dice: Rng) -> Bubble {
+fn tower_bubble(rank: Int, depth: F64, edit dice: Rng) -> Bubble {
   outward = F64(rank) / F64(tower_bubbles)
   angle = F64(rank) * 2.4 + dice.float()
-  distance = outward.pow(0.8) * (300.0 + scale * 0.33)
-  size = (150.0 + scale * 0.068) * (1.0 - 0.35 * outward)
+  distance = outward.pow(0.8) * (200.0 + depth * 0.36)
+  size = (130.0 + depth * 0.085) * (1.0 - 0.25 * outward)
   Bubble {
     x: whole(angle.cos() * distance * 1.35),
-    z: whole(angle.sin() * distance),
+    z: whole(angle.sin() * distance * 0.85),
     radius: whole(size * within(edit dice, 0.8, 1.2)),
     warmth: dice.between(170, 240),
-    mixing: least_mixing + whole(outward.pow(1.6) * within(edit dice, 28.0, 56.0)),
+    mixing: least_mixing + whole(outward.pow(1.6) * within(edit dice, 36.0, 64.0)),
     release_time: whole((1.0 - outward) * within(edit dice, 20.0, 200.0)),
   }
 }
 
-fn huddle(scale: F64, edit dice: Rng) -> List<Bubble> {
-  // The plain fans out behind the tower, as the view does.
-  span = 3500.0 + scale
-  behind = within(edit dice, -0.45, 2.0)
-  x = within(edit dice, -1.0, 1.0) * (0.95 + 0.45 * behind) * span
-  size = (170.0 + scale * 0.022) * within(edit dice, 0.7, 1.3)
-  mixing = within(edit dice, 48.0, 95.0)
+// The sites fan out into the distance, as the view does. Small puffs come almost overhead, but the
+// air in front of a tall cloud is left clear.
+fn site_of_huddle(number: Int, top: F64, depth: F64, edit dice: Rng) -> (F64, F64) {
+  shallowness = ((4500.0 - depth) / 3000.0).clamp(0.0, 1.0)
+  nearest = -0.45 - 0.7 * shallowness
+  behind = nearest + (2.2 - nearest) * (F64(number) / F64(huddles)).pow(1.0 + 0.6 * shallowness)
+
+  // Steps of the golden ratio keep each site well to one side of the last.
+  across = (F64(number) * 0.618 + dice.float() * 0.2).floor_mod(1.0) * 2.0 - 1.0
+  span = 3500.0 + top
+  (across * (1.05 + 0.5 * behind) * span, behind * span)
+}
+
+fn huddle(site: (F64, F64), depth: F64, edit dice: Rng) -> List<Bubble> {
+  vigor = dice.float()
+  size = (125.0 + depth * 0.046) * (0.7 + 0.6 * vigor)
+  mixing = (84.0 + depth * 0.001) * (1.0 - 0.5 * vigor)
   var bubbles = List<Bubble>()
   for rank in 0..bubbles_in_a_huddle {
-    angle = dice.float() * tau
-    distance = F64(rank).sqrt() * size
+    angle = F64(rank) * 2.4 + dice.float()
+    distance = F64(rank).sqrt() * size * 0.85
     bubbles.push(Bubble {
-      x: whole(x + angle.cos() * distance * 1.2),
-      z: whole(behind * span + angle.sin() * distance * 0.7),
+      x: whole(site.0 + angle.cos() * distance),
+      z: whole(site.1 + angle.sin() * distance * 0.6),
       radius: whole(size * within(edit dice, 0.8, 1.2)),
       warmth: dice.between(160, 240),
-      mixing: whole(mixing * (1.0 + 0.14 * F64(rank))),
+      mixing: whole(mixing * (1.0 + 0.1 * F64(rank))),
       release_time: dice.below(300),
     })
   }

@@ -11,14 +11,19 @@ pub data Camera { width: Int, height: Int, x: F64, distance: F64, scale: F64 }
 
 // Stands back far enough to take in the whole cloud, and a little downwind.
 pub fn Camera.framing(cloud: Cloud, width: Int, height: Int) -> Camera {
-  meters_of_sky = 2300.0 + 1.08 * F64(cloud.stature)
-  sheets = cloud.billows().filter(billow => billow.shape == :sheet)
+  meters_of_sky = 2400.0 + 1.02 * F64(cloud.stature)
+  var left = -0.6 * meters_of_sky, right = 0.6 * meters_of_sky
+  for sheet in cloud.billows().filter(billow => billow.shape == :sheet) {
+    left = min(left, F64(sheet.x - sheet.radius))
+    right = max(right, F64(sheet.x + sheet.radius))
+  }
+
   Camera {
     width,
     height,
-    x: 0.7 * F64(sheets.sum(sheet => sheet.x)) / F64(max(sheets.size, 1)),
-    distance: 2.2 * meters_of_sky,
-    scale: min(horizon_of(height), F64(width) * 0.8) / meters_of_sky,
+    x: (left + right) / 2.0,
+    distance: 2.4 * meters_of_sky,
+    scale: min(horizon_of(height) / meters_of_sky, 0.94 * F64(width) / (right - left)),
   }
 }
 

@@ -28,7 +28,7 @@ pub fn paint_sky(pen: CanvasRenderingContext2D, sun: Sun) {
 fn paint_glow(pen: CanvasRenderingContext2D, sun: Sun, colors: Palette) {
   (width, horizon) = (F64(pen.canvas.width), horizon_of(pen.canvas.height))
   x = width * (0.5 + F64(sun.direction.x * 1.1).clamp(-0.6, 0.6))
-  y = horizon * (1.0 - F64(sun.elevation) / 26.0)
+  y = horizon * (1.0 - F64(sun.elevation) / 13.0)
   glow = pen.create_radial_gradient(x, y, 0, x, y, horizon * 1.25)
   for step in 0..=8 {
     outward = F64(step) / 8.0

@@ -51,13 +51,18 @@ fn palette_at(height: F32, sun: Sun) -> Palette {
   Palette.at(sun.elevation + dip)
 }
 
-pub fn Lighting.color_at(self, vapor: Vapor, place: Vec3) -> Rgb {
+pub fn Lighting.color_at(self, vapor: Vapor, place: Vec3, distance: F32) -> Rgb {
   softness = vapor.softness_at(place)
-  band = (vapor.volume.meters_of(place).y / band_height).to_int_clamped(0, band_count - 1)
-  colors = @palettes[band]
+  height = vapor.volume.meters_of(place).y
+  colors = @palettes[(height / band_height).to_int_clamped(0, band_count - 1)]
   shadow = colors.hollow.mix(colors.shade, @skylight_at(vapor, place, softness))
   light = @sunlight_at(vapor, place, softness)
-  shadow.mix(colors.grazed, saturate(light * 2.0)).mix(colors.lit, smoothstep(0.3, 0.95, light))
+  color =
+    shadow.mix(colors.grazed, saturate(light * 1.8)).mix(colors.lit, saturate(light * 2.0 - 0.7))
+
+  // Haze lies low, so it veils what's far away and near the ground.
+  veil = 1.0 - fade(distance * vapor.volume.cell / 45_000.0 * fade(height / 2200.0))
+  color.mix(@palettes[0].horizon.mix(colors.shade, 0.3), veil)
 }
 
 fn Lighting.sunlight_at(self, vapor: Vapor, place: Vec3, softness: F32) -> F32 {
@@ -71,15 +76,24 @@ fn Lighting.sunlight_at(self, vapor: Vapor, place: Vec3, softness: F32) -> F32 {
   far = @cover.sample(point / block)
 
   // Some light comes straight, and is soon stopped. The rest is scattered, and soaks in further.
-  straight = fade(nearby * 0.3 + far * mix(2.5, 0.8, softness))
-  scattered = fade(nearby * 0.035 + far * 0.5)
-  0.58 * straight + 0.42 * scattered
+  straight = fade(nearby * 0.5 + far * mix(2.5, 0.8, softness))
+  scattered = fade(nearby * 0.06 + far * 0.5)
+
+  // Light that only grazes a lump is spread more thinly over it.
+  ahead = vapor.depth_at(place + @toward_light * (0.12 * vapor.lump), softness)
+  facing = smoothstep(-0.03, 0.14, (vapor.depth_at(place, softness) - ahead) / vapor.lump)
+  (0.6 * straight * mix(0.45, 1, max(facing, softness)) + 0.4 * scattered) * off_base(vapor, place)
 }
 
 fn Lighting.skylight_at(self, vapor: Vapor, place: Vec3, softness: F32) -> F32 {
   overhang = vapor.depth_at(place + vec3(0, 0.3, -0.08) * vapor.lump, softness) / vapor.lump
-  near_base = mix(0.45, 1, smoothstep(0, 1.2, place.y / vapor.lump))
-  (0.2 + @openness.sample(place / block)) * mix(1, 0.6, smoothstep(-0.2, 0.3, overhang)) * near_base
+  (0.2 + @openness.sample(place / block)) * mix(1, 0.6, smoothstep(-0.2, 0.3, overhang))
+    * off_base(vapor, place)
+}
+
+// A cloud darkens toward its base, and a larger cloud darkens more.
+fn off_base(vapor: Vapor, place: Vec3) -> F32 {
+  mix(fade(vapor.lump * vapor.volume.cell / 900.0), 1, smoothstep(0, 1.3, place.y / vapor.lump))
 }
 
 // The share of light that gets through. It's close to exp(-thickness), and quicker.

@@ -22,7 +22,8 @@ pub fn look(vapor: Vapor, lighting: Lighting, from: Vec3, direction: Vec3) -> Rg
     along += stride
     is_over = opacity == 0.0 or unblocked == 0.0 or along >= exit
     if share > share_for_a_color or (is_over and share > 0.0) {
-      color += lighting.color_at(vapor, from + direction * (moment / share)) * share
+      distance = moment / share
+      color += lighting.color_at(vapor, from + direction * distance, distance) * share
       (share, moment) = (0.0, 0.0)
     }
   }

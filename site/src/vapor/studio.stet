@@ -20,7 +20,7 @@ export fn open_studio() -> Studio {
 
 export fn Studio.pose(edit self, subject: Subject) {
   @vapor.volume = Volume(subject.billows, subject.base, subject.age)
-  @vapor.lump = (150.0 + 0.06 * F32(subject.stature)) / @vapor.volume.cell
+  @vapor.lump = (120.0 + 0.075 * F32(max(subject.stature - subject.base, 0))) / @vapor.volume.cell
   @lighting = none
 }
 

@@ -2,8 +2,8 @@ import shading
 import ../cloud { grow }
 import ../presets { Preset }
 
-const noon = 13 * 60
-const evening = 19 * 60
+const noon = 12 * 60
+const evening = 18 * 60
 
 fn heap_at(x: Int) -> Billow {
   Billow { shape: :heap, x, height: 2000, z: 0, radius: 700, rise: 700, time: 0 }
@@ -46,7 +46,7 @@ test "no vapor is left below the base, though the billows reach under it" {
   expect billows.size > 50
   var studio = open_studio()
   studio.pose(Subject { billows, base: grown.base, stature: grown.stature, age: 9999 })
-  (offset, is_cloudy) = each((-1, false), (60, true))
+  (offset, is_cloudy) = each((-1, false), (150, true))
   cloudy = billows.count(billow => {
     meters = shading.vec3(F32(billow.x), F32(grown.base + offset), F32(billow.z))
     studio.vapor.density_at(studio.vapor.volume.place_of(meters), 0.0) > 0.0

@@ -11,7 +11,10 @@ pub data Vapor {
   lump: F32,
 }
 
-pub inline fn Vapor.softness_at(self, place: Vec3) -> F32 { @volume.softness.sample(place / block) }
+// Sheets are soft, and so is the thin new cloud just above the base.
+pub inline fn Vapor.softness_at(self, place: Vec3) -> F32 {
+  max(@volume.softness.sample(place / block), 0.35 - place.y * @volume.cell / 2500.0)
+}
 
 // How far inside the cloud a place is, in cells. It's negative outside.
 pub fn Vapor.depth_at(self, place: Vec3, softness: F32) -> F32 {
@@ -19,11 +22,19 @@ pub fn Vapor.depth_at(self, place: Vec3, softness: F32) -> F32 {
   claim if place.y < 0.0 { result < 0.0 }
 
   if place.y < 0.0 { return place.y }
-  var depth = @volume.depth.sample(place)
+
+  // The deepest creases reach into the base too, so that it's a little ragged.
+  var depth = min(@volume.depth.sample(place), place.y + 0.16 * @lump)
   var point = place / @lump
-  var carving = @lump * mix(0.5, 0.2, softness)
+
+  // The wind combs a sheet into fibers.
+  if softness > 0.5 {
+    depth -= (softness - 0.5) * 0.6 * @lump * @creases.at(point * vec3(0.2, 1.6, 1))
+  }
+
+  var carving = @lump * mix(0.52, 0.2, softness)
   for _ in 0..3 {
-    if depth <= 0.0 { break }
+    if depth <= -0.15 * @lump { break }
     depth -= carving * @creases.at(point)
     point = vec3(point.z, point.x, point.y) * 2.6
     carving *= 0.42
@@ -35,7 +46,7 @@ pub fn Vapor.depth_at(self, place: Vec3, softness: F32) -> F32 {
 // How much light a cell's length of cloud stops, at this depth. A heap has a crisp edge, and a
 // sheet of ice fades in gently.
 pub inline fn Vapor.density_of(self, depth: F32, softness: F32) -> F32 {
-  saturate(depth / (@lump * mix(0.06, 0.5, softness))) * mix(22, 4, softness) / @lump
+  saturate(depth / (@lump * mix(0.08, 0.5, softness))) * mix(22, 4, softness) / @lump
 }
 
 pub inline fn Vapor.density_at(self, place: Vec3, softness: F32) -> F32 {
