@@ -9,7 +9,7 @@ import ./scene { Weather }
 import ./state
 import ./vapor/studio { Studio, Subject, open_studio }
 
-const pixels_in_a_draft = 110_000.0
+const pixels_in_a_draft = 70_000.0
 
 // The finished picture is made in strips, so that it can be given up between any two.
 const pixels_in_a_strip = 40_000
@@ -75,7 +75,7 @@ fn fill(order: Order, edit studio: Kept<Studio>, is_posed: Bool) {
 
 fn finish(order: Order, edit studio: Kept<Studio>, camera: Camera) {
   sheet = blank_sheet(camera)
-  rows = pixels_in_a_strip.ceil_div(camera.width)
+  rows = 2 * pixels_in_a_strip.ceil_div(2 * camera.width)
   for first_row in 0..camera.height by rows {
     if @wanted != order { return }
     await paint_rows(sheet, edit studio, camera, first_row, min(rows, camera.height - first_row))

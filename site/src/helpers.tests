@@ -17,8 +17,11 @@ pub fn wait_for_paint(tab: BrowserTab) {
 // How opaque the cloud's canvas is at a point, given as shares of its width and height.
 pub fn cloud_at(tab: BrowserTab, across: F64, down: F64) -> Int {
   frame = tab.bounding_box(css(".picture"))
-  tab.color_at(css("#cloud"), across * frame.width, down * frame.height).a
+  tab.color_at(css("#cloud"), even(across * frame.width), even(down * frame.height)).a
 }
+
+// The even pixels each have a ray of their own, and the others may be blended from them.
+fn even(pixels: F64) -> F64 { (pixels / 2.0).floor() * 2.0 }
 
 // The same, at 48 points all over the sky.
 pub fn outline(tab: BrowserTab) -> List<Int> {

@@ -1,17 +1,29 @@
 // A box of numbers, which can be read smoothly between its cells.
-import shading { Vec3, mix, saturate, vec3 }
+import shading { Vec3, floor, mix, saturate, vec3 }
 
 pub type Grid {
   pub readonly columns: Int,
   pub readonly rows: Int,
   pub readonly layers: Int,
+  far_corner: Vec3,
+  strides: Vec3,
   cells: List<F32>,
 }
 
 pub fn Grid.new(columns: Int, rows: Int, layers: Int, value: F32) -> Grid {
   require columns >= 2 and rows >= 2 and layers >= 2
 
-  Grid { columns, rows, layers, cells: List.filled(columns * rows * layers, value) }
+  // An F32 has to hold each position exactly.
+  require columns * rows <= (1 << 24) / layers
+
+  Grid {
+    columns,
+    rows,
+    layers,
+    far_corner: vec3(F32(columns), F32(rows), F32(layers)) - 1.0,
+    strides: vec3(F32(layers), F32(columns * layers), 1),
+    cells: List.filled(columns * rows * layers, value),
+  }
 }
 
 // Rays mostly run along z, so those cells lie side by side.
@@ -40,21 +52,19 @@ pub fn Grid.change_around(edit self, center: Vec3, reach: Vec3, change: fn(Vec3,
 // A grid of the same size, with each value worked out from its place and its value in this one.
 pub fn Grid.mapped(self, change: fn(Vec3, F32) -> F32) -> Grid {
   var changed = copy self
-  changed.change_around(Vec3.zero(), @far_corner(), change)
+  changed.change_around(Vec3.zero(), @far_corner, change)
   changed
 }
 
-pub inline fn Grid.far_corner(self) -> Vec3 { vec3(F32(@columns), F32(@rows), F32(@layers)) - 1.0 }
-
 pub inline fn Grid.holds(self, point: Vec3) -> Bool {
-  0.0 <= point.x <= F32(@columns - 1)
-    and 0.0 <= point.y <= F32(@rows - 1)
-    and 0.0 <= point.z <= F32(@layers - 1)
+  0.0 <= point.x <= @far_corner.x
+    and 0.0 <= point.y <= @far_corner.y
+    and 0.0 <= point.z <= @far_corner.z
 }
 
 // How far along a ray it enters the grid and leaves it, or none if it misses.
 pub fn Grid.crossing(self, from: Vec3, direction: Vec3) -> (F32, F32)? {
-  (low, high) = ((Vec3.zero() - from) / direction, (@far_corner() - from) / direction)
+  (low, high) = ((Vec3.zero() - from) / direction, (@far_corner - from) / direction)
   (near, far) = (low.min(high), low.max(high))
   entry = max(max(near.x, near.y), max(near.z, 0.0))
   exit = min(min(far.x, far.y), far.z)
@@ -62,38 +72,39 @@ pub fn Grid.crossing(self, from: Vec3, direction: Vec3) -> (F32, F32)? {
 }
 
 pub inline fn Grid.nearest(self, point: Vec3) -> F32 {
-  middle = point + 0.5
-  @get(
-    middle.x.to_int_clamped(0, @columns - 1),
-    middle.y.to_int_clamped(0, @rows - 1),
-    middle.z.to_int_clamped(0, @layers - 1),
+  @cells[@position_of((@inside(point) + 0.5).map(floor))]
+}
+
+// Blends the eight cells around a point. Most of a picture's time is spent here.
+pub inline fn Grid.sample(self, point: Vec3) -> F32 {
+  inside = @inside(point)
+  corner = inside.map(floor)
+  past = inside - corner
+  first = @position_of(corner)
+  mix(@on_row(first, past), @on_row(first +% @columns *% @layers, past), past.y)
+}
+
+inline fn Grid.on_row(self, left: Int, past: Vec3) -> F32 {
+  right = left +% @layers
+  mix(
+    mix(@cells[left], @cells[left +% 1], past.z),
+    mix(@cells[right], @cells[right +% 1], past.z),
+    past.x,
   )
 }
 
-// Blends the eight cells around a point. A point outside the grid reads as the nearest one inside.
-pub inline fn Grid.sample(self, point: Vec3) -> F32 {
-  (x, right) = split(point.x, @columns)
-  (y, up) = split(point.y, @rows)
-  (z, away) = split(point.z, @layers)
-  lower = mix(@between(x, y, z, away), @between(x + 1, y, z, away), right)
-  upper = mix(@between(x, y + 1, z, away), @between(x + 1, y + 1, z, away), right)
-  mix(lower, upper, up)
+// The nearest point that has a cell on each side of it.
+inline fn Grid.inside(self, point: Vec3) -> Vec3 {
+  point.max(Vec3.zero()).min(@far_corner * 0.999999)
 }
 
-inline fn Grid.between(self, x: Int, y: Int, z: Int, away: F32) -> F32 {
-  mix(@get(x, y, z), @get(x, y, z + 1), away)
-}
-
-// The cell before a coordinate, and how far it is from there to the next.
-inline fn split(coordinate: F32, size: Int) -> (Int, F32) {
-  cell = coordinate.to_int_clamped(0, size - 2)
-  (cell, saturate(coordinate - F32(cell)))
-}
+// Turning a float into an Int is slow in Wasm, so this does it once and not for each axis.
+inline fn Grid.position_of(self, corner: Vec3) -> Int { corner.dot(@strides).to_int_clamped() }
 
 test "a sample blends its neighbors, and stops at the edge" {
   var grid = Grid(2, 3, 4, 0.0)
   grid.set(1, 2, 3, 8.0)
   expect grid.sample(vec3(0.5, 1.5, 2.5)) == 1.0
-  expect grid.sample(vec3(1, 1.25, 3)) == 2.0
-  expect grid.sample(vec3(9, 9, 9)) == 8.0
+  expect grid.sample(vec3(1, 1.25, 3)).is_near(2.0, 0.0001)
+  expect grid.sample(vec3(9, 9, 9)).is_near(8.0, 0.0001)
 }

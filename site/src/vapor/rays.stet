@@ -4,7 +4,7 @@ import ./lighting { Lighting, fade }
 import ./vapor { Vapor }
 
 // Working out a color is slow, so it's done once for each share of a ray that the cloud stops.
-const share_for_a_color: F32 = 0.3
+const share_for_a_color: F32 = 0.5
 
 // What's seen from a place, in a direction.
 pub fn look(vapor: Vapor, lighting: Lighting, from: Vec3, direction: Vec3) -> Rgba {
@@ -20,7 +20,7 @@ pub fn look(vapor: Vapor, lighting: Lighting, from: Vec3, direction: Vec3) -> Rg
     share += stopped
     moment += stopped * along
     along += stride
-    is_over = opacity == 0.0 or unblocked == 0.0 or along >= exit
+    is_over = (opacity == 0.0 and stride > 0.5 * vapor.lump) or unblocked == 0.0 or along >= exit
     if share > share_for_a_color or (is_over and share > 0.0) {
       distance = moment / share
       color += lighting.color_at(vapor, from + direction * distance, distance) * share
@@ -39,9 +39,11 @@ pub fn look(vapor: Vapor, lighting: Lighting, from: Vec3, direction: Vec3) -> Rg
 inline fn stride_from(vapor: Vapor, place: Vec3) -> (F32, F32) {
   run = vapor.volume.clear_run(place)
   if run > 0.0 { return (run, 0.0) }
+  outside = -vapor.volume.depth.sample(place)
+  if outside > 0.1 { return (outside + 0.3, 0.0) }
   softness = vapor.softness_at(place)
   depth = vapor.depth_at(place, softness)
-  stride = vapor.lump * mix(0.035, 0.25, softness)
+  stride = vapor.lump * mix(0.045, 0.3, softness)
   if depth <= 0.0 { return (stride - depth * 0.8, 0.0) }
   (stride, 1.0 - fade(vapor.density_of(depth, softness) * stride))
 }

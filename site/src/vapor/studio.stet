@@ -5,6 +5,7 @@ import ../paint/camera { Camera }
 import ../paint/palette { byte }
 import ./creases { Creases }
 import ./lighting { Lighting }
+import ./raster { fill_in }
 import ./rays { look }
 import ./vapor { Vapor }
 import ./volume { Volume }
@@ -30,12 +31,13 @@ export fn Studio.light(edit self, sun: Sun) { @lighting = Lighting(@vapor, sun) 
 export fn Studio.paint(self, camera: Camera, first_row: Int, rows: Int) -> List<u8> {
   lighting = @lighting else panic("a cloud is lit before it's painted")
   eye = @vapor.volume.place_of(camera.eye())
+  pixels = fill_in(camera.width, rows, (x, y) => {
+    look(@vapor, lighting, eye, camera.ray(F64(x) + 0.5, F64(first_row + y) + 0.5))
+  })
+
   var bytes = List<u8>()
-  for y in first_row..first_row + rows {
-    for x in 0..camera.width {
-      color = look(@vapor, lighting, eye, camera.ray(F64(x) + 0.5, F64(y) + 0.5))
-      bytes.extend([byte(color.r), byte(color.g), byte(color.b), byte(color.a)])
-    }
+  for color in pixels {
+    bytes.extend([byte(color.r), byte(color.g), byte(color.b), byte(color.a)])
   }
 
   bytes
