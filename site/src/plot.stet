@@ -1,0 +1,96 @@
+// Where things lie on the chart, and what a stroke of the pointer does to the air.
+import ./air { Air, Level, Temperature, level_count, level_spacing }
+import ./thermals { whole }
+
+pub const chart_width = 360.0
+pub const chart_height = 366.0
+pub const plot_left = 36.0
+pub const plot_right = 252.0
+pub const calm_x = 311.0
+pub const wind_step = 5
+
+const ground_y = 344.0
+const units_in_a_meter = 0.0195
+const units_in_a_degree = 3.6
+const units_in_a_wind = 0.35
+
+pub data Point { x: F64, y: F64 }
+pub type Curve = temperature | wind
+
+pub fn y_of(height: Int) -> F64 { ground_y - F64(height) * units_in_a_meter }
+
+// As on a forecaster's chart, the scale slides right by 5 degrees a kilometer. That stands ordinary
+// air nearly upright, and leaves room to show small differences.
+pub fn temperature_point(temperature: Temperature, height: Int) -> Point {
+  skewed = F64(temperature) / 100.0 + F64(height) / 200.0
+  Point { x: plot_left + (skewed - F64(air.coldest(0))) * units_in_a_degree, y: y_of(height) }
+}
+
+pub fn Curve.value_at(self, sample: Air, level: Level) -> Int {
+  match self {
+    :temperature => sample.temperatures[level]
+    :wind => sample.winds[level]
+  }
+}
+
+pub fn Curve.set(self, edit sample: Air, level: Level, value: Int) {
+  match self {
+    :temperature => sample.set_temperature(level, value)
+    :wind => sample.set_wind(level, value)
+  }
+}
+
+pub fn Curve.point_at(self, sample: Air, level: Level) -> Point {
+  (value, height) = (@value_at(sample, level), level * level_spacing)
+  match self {
+    :temperature => temperature_point(value * 100, height)
+    :wind => Point { x: calm_x + F64(value) * units_in_a_wind, y: y_of(height) }
+  }
+}
+
+fn Curve.move_to(self, edit sample: Air, level: Level, x: F64) {
+  value = match self {
+    :temperature => air.coldest(level) + whole((x - plot_left) / units_in_a_degree)
+    :wind => whole((x - calm_x) / units_in_a_wind / F64(wind_step)) * wind_step
+  }
+
+  @set(edit sample, level, value)
+}
+
+fn nearest_level(y: F64) -> Level {
+  whole((ground_y - y) / units_in_a_meter / F64(level_spacing)).clamp(0, level_count - 1)
+}
+
+// A stroke drags the point that it began nearest to. If it reaches another level it becomes a
+// sweep, and the curve is then drawn along its path.
+pub type Stroke { curve: Curve, start: Point, last: Point, is_sweep: Bool = false }
+
+pub fn Stroke.new(start: Point) -> Stroke {
+  Stroke {
+    curve: if start.x > plot_right + 8.0 { :wind } else { :temperature },
+    start,
+    last: start,
+  }
+}
+
+pub fn Stroke.extend(edit self, to: Point, edit sample: Air) {
+  first = nearest_level(@start.y)
+  for level in 0..level_count {
+    x = crossing(@last, to, y_of(level * level_spacing)) else continue
+    if level != first and not @is_sweep {
+      @is_sweep = true
+      @curve.move_to(edit sample, first, @start.x)
+    }
+
+    @curve.move_to(edit sample, level, x)
+  }
+
+  if not @is_sweep { @curve.move_to(edit sample, first, to.x) }
+  @last = to
+}
+
+// Where a move crosses a level line, if it does.
+fn crossing(from: Point, to: Point, y: F64) -> F64? {
+  if from.y == to.y or y < min(from.y, to.y) or y > max(from.y, to.y) { return none }
+  from.x + (to.x - from.x) * (y - from.y) / (to.y - from.y)
+}
