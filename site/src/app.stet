@@ -1,4 +1,8 @@
+import icons { Icon }
 import site
+import widgets/shortcuts { Command }
+import widgets/tooltips { Tooltips }
+import ./chart { Chart }
 import ./daylight { clock_text, name_of_light }
 import ./picture { Picture }
 import ./presets { Preset }
@@ -6,16 +10,44 @@ import ./state
 
 const config = site.Config { base: "./", wasm: ["site/src/vapor/studio"] }
 
+type Shortcut = undo | redo | cancel
+
+const commands = [
+  Command { id: Shortcut.undo, label: "Undo", keys: "mod+z" },
+  Command { id: Shortcut.redo, label: "Redo", keys: "mod+shift+z" },
+  Command { id: Shortcut.cancel, label: "Cancel the drag", keys: "escape" },
+]
+
 view Page() {
-  <main class="dark">
+  var listener = shortcuts.Listener()
+
+  fn press(event: KeyEvent) {
+    shortcut = @listener.press(event, commands) else return
+    match shortcut {
+      :undo => state.step_back()
+      :redo => state.step_forward()
+      :cancel => state.cancel_drag()
+    }
+  }
+
+  <main class="dark" on.keydown={press(event)}>
     <section class="easel" aria-label="The painting">
       <Picture/>
       <Hour/>
     </section>
     <aside class="desk">
-      <h1>"An Afternoon Thunderhead"</h1>
+      <hgroup>
+        <h1>"An Afternoon Thunderhead"</h1>
+        <p>
+          "Drag the dots and arrows to shape the air. Cold air aloft builds a cloud, and warm air stops it."
+        </p>
+      </hgroup>
       <Presets/>
+      <div class="sounding"><Chart/></div>
+      <Moisture/>
+      <Tools/>
     </aside>
+    <Tooltips/>
   </main>
 }
 
@@ -48,5 +80,46 @@ view Presets() {
         {preset.label}
       </button>
     }
+  </div>
+}
+
+view Moisture() {
+  humidity = state.scene.weather.air.humidity
+
+  <div class="moisture">
+    <label for="humidity">"Humidity"</label>
+    <input
+      id="humidity"
+      type="range"
+      min="10"
+      max="90"
+      value={humidity}
+      on.input={state.slide_humidity(value)}
+      on.change={state.settle()}
+    />
+    <span>"{humidity}%"</span>
+  </div>
+}
+
+view Tools() {
+  <div class="tools">
+    <button
+      class="ghost icon"
+      aria-label="Undo"
+      data-tip="Undo"
+      disabled={not state.can_undo}
+      on.click={state.step_back()}
+    >
+      <Icon name={icons.undo_2}/>
+    </button>
+    <button
+      class="ghost icon"
+      aria-label="Redo"
+      data-tip="Redo"
+      disabled={not state.can_redo}
+      on.click={state.step_forward()}
+    >
+      <Icon name={icons.redo_2}/>
+    </button>
   </div>
 }

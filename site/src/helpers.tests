@@ -1,11 +1,16 @@
 // Steps and questions that the page's tests share.
 import test_tabs { BrowserTab, becomes_true, css, open_blank_tab }
 
-// Opens the page without its animations, and waits for the cloud.
-pub fn open_still(address: Str = "/") -> BrowserTab {
+// Opens the page without its animations.
+pub fn open_page(address: Str = "/") -> BrowserTab {
   tab = open_blank_tab()
   tab.set_reduced_motion(true)
   tab.visit(address)
+  tab
+}
+
+pub fn open_still(address: Str = "/") -> BrowserTab {
+  tab = open_page(address: address)
   wait_for_paint(tab)
   tab
 }

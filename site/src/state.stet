@@ -1,15 +1,93 @@
 // What the page knows, and every way in which a person can change it.
+import extra/undo { History }
+import ./air { Air, Humidity, Level }
 import ./daylight { TimeOfDay }
+import ./plot { Curve, Point, Stroke }
 import ./presets { Preset }
 import ./scene { Scene, Weather }
 
 const first_weather = Weather { air: Preset.thunderhead.air(), seed: 1 }
 const first_time = 17 * 60 + 45
 
+data Drag { pointer: Int, stroke: Stroke }
+
 pub var scene = Scene(first_weather, first_time)
+
+var history = History<Weather>.new()
+var drag: Drag? = none
+
+// The weather after the last finished change. The scene's differs from it during a drag.
+var settled = first_weather
+
+pub live can_undo = @history.can_undo()
+pub live can_redo = @history.can_redo()
 
 pub fn set_time(time: TimeOfDay) { @scene.set_time(time) }
 
-pub fn choose(preset: Preset) {
-  @scene.set_weather(Weather { ..@scene.weather, air: preset.air() })
+pub fn choose(preset: Preset) { order(Weather { ..@scene.weather, air: preset.air() }) }
+
+pub fn nudge(curve: Curve, level: Level, by: Int) {
+  var changed = @scene.weather.air
+  curve.set(edit changed, level, curve.value_at(@scene.weather.air, level) + by)
+  order(Weather { ..@scene.weather, air: changed })
+}
+
+// Call `settle` when the slider is let go.
+pub fn slide_humidity(humidity: Humidity) { try_out(Air { ..@scene.weather.air, humidity }) }
+
+pub fn begin_drag(pointer: Int, at: Point) {
+  if @drag is some(drag) and drag.pointer != pointer { return }
+  settle()
+  @drag = Drag { pointer, stroke: Stroke(at) }
+}
+
+pub fn continue_drag(pointer: Int, to: Point) {
+  var changed = copy @scene.weather.air
+  if edit @drag is some(drag) and drag.pointer == pointer { drag.stroke.extend(to, edit changed) }
+  try_out(changed)
+}
+
+pub fn end_drag(pointer: Int, at: Point) {
+  if @drag?.pointer != pointer { return }
+  continue_drag(pointer, at)
+  settle()
+}
+
+pub fn cancel_drag() {
+  if @drag is none { return }
+  @drag = none
+  show(@settled)
+}
+
+pub fn step_back() {
+  settle()
+  @history.undo(edit @settled)
+  show(@settled)
+}
+
+pub fn step_forward() {
+  settle()
+  @history.redo(edit @settled)
+  show(@settled)
+}
+
+// Ends the change that's under way, and makes all of it one step for Undo.
+pub fn settle() {
+  @drag = none
+  if @settled == @scene.weather { return }
+  @history.record(@settled)
+  @settled = @scene.weather
+}
+
+fn order(weather: Weather) {
+  settle()
+  show(weather)
+  settle()
+}
+
+fn try_out(changed: Air) { show(Weather { ..@scene.weather, air: changed }) }
+
+fn show(weather: Weather) {
+  if weather == @scene.weather { return }
+  @scene.set_weather(weather)
 }

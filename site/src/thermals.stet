@@ -1,7 +1,7 @@
 // Where the bubbles start: a crowd under the main tower, and small huddles all over the plain.
 import random { Rng }
 import ./air { Air }
-import ./bubble { Bubble, fly }
+import ./bubble { Bubble, Flight, fly }
 
 const tower_bubbles = 44
 const huddles = 38
@@ -13,11 +13,13 @@ pub const least_mixing = 7
 // Chooses among the ways in which the same air can bubble.
 pub type Seed = Int where 0 <= it < 10_000
 
+pub fn strongest_flight(air: Air) -> Flight {
+  fly(Bubble { radius: 0, warmth: 240, mixing: least_mixing }, air)
+}
+
 // How high the strongest bubbles get. Deeper currents are also wider, so this sets the scale of the
 // whole sky.
-pub fn stature(air: Air) -> Int {
-  fly(Bubble { radius: 0, warmth: 220, mixing: least_mixing }, air).peak().height
-}
+pub fn stature(air: Air) -> Int { strongest_flight(air).peak().height }
 
 pub fn release(air: Air, seed: Seed) -> List<Bubble> {
   top = F64(stature(air))

@@ -1,0 +1,88 @@
+import test_tabs { BrowserTab, css }
+import ./helpers { open_page }
+
+with test_tabs
+
+const chart = css(".chart")
+const stormy = "30° 14° 1° -12° -26° -41° -48° -48° -50°"
+const lidded = "30° 14° 15° -12° -26° -41° -48° -48° -50°"
+
+fn temperatures(tab: BrowserTab) -> Text { tab.texts(css(".temperature text")).join(" ") }
+
+// Takes hold of the point at 4 km, and pulls it to 15 degrees without letting go.
+fn pull_out_a_lid(tab: BrowserTab) {
+  tab.point_at(chart, 165.0, 266.0)
+  tab.pointer_down()
+  tab.point_at(chart, 190.0, 270.0)
+  tab.point_at(chart, 216.0, 262.0)
+  expect temperatures(tab) == lidded
+}
+
+test "the chart draws the air, the bubble and the condensation height" {
+  tab = open_page()
+  expect temperatures(tab) == stormy
+  expect tab.texts(css(".wind text")).join(" ") == "10 0 10 20 30 45 55 40 25"
+  expect tab.attribute(css("polyline.air"), "points")
+    == "198.0,344.0 176.4,305.0 165.6,266.0 154.8,227.0 140.4,188.0 122.4,149.0 133.2,110.0 169.2,71.0 198.0,32.0"
+
+  // The bubble starts at 32.4 degrees, and the base is at 1,252 m.
+  expect tab.attribute(css("polyline.bubble"), "points")?.starts_with("206.6,344.0 ") == true
+  expect tab.attribute(css("polygon.warmer"), "points")?.starts_with("206.6,344.0 ") == true
+  expect tab.attribute(css("polygon.cooler"), "points")?.starts_with("198.0,344.0 ") == true
+  expect tab.attribute(css("line.base"), "y1") == "319.586"
+}
+
+test "a whole drag is one step to undo and redo" {
+  tab = open_page()
+  pull_out_a_lid(tab)
+  tab.pointer_up()
+  tab.point_at(chart, 100.0, 266.0)
+  expect temperatures(tab) == lidded
+  tab.click("Undo")
+  expect temperatures(tab) == stormy and tab.is_disabled("Undo")
+  tab.press("ctrl+shift+z")
+  expect temperatures(tab) == lidded and tab.is_disabled("Redo")
+}
+
+test "Escape or Undo in the middle of a drag puts the point back, and lets go of it" {
+  tab = open_page()
+  pull_out_a_lid(tab)
+  tab.press(each("escape", "ctrl+z"))
+  tab.point_at(chart, 230.0, 266.0)
+  tab.pointer_up()
+  expect temperatures(tab) == stormy and tab.is_disabled("Undo")
+}
+
+test "a second finger is ignored, and an interrupted touch changes nothing" {
+  tab = open_page()
+  tab.finger_down(chart, 165.0, 266.0)
+  tab.finger_move(chart, 216.0, 266.0)
+  tab.finger_down(chart, 60.0, 110.0, finger: 2)
+  tab.finger_up(finger: 2)
+  expect temperatures(tab) == lidded
+  tab.cancel_touch()
+  expect temperatures(tab) == stormy and tab.is_disabled("Undo")
+}
+
+test "a click sets the wind, and the arrow keys move any point" {
+  tab = open_page()
+  tab.point_at(chart, 283.0, 149.0)
+  tab.pointer_down()
+  tab.pointer_up()
+  expect tab.attribute("Wind at 10 km", "aria-valuenow") == "-80"
+  tab.press_in("Wind at 10 km", "left")
+  expect tab.attribute("Wind at 10 km", "aria-valuenow") == "-85"
+  tab.press_in("Temperature at 0 km", "right")
+  expect temperatures(tab).starts_with("31° 14°")
+}
+
+test "moister air lowers the condensation height, and Undo raises it again" {
+  tab = open_page()
+  tab.type("Humidity", "80")
+
+  // The dew point is 26.17 degrees, so the base is at 478 m.
+  expect tab.attribute(css("line.base"), "y1") == "334.679"
+  expect tab.texts(css(".moisture span")) == ["80%"]
+  tab.click("Undo")
+  expect tab.value("Humidity") == "55"
+}
