@@ -20,7 +20,7 @@ pub fn look(vapor: Vapor, lighting: Lighting, from: Vec3, direction: Vec3) -> Rg
     share += stopped
     moment += stopped * along
     along += stride
-    is_over = (opacity == 0.0 and stride > 0.5 * vapor.lump) or unblocked == 0.0 or along >= exit
+    is_over = opacity == 0.0 or unblocked == 0.0 or along >= exit
     if share > share_for_a_color or (is_over and share > 0.0) {
       distance = moment / share
       color += lighting.color_at(vapor, from + direction * distance, distance) * share
