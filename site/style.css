@@ -13,7 +13,7 @@ body { background: var(--wall) }
 
 main {
   display: grid;
-  grid-template-columns: minmax(0, 1fr) clamp(22rem, 27vw, 28rem);
+  grid-template-columns: minmax(0, 1fr) clamp(22rem, min(31vw, 48vh), 32rem);
   height: 100dvh;
   background: var(--wall);
 }
@@ -68,4 +68,14 @@ h1 { font-size: 1.35rem }
 .desk button[aria-pressed="true"] { border-color: var(--primary); color: var(--primary-text) }
 .desk hgroup p { margin-top: 0.25rem; font-size: 0.82rem; line-height: 1.4 }
 .moisture { display: grid; grid-template-columns: auto 1fr 2.2rem; align-items: center; gap: 0.75rem; text-align: end }
+
+.caption { padding-top: 0.7rem; border-top: 1px solid var(--border) }
+.caption h2 { font-size: 1.15rem; font-style: italic }
+.caption p { min-height: 2.8em; margin: 0.15rem 0 0.5rem; font-size: 0.82rem; line-height: 1.4 }
+.caption p, .caption dt { color: var(--muted-foreground) }
+.caption dl { display: grid; grid-template-columns: repeat(4, 1fr); gap: 0.25rem; margin: 0 }
+.caption dl div { display: block }
+.caption dt { font-size: 0.72rem }
+.caption dd { margin: 0; font: 1.1rem var(--font-heading); white-space: nowrap }
+
 .tools { display: flex; gap: 0.15rem; margin-top: auto }

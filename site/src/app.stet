@@ -6,6 +6,7 @@ import ./chart { Chart }
 import ./daylight { clock_text, name_of_light }
 import ./picture { Picture }
 import ./presets { Preset }
+import ./report { kilometers }
 import ./state
 
 const config = site.Config { base: "./", wasm: ["site/src/vapor/studio"] }
@@ -45,6 +46,7 @@ view Page() {
       <Presets/>
       <div class="sounding"><Chart/></div>
       <Moisture/>
+      <Caption/>
       <Tools/>
     </aside>
     <Tooltips/>
@@ -99,6 +101,21 @@ view Moisture() {
     />
     <span>"{humidity}%"</span>
   </div>
+}
+
+view Caption() {
+  survey = state.survey
+
+  <section class="caption">
+    <h2 aria-live="polite">{survey.kind.title}</h2>
+    <p>{survey.kind.story}</p>
+    <dl>
+      <div><dt>"Condenses"</dt><dd>{kilometers(survey.base)}</dd></div>
+      <div><dt>"Top"</dt><dd>{survey.top.map(kilometers) else "None"}</dd></div>
+      <div><dt>"Spread"</dt><dd>{survey.spread.map(kilometers) else "None"}</dd></div>
+      <div><dt>"Updraft"</dt><dd>"{survey.updraft} km/h"</dd></div>
+    </dl>
+  </section>
 }
 
 view Tools() {

@@ -1,5 +1,7 @@
 import test_tabs { css, open_tab, wait }
-import ./helpers { cloud_at, open_still, outline, wait_for_paint }
+import ./cloud { grow }
+import ./report { Report }
+import ./helpers { cloud_at, open_page, open_still, outline, wait_for_paint }
 
 with test_tabs
 
@@ -45,4 +47,24 @@ test "a change that's taken back while it's being painted leaves the first pictu
   tab.click("Thunderhead")
   wait_for_paint(tab)
   expect outline(tab) == before
+}
+
+test "the caption names and measures the cloud that was ordered" {
+  tab = open_page()
+  survey = Report.of(grow(Preset.thunderhead.air(), 1))
+  (top, spread) = (kilometers(survey.top else 0), kilometers(survey.spread else 0))
+  expect tab.texts(css("h2")) == ["Cumulonimbus incus"]
+  expect tab.texts(css("dt")) == ["Condenses", "Top", "Spread", "Updraft"]
+  expect tab.texts(css("dd")) == ["1.3 km", top, spread, "{survey.updraft} km/h"]
+  expect tab.name_of(css("#backdrop")) == "Cumulonimbus incus over a plain, at 5:45 pm"
+}
+
+test "dry air leaves the sky empty, and the caption says why" {
+  tab = open_still()
+  tab.click("Fair puffs")
+  tab.type("Humidity", "10")
+  wait_for_paint(tab)
+  expect tab.texts(css("h2")) == ["A clear sky"] and tab.has_text(css(".caption"), "Add moisture")
+  expect tab.texts(css("dd"))[..3] == ["4.2 km", "None", "None"]
+  expect outline(tab).all(opacity => opacity == 0)
 }

@@ -2,7 +2,7 @@
 import browser
 import ./canvases
 import ./cloud_layer { CloudLayer }
-import ./daylight { Sun }
+import ./daylight { Sun, clock_text }
 import ./paint/brush { Brush }
 import ./paint/foreground { paint_foreground }
 import ./paint/plain { paint_plain }
@@ -10,6 +10,7 @@ import ./paint/sky { paint_sky }
 import ./state
 
 live sun = Sun.at(state.scene.time)
+live description = "{state.survey.kind.title} over a plain, at {clock_text(state.scene.time)}"
 
 pub view Picture() {
   <div
@@ -17,7 +18,7 @@ pub view Picture() {
     aria-busy={not cloud_layer.is_finished}
     on.mount={canvases.follow_size_of(element)}
   >
-    <canvas id="backdrop" role="img" aria-label="A painted sky"></canvas>
+    <canvas id="backdrop" role="img" aria-label={@description}></canvas>
     <CloudLayer/>
     <canvas id="foreground"></canvas>
   </div>

@@ -18,7 +18,7 @@ pub fn Preset.air(self) -> Air {
       humidity: 52,
     }
     :towers => Air {
-      temperatures: [28, 12, 0, -9, -20, -33, -50, -55, -55],
+      temperatures: [28, 12, 1, -6, -16, -30, -46, -55, -55],
       winds: [0, 5, 10, 15, 15, 20, 20, 15, 10],
       humidity: 58,
     }

@@ -4,6 +4,7 @@ import ./air { Air, Humidity, Level }
 import ./daylight { TimeOfDay }
 import ./plot { Curve, Point, Stroke }
 import ./presets { Preset }
+import ./report { Report }
 import ./scene { Scene, Weather }
 
 const first_weather = Weather { air: Preset.thunderhead.air(), seed: 1 }
@@ -19,6 +20,7 @@ var drag: Drag? = none
 // The weather after the last finished change. The scene's differs from it during a drag.
 var settled = first_weather
 
+pub live survey = Report.of(@scene.cloud)
 pub live can_undo = @history.can_undo()
 pub live can_redo = @history.can_redo()
 

@@ -1,0 +1,52 @@
+// Measures a cloud, and names it as a cloud watcher would.
+import ./cloud { Billow, Cloud }
+
+// A cloud whose top is colder than this turns to ice there, and becomes a storm.
+const freezing_top = -3000
+
+pub table Kind | title: Str                    | story: Str {
+  clear        | "A clear sky"                 | "The bubbles stall too soon to make a cloud. Add moisture, or cool the air above the ground."
+  puffs        | "Cumulus humilis"             | "The bubbles meet warmer air soon after they condense. Cool the air above them to let them grow."
+  heaps        | "Cumulus mediocris"           | "The bubbles climb a little way as cloud, and then run out of warmth."
+  towers       | "Cumulus congestus"           | "The bubbles climb for kilometers, but stop before they're cold enough to freeze."
+  shelf        | "Stratocumulus cumulogenitus" | "The bubbles run into a lid of warm air, and flatten out beneath it."
+  bald_storm   | "Cumulonimbus calvus"         | "The top is turning to ice, but has no anvil. Warm the air near the top to give it one."
+  anvil_storm  | "Cumulonimbus incus"          | "The bubbles freeze, turn cooler than the air around them, and spread into an anvil."
+}
+
+// Lengths are in meters, and the updraft is in kilometers an hour. A clear sky has no `top`, and
+// `spread`, the width of the flat top, is none if no bubble has spread.
+pub data Report { kind: Kind, base: Int, top: Int?, spread: Int?, updraft: Int }
+
+pub fn Report.of(cloud: Cloud) -> Report {
+  billows = cloud.billows()
+  readings = cloud.plumes.flat_map(plume => plume.flight.trail)
+  top = billows.map(billow => billow.height + billow.rise).max()
+  spread = width_of(billows.filter(billow => billow.shape == :sheet))
+  is_icy = readings.any(reading => reading.temperature < freezing_top)
+  kind =
+    top.map(it => kind_of(it - cloud.base, is_icy, (spread else 0) > (it - cloud.base) * 9 / 10))
+  fastest = readings.map(reading => reading.speed).max() else 0
+  Report { kind: kind else :clear, base: cloud.base, top, spread, updraft: fastest * 36 / 10 }
+}
+
+table kind_of(depth: Int, is_icy: Bool, is_flat: Bool) -> Kind {
+  0..=1499    | _     | _     => :puffs
+  1500..=3999 | _     | true  => :shelf
+  1500..=2999 | _     | _     => :heaps
+  3000..=3999 | _     | _     => :towers
+  _           | true  | true  => :anvil_storm
+  _           | true  | false => :bald_storm
+  _           | false | true  => :shelf
+  _           | false | false => :towers
+}
+
+pub fn Report.is_storm(self) -> Bool { @kind is :bald_storm | :anvil_storm }
+
+fn width_of(billows: [Billow]) -> Int? {
+  left = try billows.map(billow => billow.x - billow.radius).min()
+  right = try billows.map(billow => billow.x + billow.radius).max()
+  right - left
+}
+
+pub fn kilometers(meters: Int) -> Text { "{(F64(meters) / 1000.0).to_fixed(1)} km" }

@@ -1,0 +1,49 @@
+import ./air { Air }
+import ./bubble { Bubble, Flight, Reading }
+import ./cloud { Plume, Shape, grow }
+import ./presets { Preset }
+
+fn kind_in(sample: Air, seed: Int = 1) -> Kind { Report.of(grow(sample, seed)).kind }
+
+fn billow_at(shape: Shape, x: Int, height: Int) -> Billow {
+  Billow { shape, x, height, z: 0, radius: 500, rise: 200, time: 0 }
+}
+
+test "a cloud is measured to the edges of its billows" {
+  trail: List<Reading> = [
+    Reading { time: 0, x: 0, height: 4000, temperature: 0, speed: 25 },
+    Reading { time: 9, x: 0, height: 9000, temperature: -3500, speed: 0 },
+  ]
+  flight = Flight { bubble: Bubble { radius: 1, warmth: 1, mixing: 1 }, trail, ending: :escaped }
+  billows: List<Billow> = [
+    billow_at(:heap, -9000, 8800), billow_at(:sheet, -2000, 8000), billow_at(:sheet, 6000, 8000),
+  ]
+  expect Report.of(Cloud { base: 1000, stature: 9500, plumes: [Plume { flight, billows }] })
+    == Report { kind: :anvil_storm, base: 1000, top: 9000, spread: 9000, updraft: 90 }
+}
+
+test "each preset grows what its label says, whichever bubbles rise" {
+  seed = each(1..=12)
+  expect Preset.all.map(preset => kind_in(preset.air(), seed: seed))
+    == [:puffs, :towers, :shelf, :anvil_storm, :anvil_storm, :anvil_storm]
+}
+
+test "the advice for a clear sky and for puffs works" {
+  var sample = Air { ..Preset.puffs.air(), humidity: 20 }
+  expect kind_in(sample) == :clear
+  sample.humidity = 52
+  expect kind_in(sample) == :puffs
+  sample.set_temperature(2, -5)
+  expect kind_in(sample) == :towers
+}
+
+test "a storm with nothing to stop it has no anvil, until the air near its top is warmed" {
+  var sample = Air {
+    ..Preset.thunderhead.air(),
+    temperatures: [34, 16, 1, -14, -30, -50, -70, -85, -95],
+  }
+
+  expect kind_in(sample) == :bald_storm
+  sample.set_temperature(7, -50)
+  expect kind_in(sample) == :anvil_storm
+}
