@@ -18,7 +18,7 @@ main {
   background: var(--wall);
 }
 
-h1, h2 { font-weight: 500; letter-spacing: 0 }
+h1, h2 { font-family: var(--font-heading); font-weight: 500; letter-spacing: 0 }
 h1 { font-size: 1.35rem }
 
 /* The painting, and the hour beneath it. */
@@ -79,3 +79,4 @@ h1 { font-size: 1.35rem }
 .caption dd { margin: 0; font: 1.1rem var(--font-heading); white-space: nowrap }
 
 .tools { display: flex; gap: 0.15rem; margin-top: auto }
+.tools .primary { margin-inline-end: auto }

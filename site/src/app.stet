@@ -1,4 +1,3 @@
-import icons { Icon }
 import site
 import widgets/shortcuts { Command }
 import widgets/tooltips { Tooltips }
@@ -8,6 +7,7 @@ import ./picture { Picture }
 import ./presets { Preset }
 import ./report { kilometers }
 import ./state
+import ./tools { Tools }
 
 const config = site.Config { base: "./", wasm: ["site/src/vapor/studio"] }
 
@@ -116,27 +116,4 @@ view Caption() {
       <div><dt>"Updraft"</dt><dd>"{survey.updraft} km/h"</dd></div>
     </dl>
   </section>
-}
-
-view Tools() {
-  <div class="tools">
-    <button
-      class="ghost icon"
-      aria-label="Undo"
-      data-tip="Undo"
-      disabled={not state.can_undo}
-      on.click={state.step_back()}
-    >
-      <Icon name={icons.undo_2}/>
-    </button>
-    <button
-      class="ghost icon"
-      aria-label="Redo"
-      data-tip="Redo"
-      disabled={not state.can_redo}
-      on.click={state.step_forward()}
-    >
-      <Icon name={icons.redo_2}/>
-    </button>
-  </div>
 }

@@ -1,11 +1,15 @@
-// The size of the painting, which all of its canvases share.
+// The size and the framing of the painting, which all of its canvases share.
 import browser
+import ./paint/camera { Camera }
+import ./state
 
 // A larger painting is stretched from this many pixels, so that it doesn't take too long.
 const most_pixels = 1_800_000.0
 
 // In the canvases' own pixels. It's none until the page has been laid out.
 pub var size: (Int, Int)? = none
+
+pub live framing = @size.map(((width, height)) => Camera.framing(state.scene.cloud, width, height))
 
 pub fn follow_size_of(frame: HTMLElement) { ResizeObserver(_ => measure(frame)).observe(frame) }
 

@@ -20,7 +20,7 @@ polygon.cooler { fill: var(--cooler) }
 .handle { color: var(--air); fill: currentColor; cursor: ew-resize; outline: none }
 .handle.wind { color: var(--wind) }
 .handle line { stroke: currentColor; stroke-width: 2.5 }
-.handle text { fill: currentColor }
+.handle text { fill: currentColor; stroke: var(--well); stroke-width: 3; paint-order: stroke }
 .halo { fill-opacity: 0 }
 .handle:hover .halo { fill-opacity: 0.25 }
 .handle:focus-visible .halo { stroke: white; stroke-width: 2 }

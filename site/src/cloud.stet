@@ -9,6 +9,9 @@ const most_mixing_to_spread = 11
 
 const sheets_on_a_side = 14
 
+// How long a billow takes to swell to its full size, in seconds.
+pub const swelling_time = 70
+
 // A climbing bubble leaves heaps behind it, and a spreading one leaves sheets.
 pub type Shape = heap | sheet
 
@@ -31,6 +34,13 @@ pub data Plume { flight: Flight, billows: List<Billow> }
 pub data Cloud { base: Int, stature: Int, plumes: List<Plume> }
 
 pub fn Cloud.billows(self) -> List<Billow> { @plumes.flat_map(plume => plume.billows) }
+
+// How many seconds old the cloud is, at a share of the time that it takes to grow.
+pub fn Cloud.age_at(self, progress: F64) -> Int {
+  last_billow = @billows().map(billow => billow.time + swelling_time).max() else 0
+  last_bubble = @plumes.map(plume => plume.flight.peak().time + 1).max() else 0
+  whole(F64(max(last_billow, last_bubble)) * progress)
+}
 
 // The first rule: no cloud forms below the condensation height.
 pub spec fn is_all_above_condensation(plume: Plume, air: Air) -> Bool {
@@ -133,7 +143,7 @@ fn sheets(flight: Flight, height: Height, air: Air, edit dice: Rng) -> List<Bill
       z: flight.bubble.z + whole(angle.sin() * reach * along * 0.2),
       radius: whole(size * within(edit dice, 1.6, 2.4)),
       rise: whole(rise),
-      time: peak.time + (step.abs() + 1) * 20,
+      time: peak.time + (step.abs() + 1) * 14,
     })
   }
 

@@ -4,6 +4,7 @@ import browser
 import worker { Kept }
 import ./canvases
 import ./daylight { Sun, TimeOfDay }
+import ./growth
 import ./paint/camera { Camera }
 import ./scene { Weather }
 import ./state
@@ -17,15 +18,19 @@ const pixels_in_a_strip = 40_000
 const frames_in_a_dissolve = 6
 
 // All that a picture of the cloud depends on.
-data Order { weather: Weather, time: TimeOfDay, size: (Int, Int) }
+data Order { weather: Weather, stage: F64, time: TimeOfDay, camera: Camera }
 
-live wanted =
-  canvases.size.map(size => Order { weather: state.scene.weather, time: state.scene.time, size })
+live wanted = canvases.framing.map(camera => Order {
+  weather: state.scene.weather,
+  stage: growth.stage,
+  time: state.scene.time,
+  camera,
+})
 
 var finished: Order? = none
 var has_no_worker = false
 
-pub live is_finished = @finished is not none and @finished == @wanted
+pub live is_finished = @finished is not none and @finished == @wanted and growth.stage == 1.0
 
 pub view CloudLayer() {
   <canvas id="cloud"></canvas>
@@ -45,35 +50,34 @@ task keep_painting {
     await until @wanted != @finished
     order = @wanted else continue
     @finished = none
-    await fill(order, edit studio, is_posed: previous?.weather == order.weather)
+    if previous?.weather != order.weather or previous?.stage != order.stage {
+      await pose(edit studio)
+    }
+
+    await draft(order, edit studio)
+    if order.stage == 1.0 { await finish(order, edit studio) } else { @finished = order }
     previous = order
   }
 }
 
-fn fill(order: Order, edit studio: Kept<Studio>, is_posed: Bool) {
+fn pose(edit studio: Kept<Studio>) {
   cloud = state.scene.cloud
-  camera = Camera.framing(cloud, order.size.0, order.size.1)
-  if not is_posed {
-    subject = Subject {
-      billows: cloud.billows(),
-      base: cloud.base,
-      stature: cloud.stature,
-      age: 9999,
-    }
-
-    await studio.run((edit it) => it.pose(subject))
-  }
-
-  sun = Sun.at(order.time)
-  await studio.run((edit it) => it.light(sun))
-  rough = camera.shrunk_to(pixels_in_a_draft)
-  draft = blank_sheet(rough)
-  await paint_rows(draft, edit studio, rough, 0, rough.height)
-  dissolve_to(draft.canvas)
-  await finish(order, edit studio, camera)
+  age = cloud.age_at(growth.stage)
+  subject = Subject { billows: cloud.billows(), base: cloud.base, stature: cloud.stature, age }
+  await studio.run((edit it) => it.pose(subject))
 }
 
-fn finish(order: Order, edit studio: Kept<Studio>, camera: Camera) {
+fn draft(order: Order, edit studio: Kept<Studio>) {
+  sun = Sun.at(order.time)
+  await studio.run((edit it) => it.light(sun))
+  camera = order.camera.shrunk_to(pixels_in_a_draft)
+  sheet = blank_sheet(camera)
+  await paint_rows(sheet, edit studio, camera, 0, camera.height)
+  dissolve_to(sheet.canvas)
+}
+
+fn finish(order: Order, edit studio: Kept<Studio>) {
+  camera = order.camera
   sheet = blank_sheet(camera)
   rows = 2 * pixels_in_a_strip.ceil_div(2 * camera.width)
   for first_row in 0..camera.height by rows {

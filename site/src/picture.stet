@@ -7,6 +7,8 @@ import ./paint/brush { Brush }
 import ./paint/foreground { paint_foreground }
 import ./paint/plain { paint_plain }
 import ./paint/sky { paint_sky }
+import ./growth
+import ./paint/workings { draw_bubbles, draw_heights, draw_trails }
 import ./state
 
 live sun = Sun.at(state.scene.time)
@@ -21,6 +23,7 @@ pub view Picture() {
     <canvas id="backdrop" role="img" aria-label={@description}></canvas>
     <CloudLayer/>
     <canvas id="foreground"></canvas>
+    <canvas id="workings"></canvas>
   </div>
 }
 
@@ -32,4 +35,18 @@ task repaint_landscape {
   paint_sky(backdrop, @sun)
   paint_plain(Brush(backdrop, @sun))
   paint_foreground(Brush(canvases.wiped(document.element("canvas#foreground")) else return, @sun))
+}
+
+task redraw_workings {
+  restart on canvases.framing, state.scene.weather, state.shows_trails, growth.progress
+
+  camera = canvases.framing else return
+  pen = canvases.wiped(document.element("canvas#workings")) else return
+  cloud = state.scene.cloud
+  age = cloud.age_at(growth.progress)
+  draw_bubbles(pen, camera, cloud, age)
+  if state.shows_trails {
+    draw_trails(pen, camera, cloud, state.scene.weather.air, age)
+    draw_heights(pen, camera, cloud)
+  }
 }

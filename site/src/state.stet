@@ -2,10 +2,12 @@
 import extra/undo { History }
 import ./air { Air, Humidity, Level }
 import ./daylight { TimeOfDay }
+import ./growth
 import ./plot { Curve, Point, Stroke }
 import ./presets { Preset }
 import ./report { Report }
 import ./scene { Scene, Weather }
+import ./thermals { seed_count }
 
 const first_weather = Weather { air: Preset.thunderhead.air(), seed: 1 }
 const first_time = 17 * 60 + 45
@@ -13,6 +15,7 @@ const first_time = 17 * 60 + 45
 data Drag { pointer: Int, stroke: Stroke }
 
 pub var scene = Scene(first_weather, first_time)
+pub var shows_trails = false
 
 var history = History<Weather>.new()
 var drag: Drag? = none
@@ -26,7 +29,17 @@ pub live can_redo = @history.can_redo()
 
 pub fn set_time(time: TimeOfDay) { @scene.set_time(time) }
 
-pub fn choose(preset: Preset) { order(Weather { ..@scene.weather, air: preset.air() }) }
+pub fn toggle_trails() { @shows_trails = not @shows_trails }
+
+pub fn choose(preset: Preset) {
+  order(Weather { ..@scene.weather, air: preset.air() })
+  growth.start_over()
+}
+
+pub fn release_new_bubbles() {
+  order(Weather { ..@scene.weather, seed: (@scene.weather.seed + 1) % seed_count })
+  growth.start_over()
+}
 
 pub fn nudge(curve: Curve, level: Level, by: Int) {
   var changed = @scene.weather.air
@@ -92,4 +105,5 @@ fn try_out(changed: Air) { show(Weather { ..@scene.weather, air: changed }) }
 fn show(weather: Weather) {
   if weather == @scene.weather { return }
   @scene.set_weather(weather)
+  growth.skip_to_end()
 }

@@ -3,15 +3,17 @@ import random { Rng }
 import ./air { Air }
 import ./bubble { Bubble, Flight, fly }
 
-const tower_bubbles = 44
+pub const tower_bubbles = 44
 const huddles = 38
 const bubbles_in_a_huddle = 7
 
 // A bubble in the middle of the tower is shielded by the others, so it hardly mixes.
 pub const least_mixing = 7
 
+pub const seed_count = 10_000
+
 // Chooses among the ways in which the same air can bubble.
-pub type Seed = Int where 0 <= it < 10_000
+pub type Seed = Int where 0 <= it < seed_count
 
 pub fn strongest_flight(air: Air) -> Flight {
   fly(Bubble { radius: 0, warmth: 240, mixing: least_mixing }, air)
@@ -21,6 +23,7 @@ pub fn strongest_flight(air: Air) -> Flight {
 // whole sky.
 pub fn stature(air: Air) -> Int { strongest_flight(air).peak().height }
 
+// The main tower's bubbles come first.
 pub fn release(air: Air, seed: Seed) -> List<Bubble> {
   top = F64(stature(air))
   depth = max(top - F64(air.condensation_height()), 0.0)

@@ -1,15 +1,12 @@
 // Melts the billows into one body of vapor, which rays can be sent through.
 import shading { Vec3, mix, saturate, smoothstep, vec3 }
-import ../cloud { Billow }
+import ../cloud { Billow, swelling_time }
 import ./grid { Grid }
 
 const most_cells: F32 = 2_400_000
 
 // What changes slowly is kept in coarser grids, whose blocks are this many cells across.
 pub const block: F32 = 2
-
-// How long a billow takes to swell to its full size, in seconds.
-pub const swelling_time = 70
 
 // Places and lengths in a volume are in cells, from its lower left front corner.
 pub type Volume {

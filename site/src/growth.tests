@@ -1,0 +1,42 @@
+import test_tabs { BrowserTab, css, open_blank_tab, wait }
+import ./helpers { cloud_at, open_page, open_still, outline, wait_for_paint }
+
+with test_tabs
+
+fn open_playing() -> BrowserTab {
+  tab = open_blank_tab()
+  tab.set_frame_rate(4)
+  tab.visit("/")
+  tab
+}
+
+test "the cloud grows from its base to its anvil, and can be watched again" {
+  set_time_limit(2m)
+  tab = open_playing()
+  wait(2500ms)
+  expect cloud_at(tab, 0.45, 0.65) > 100 and cloud_at(tab, 0.7, 0.17) == 0
+  wait_for_paint(tab)
+  expect cloud_at(tab, 0.7, 0.17) > 200
+  tab.click("Watch it grow")
+  wait(3s)
+  expect cloud_at(tab, 0.7, 0.17) < 50
+}
+
+test "changing the air while the cloud grows shows the whole new cloud at once" {
+  tab = open_playing()
+  tab.press_in("Wind at 0 km", "right")
+  wait(2500ms)
+  expect cloud_at(tab, 0.7, 0.17) > 200
+}
+
+test "new bubbles grow another cloud in the same air, and Undo brings back the first" {
+  tab = open_still()
+  first = outline(tab)
+  tab.click("New bubbles")
+  wait_for_paint(tab)
+  expect outline(tab) != first
+  expect tab.texts(css(".presets [aria-pressed=true]")) == ["Thunderhead"]
+  tab.click("Undo")
+  wait_for_paint(tab)
+  expect outline(tab) == first
+}

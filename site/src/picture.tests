@@ -1,0 +1,44 @@
+import test_tabs { BrowserTab, TestColor, css, wait }
+import ./cloud { grow }
+import ./helpers { open_page, open_still, wait_for_paint }
+import ./paint/camera { Camera }
+import ./presets { Preset }
+
+with test_tabs
+
+// The color of a canvas where a place in a preset's sky is drawn.
+fn color_of(tab: BrowserTab, canvas: Str, preset: Preset, place: (Int, Int, Int)) -> TestColor {
+  frame = tab.bounding_box(css(".picture"))
+  (width, height) = (frame.width.round().to_int_clamped(), frame.height.round().to_int_clamped())
+  (x, y) = Camera.framing(grow(preset.air(), 1), width, height).project(place.0, place.1, place.2)
+  tab.color_at(css(canvas), x, y)
+}
+
+test "the workings mark the condensation height, and where a bubble was warmer and cooler" {
+  tab = open_page()
+  tab.click("Show the trails")
+  wait(100ms)
+  expect color_of(tab, "#workings", :thunderhead, (9000, 1252, 0)).a > 100
+  expect color_of(tab, "#workings", :thunderhead, (9000, 1400, 0)).a == 0
+  flight = grow(Preset.thunderhead.air(), 1).plumes[0].flight
+  (climbing, stalling) = (flight.trail[85], flight.trail[flight.trail.size - 3])
+  warm = color_of(tab, "#workings", :thunderhead, (climbing.x, climbing.height, flight.bubble.z))
+  cool = color_of(tab, "#workings", :thunderhead, (stalling.x, stalling.height, flight.bubble.z))
+  expect warm.r > warm.b + 100 and cool.b > cool.r + 100
+  tab.click("Show the trails")
+  wait(100ms)
+  expect color_of(tab, "#workings", :thunderhead, (9000, 1252, 0)).a == 0
+}
+
+test "the painted cloud stops at its base" {
+  tab = open_page()
+  tab.click("Desert storm")
+  wait_for_paint(tab)
+
+  // The base is at 3,240 m. It looks lowest at the far edge of the farthest billow.
+  farthest = grow(Preset.desert.air(), 1).billows().map(it => it.z + it.radius).max() else 0
+  expect color_of(tab, "#cloud", :desert, (0, 3500, 0)).a == 255
+  for x in -15_000..=15_000 by 1500 {
+    expect color_of(tab, "#cloud", :desert, (x, 3200, farthest)).a == 0
+  }
+}
