@@ -26,6 +26,13 @@ h1 { font-size: 1.35rem }
 .easel { display: grid; grid-template-rows: minmax(0, 1fr); min-height: 0 }
 .picture { position: relative; overflow: hidden }
 .picture canvas { position: absolute; inset: 0; width: 100%; height: 100% }
+#lightning { opacity: 0 }
+#lightning.striking { animation: flash 700ms ease-out }
+
+@keyframes flash {
+  0%, 30% { opacity: 1 }
+  18% { opacity: 0.45 }
+}
 
 .hour { display: flex; align-items: center; gap: 1rem; padding: 0.6rem 1.25rem }
 .hour p { display: grid; flex: 0 0 6rem; line-height: 1.25 }

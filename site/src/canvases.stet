@@ -20,17 +20,17 @@ fn measure(frame: HTMLElement) {
 }
 
 // Gives a canvas the painting's size, and keeps what's on it unless that's a change.
-pub fn pen_for(canvas: HTMLCanvasElement?) -> CanvasRenderingContext2D? {
-  (found, (width, height)) = (try canvas, try @size)
-  if (found.width, found.height) != (width, height) {
-    found.width = width
-    found.height = height
+pub fn pen_for(canvas: HTMLCanvasElement) -> CanvasRenderingContext2D? {
+  (width, height) = try @size
+  if (canvas.width, canvas.height) != (width, height) {
+    canvas.width = width
+    canvas.height = height
   }
 
-  found.get_context("2d")
+  canvas.get_context("2d")
 }
 
-pub fn wiped(canvas: HTMLCanvasElement?) -> CanvasRenderingContext2D? {
+pub fn wiped(canvas: HTMLCanvasElement) -> CanvasRenderingContext2D? {
   pen = try pen_for(canvas)
   pen.reset()
   pen

@@ -6,7 +6,9 @@ import ./daylight { Sun, clock_text }
 import ./paint/brush { Brush }
 import ./paint/foreground { paint_foreground }
 import ./paint/plain { paint_plain }
+import ./paint/palette { Palette }
 import ./paint/sky { paint_sky }
+import ./paint/storm { paint_lightning, paint_rain }
 import ./growth
 import ./paint/workings { draw_bubbles, draw_heights, draw_trails }
 import ./state
@@ -22,6 +24,8 @@ pub view Picture() {
   >
     <canvas id="backdrop" role="img" aria-label={@description}></canvas>
     <CloudLayer/>
+    <canvas id="rain"></canvas>
+    <canvas id="lightning" class.striking={strike.running}></canvas>
     <canvas id="foreground"></canvas>
     <canvas id="workings"></canvas>
   </div>
@@ -35,6 +39,42 @@ task repaint_landscape {
   paint_sky(backdrop, @sun)
   paint_plain(Brush(backdrop, @sun))
   paint_foreground(Brush(canvases.wiped(document.element("canvas#foreground")) else return, @sun))
+}
+
+task repaint_rain {
+  restart on canvases.framing, state.scene.weather, @sun, growth.stage
+
+  camera = canvases.framing else return
+  pen = canvases.wiped(document.element("canvas#rain")) else return
+  if not state.survey.is_storm() { return }
+
+  // It sets in once the tower has reached its height.
+  pen.global_alpha = ((growth.stage - 0.55) * 3.0).clamp(0.0, 1.0)
+  paint_rain(pen, camera, state.scene.cloud, state.scene.weather.air, Palette.at(@sun.elevation))
+}
+
+task strike_now_and_then {
+  run while cloud_layer.is_finished and state.survey.is_storm() and @sun.elevation < 3.0
+
+  loop {
+    await sleep(3s + 1s * Random.below(5))
+    if not growth.wants_stillness() { strike() }
+  }
+}
+
+action strike() {
+  skip if running
+
+  camera = canvases.framing else return
+  pen = canvases.wiped(document.element("canvas#lightning")) else return
+  paint_lightning(
+    pen,
+    camera,
+    state.scene.cloud,
+    document.element("canvas#cloud"),
+    Random.below(1000),
+  )
+  await sleep(700ms)
 }
 
 task redraw_workings {

@@ -1,4 +1,4 @@
-import test_tabs { BrowserTab, TestColor, css, wait }
+import test_tabs { BrowserTab, TestColor, becomes_true, css, wait }
 import ./cloud { grow }
 import ./helpers { open_page, open_still, wait_for_paint }
 import ./paint/camera { Camera }
@@ -41,4 +41,22 @@ test "the painted cloud stops at its base" {
   for x in -15_000..=15_000 by 1500 {
     expect color_of(tab, "#cloud", :desert, (x, 3200, farthest)).a == 0
   }
+}
+
+test "it rains under a storm, and not under puffs" {
+  tab = open_still()
+  expect color_of(tab, "#rain", :thunderhead, (0, 600, 0)).a > 100
+  expect color_of(tab, "#rain", :thunderhead, (8000, 600, 0)).a == 0
+  tab.click("Fair puffs")
+  wait(100ms)
+  expect color_of(tab, "#rain", :thunderhead, (0, 600, 0)).a == 0
+}
+
+test "a storm flashes after dark, unless the person has asked for less motion" {
+  tab = open_page()
+  tab.type("Hour", "0")
+  wait_for_paint(tab)
+  expect not becomes_true(10s, () => tab.count(css(".striking")) == 1)
+  tab.set_reduced_motion(false)
+  expect becomes_true(10s, () => tab.count(css(".striking")) == 1)
 }

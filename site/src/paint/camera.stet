@@ -58,3 +58,11 @@ pub fn Camera.ray(self, x: F64, y: F64) -> Vec3 {
   ray = vec3(F32(x - F64(@width) / 2.0), F32(@horizon() - y), F32(@scale * @distance))
   ray / ray.length()
 }
+
+// The place on the plain that a point below the horizon shows. The plain is tipped toward the
+// viewer, as painters do, since from the ground it would be just a line.
+pub fn Camera.ground_at(self, x: F64, y: F64) -> Vec3 {
+  nearness = (y - @horizon()) / (F64(@height) - @horizon())
+  away = 1.25 / (1.0 + 2.2 * nearness)
+  vec3(F32(@x + (x - F64(@width) / 2.0) / @scale * away), 0.0, F32(@distance * (away - 1.0)))
+}

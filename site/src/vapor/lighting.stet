@@ -16,7 +16,7 @@ const near_strides: [F32; 3] = [0.1, 0.2, 0.4]
 const toward_open_sky = [vec3(0, 0.8, -0.6), vec3(-0.85, 0.35, -0.4), vec3(0.85, 0.35, -0.4)]
 
 pub type Lighting {
-  toward_light: Vec3,
+  pub readonly toward_light: Vec3,
 
   // For each block, how much cloud lies between it and the light, and how much of the sky it sees.
   cover: Grid,

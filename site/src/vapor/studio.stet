@@ -7,6 +7,7 @@ import ./creases { Creases }
 import ./lighting { Lighting }
 import ./raster { fill_in }
 import ./rays { look }
+import ./shadows { shadow_at }
 import ./vapor { Vapor }
 import ./volume { Volume }
 
@@ -31,8 +32,13 @@ export fn Studio.light(edit self, sun: Sun) { @lighting = Lighting(@vapor, sun) 
 export fn Studio.paint(self, camera: Camera, first_row: Int, rows: Int) -> List<u8> {
   lighting = @lighting else panic("a cloud is lit before it's painted")
   eye = @vapor.volume.place_of(camera.eye())
-  pixels = fill_in(camera.width, rows, (x, y) => {
-    look(@vapor, lighting, eye, camera.ray(F64(x) + 0.5, F64(first_row + y) + 0.5))
+  pixels = fill_in(camera.width, rows, (column, row) => {
+    (x, y) = (F64(column) + 0.5, F64(first_row + row) + 0.5)
+    if y < camera.horizon() {
+      look(@vapor, lighting, eye, camera.ray(x, y))
+    } else {
+      shadow_at(@vapor, camera.ground_at(x, y), lighting.toward_light)
+    }
   })
 
   var bytes = List<u8>()

@@ -60,3 +60,12 @@ test "with no billows, the picture is clear" {
   studio = lit_studio(Subject { billows: [], base: 1000, stature: 900, age: 0 }, noon)
   expect studio.paint(camera, 0, 20) == List.filled(20 * 20 * 4, u8(0))
 }
+
+test "a billow's shadow falls on the side away from the sun" {
+  studio =
+    lit_studio(Subject { billows: [heap_at(0)], base: 1000, stature: 3000, age: 999 }, evening)
+  toward = Sun.at(evening).direction
+  expect shadow_at(studio.vapor, shading.vec3(0, 2000, 0) - toward * (2000.0 / toward.y), toward).a
+    > 0.3
+  expect shadow_at(studio.vapor, shading.vec3(0, 0, 0), toward).a == 0.0
+}
