@@ -87,3 +87,4 @@ h1 { font-size: 1.35rem }
 
 .tools { display: flex; gap: 0.15rem; margin-top: auto }
 .tools .primary { margin-inline-end: auto }
+.toasts { --toasts-inset: 1rem auto auto 1rem }

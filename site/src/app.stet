@@ -1,5 +1,6 @@
 import site
 import widgets/shortcuts { Command }
+import widgets/toasts { ToastList }
 import widgets/tooltips { Tooltips }
 import ./chart { Chart }
 import ./daylight { clock_text, name_of_light }
@@ -50,6 +51,7 @@ view Page() {
       <Tools/>
     </aside>
     <Tooltips/>
+    <ToastList/>
   </main>
 }
 

@@ -27,6 +27,12 @@ pub live survey = Report.of(@scene.cloud)
 pub live can_undo = @history.can_undo()
 pub live can_redo = @history.can_redo()
 
+// Starts from a sky that came in a link. That isn't a step to undo.
+pub fn open(weather: Weather, time: TimeOfDay) {
+  @scene = Scene(weather, time)
+  @settled = weather
+}
+
 pub fn set_time(time: TimeOfDay) { @scene.set_time(time) }
 
 pub fn toggle_trails() { @shows_trails = not @shows_trails }

@@ -1,6 +1,7 @@
 // The row of buttons at the foot of the controls.
 import icons { Icon }
 import ./growth
+import ./sharing
 import ./state
 
 pub view Tools() {
@@ -19,6 +20,10 @@ pub view Tools() {
     </Tool>
     <Tool label="Redo" disabled={not state.can_redo} on.click={state.step_forward()}>
       <Icon name={icons.redo_2}/>
+    </Tool>
+    <Tool label="Copy a link" on.click={sharing.copy_link()}><Icon name={icons.link}/></Tool>
+    <Tool label="Save the picture" on.click={sharing.save_picture()}>
+      <Icon name={icons.download}/>
     </Tool>
   </div>
 }

@@ -12,14 +12,23 @@ const rain_strokes = 170
 // Rain that has further than this to fall dries up on the way.
 const longest_fall = 2500
 
-pub fn paint_rain(pen: CanvasRenderingContext2D, camera: Camera, cloud: Cloud, air: Air, colors: Palette) {
+pub fn paint_rain(
+  pen: CanvasRenderingContext2D,
+  camera: Camera,
+  cloud: Cloud,
+  air: Air,
+  colors: Palette,
+) {
   top = camera.project(0, cloud.base + 300, 0).1
   bottom = camera.horizon() + F64(camera.height) * 0.006
   gray = colors.hollow.mix(colors.shade, 0.3)
   wash = pen.create_linear_gradient(0, top, 0, bottom)
   wash.add_color_stop(0, css_color(gray, alpha: 0.0))
   wash.add_color_stop(0.25, css_color(gray, alpha: 0.11))
-  wash.add_color_stop(0.85, css_color(gray, alpha: if cloud.base > longest_fall { 0.0 } else { 0.07 }))
+  wash.add_color_stop(
+    0.85,
+    css_color(gray, alpha: if cloud.base > longest_fall { 0.0 } else { 0.07 }),
+  )
   wash.add_color_stop(1, css_color(gray, alpha: 0.0))
   pen.stroke_style = wash
 

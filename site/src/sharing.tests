@@ -1,0 +1,45 @@
+import test_tabs { becomes_true, css, wait }
+import ./helpers { open_page }
+
+with test_tabs
+
+test "a reload keeps the sky" {
+  tab = open_page()
+  tab.click("Towers")
+  tab.type("Hour", "400")
+  wait(500ms)
+  tab.reload()
+  expect tab.texts(css("h2")) == ["Cumulus congestus"] and tab.value("Hour") == "400"
+  expect tab.is_disabled("Undo")
+}
+
+test "a link that's copied straight after a change has that change" {
+  tab = open_page()
+  tab.click("Desert storm")
+  tab.click("New bubbles")
+  tab.click("Copy a link")
+  figures = tab.texts(css("dd"))
+  expect tab.is_visible("Copied a link to this sky.")
+  copied = tab.copied() else ""
+  tab.visit("/?{copied.cut('?').1 else ""}")
+  expect tab.texts(css("dd")) == figures and figures[0] == "3.2 km"
+}
+
+test "a damaged link opens the usual storm, and says so" {
+  tab = open_page(address: "/?sky=12_oops")
+  expect tab.is_visible("That link is damaged, so here's the usual storm.")
+  expect tab.texts(css("h2")) == ["Cumulonimbus incus"]
+}
+
+test "saving waits for the finished picture, and gives one file of its size" {
+  tab = open_page()
+  tab.click("Towers")
+  tab.double_click("Save the picture")
+  expect becomes_true(10s, () => tab.downloads().size > 0)
+  expect tab.attribute(css(".picture"), "aria-busy") == "false"
+  wait(1s)
+  [saved] = tab.downloads() else panic("there should be one file")
+  expect saved.name == "Cumulus congestus.png"
+  expect saved.body[1..4] == "PNG".bytes and saved.body.be32(16) == 896
+  expect saved.body.size > 100_000
+}
