@@ -35,7 +35,7 @@ h1 { font-size: 1.35rem }
 }
 
 .hour { display: flex; align-items: center; gap: 1rem; padding: 0.6rem 1.25rem }
-.hour p { display: grid; flex: 0 0 6rem; line-height: 1.25 }
+.hour p { display: grid; flex: 0 0 6rem; margin: 0; line-height: 1.25 }
 .hour strong { font: 500 1.15rem var(--font-heading) }
 .hour span { color: var(--muted-foreground); font-size: 0.8rem }
 
@@ -70,7 +70,7 @@ h1 { font-size: 1.35rem }
 
 /* The controls. */
 
-.desk { display: flex; flex-direction: column; gap: 0.8rem; padding: 1rem 1.25rem; overflow-y: auto }
+.desk { display: flex; flex-direction: column; gap: 0.8rem; padding: 1rem 1.25rem 0; overflow-y: auto }
 .presets { display: grid; grid-template-columns: repeat(3, 1fr); gap: 0.35rem }
 .desk button[aria-pressed="true"] { border-color: var(--primary); color: var(--primary-text) }
 .desk hgroup p { margin-top: 0.25rem; font-size: 0.82rem; line-height: 1.4 }
@@ -85,6 +85,24 @@ h1 { font-size: 1.35rem }
 .caption dt { font-size: 0.72rem }
 .caption dd { margin: 0; font: 1.1rem var(--font-heading); white-space: nowrap }
 
-.tools { display: flex; gap: 0.15rem; margin-top: auto }
+.tools {
+  position: sticky;
+  bottom: 0;
+  display: flex;
+  flex-wrap: wrap;
+  margin-top: auto;
+  padding: 0.5rem 0 1rem;
+  background: var(--wall);
+}
+
 .tools .primary { margin-inline-end: auto }
 .toasts { --toasts-inset: 1rem auto auto 1rem }
+
+/* On an upright screen the painting stays in view, and the controls scroll beneath it. */
+
+@media (max-aspect-ratio: 1), (max-width: 600px) {
+  main { grid-template: min(48dvh, 100vw) minmax(0, 1fr) / minmax(0, 1fr) }
+  .hour { padding: 0.3rem 1rem; border-bottom: 1px solid var(--border) }
+  .desk { padding: 0.75rem max(1rem, 50vw - 14rem) 0 }
+  .tools { position: static }
+}

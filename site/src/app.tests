@@ -68,3 +68,15 @@ test "dry air leaves the sky empty, and the caption says why" {
   expect tab.texts(css("dd"))[..3] == ["4.2 km", "None", "None"]
   expect outline(tab).all(opacity => opacity == 0)
 }
+
+test "on a phone the painting stays in view while the controls are used" {
+  tab = open_page()
+  (width, height) = each((360, 740), (740, 360))
+  tab.resize(width, height)
+  tab.click("New bubbles")
+  wait_for_paint(tab)
+  frame = tab.bounding_box(css(".picture"))
+  expect frame.y == 0.0 and frame.width >= 360.0 and frame.height > 250.0
+  expect cloud_at(tab, 0.45, 0.6) == 255
+  expect not tab.overflows_horizontally(css("html, .desk"))
+}
