@@ -1,6 +1,7 @@
 import test_tabs { BrowserTab, TestColor, becomes_true, css, wait }
 import ./cloud { grow }
 import ./helpers { open_page, open_still, wait_for_paint }
+import ./link { read_code }
 import ./paint/camera { Camera }
 import ./presets { Preset }
 
@@ -59,4 +60,14 @@ test "a storm flashes after dark, unless the person has asked for less motion" {
   expect not becomes_true(10s, () => tab.count(css(".striking")) == 1)
   tab.set_reduced_motion(false)
   expect becomes_true(10s, () => tab.count(css(".striking")) == 1)
+}
+
+test "the rain falls from where the wind has carried the storm" {
+  sky = "900_6_15_45_20_0_-16_-30_-45_-55_-55_-55{"_120".repeat(9)}"
+  (weather, _) = read_code(sky) else panic("it's a good link")
+  tab = open_still(address: "/?sky={sky}")
+  camera = Camera.framing(grow(weather.air, weather.seed), 896, 732)
+  (upwind, beneath) = (camera.project(-1500, 3200, 0), camera.project(2500, 3200, 0))
+  expect tab.color_at(css("#rain"), upwind.0, upwind.1).a == 0
+  expect tab.color_at(css("#rain"), beneath.0, beneath.1).a > 100
 }

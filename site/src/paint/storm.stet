@@ -90,5 +90,7 @@ fn paint_bolt(pen: CanvasRenderingContext2D, camera: Camera, from: (F64, F64), e
 // A column of the picture that's beneath the main tower, and most likely near its middle.
 fn under_storm(camera: Camera, cloud: Cloud, edit dice: Rng) -> F64 {
   reach = F64(cloud.stature - cloud.base) * 0.4
-  camera.project(whole((dice.float() - dice.float()) * reach), 0, 0).0
+  core = cloud.plumes[0].flight
+  middle = core.trail.first_where(reading => reading.height >= cloud.base)?.x else core.bubble.x
+  camera.project(middle + whole((dice.float() - dice.float()) * reach), 0, 0).0
 }
