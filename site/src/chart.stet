@@ -12,7 +12,8 @@ const top = y_of(ceiling)
 const ground = y_of(0)
 
 live ordered = state.scene.weather.air
-live trail = thermals.strongest_flight(@ordered).trail
+live flight = thermals.strongest_flight(@ordered)
+live trail = @flight.trail
 
 pub view Chart() {
   <svg
@@ -110,6 +111,12 @@ fn gap_outline(readings: [Reading], is_warmer: Bool) -> Text {
   points_text(along_bubble + along_air.reversed())
 }
 
+// A temperature is written on the side away from the bubble's curve, if there's room there.
+fn is_labeled_on_right(point: Point) -> Bool {
+  is_bubble_cooler = @flight.ending is :stalled(height) and point.y < y_of(height)
+  point.x < plot_left + 36.0 or (is_bubble_cooler and point.x < plot_right - 36.0)
+}
+
 view Handle(curve: Curve, level: Level) {
   live point = curve.point_at(@ordered, level)
   live amount = curve.value_at(@ordered, level)
@@ -155,7 +162,7 @@ view Handle(curve: Curve, level: Level) {
     } else {
       <circle r="5.5"/>
       <text
-        x={if @point.x < plot_left + 36.0 { 22 } else { -22 }}
+        x={if is_labeled_on_right(@point) { 22 } else { -22 }}
         y={if level == 0 { -4 } else { 4 }}
       >
         "{@amount}°"
