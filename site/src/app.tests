@@ -80,3 +80,11 @@ test "on a phone the painting stays in view while the controls are used" {
   expect cloud_at(tab, 0.45, 0.6) == 255
   expect not tab.overflows_horizontally(css("html, .desk"))
 }
+
+test "the page survives being used at random" {
+  set_time_limit(3m)
+  tab = open_page()
+  tab.resize(700, 500)
+  tab.set_frame_rate(4)
+  tab.run_random_steps(30)
+}

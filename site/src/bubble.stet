@@ -14,7 +14,7 @@ const launch_energy = 500
 pub data Bubble {
   x: Int = 0,
   z: Int = 0,
-  radius: Int,
+  radius: Size,
 
   // How much warmer it starts than the air at the ground.
   warmth: Temperature,

@@ -47,21 +47,27 @@ pub spec fn is_all_above_condensation(plume: Plume, air: Air) -> Bool {
   every billow in plume.billows { billow.height >= air.condensation_height() }
 }
 
-// The second rule: a bubble spreads only after it has been cooler than the air around it.
+// The second rule: a bubble spreads only after it has ended its climb cooler than the air around
+// it. Having been cooler for a moment on the way up isn't enough.
 pub spec fn spreads_only_after_cooling(plume: Plume, air: Air) -> Bool {
+  peak = plume.flight.peak()
   every billow in plume.billows {
     if billow.shape == :sheet {
-      any reading in plume.flight.trail {
-        reading.time < billow.time and reading.temperature < air.temperature_at(reading.height)
-      }
+      peak.time < billow.time and peak.temperature < air.temperature_at(peak.height)
     }
   }
+}
+
+// No billow is left higher than its bubble ever went.
+spec fn is_within_reach(plume: Plume) -> Bool {
+  every billow in plume.billows { billow.height <= plume.flight.peak().height }
 }
 
 pub fn grow(air: Air, seed: Seed) -> Cloud {
   claim result.base == air.condensation_height()
   claim every plume in result.plumes { is_all_above_condensation(plume, air) }
   claim every plume in result.plumes { spreads_only_after_cooling(plume, air) }
+  claim every plume in result.plumes { is_within_reach(plume) }
 
   var plumes = List<Plume>()
   for number, bubble in thermals.release(air, seed) {
@@ -77,6 +83,7 @@ pub fn grow(air: Air, seed: Seed) -> Cloud {
 fn plume_of(bubble: Bubble, air: Air, edit dice: Rng) -> Plume {
   claim is_all_above_condensation(result, air)
   claim spreads_only_after_cooling(result, air)
+  claim is_within_reach(result)
 
   flight = fly(bubble, air)
   base = air.condensation_height()
@@ -92,7 +99,9 @@ fn plume_of(bubble: Bubble, air: Air, edit dice: Rng) -> Plume {
 
 // The billows along the part of a trail that's above the cloud's base.
 fn heaps(flight: Flight, base: Int, edit dice: Rng) -> List<Billow> {
-  claim every billow in result { billow.shape == :heap and billow.height >= base }
+  claim every billow in result {
+    billow.shape == :heap and base <= billow.height <= flight.peak().height
+  }
 
   var billows = List<Billow>()
   var last_top = base
@@ -121,28 +130,31 @@ fn heaps(flight: Flight, base: Int, edit dice: Rng) -> List<Billow> {
 
 // The billows that a stalled bubble leaves as it slides outward and downwind, thinning as it goes.
 fn sheets(flight: Flight, height: Height, air: Air, edit dice: Rng) -> List<Billow> {
-  claim every billow in result { billow.height >= height and billow.time > flight.peak().time }
+  require height <= flight.peak().height
+  claim every billow in result {
+    height <= billow.height <= flight.peak().height and billow.time > flight.peak().time
+  }
 
   peak = flight.peak()
   depth = F64(height - air.condensation_height())
   angle = within(edit dice, -1.0, 1.0)
   reach = depth * within(edit dice, 0.8, 0.95) * staying_power(flight, air)
   size = min(F64(flight.bubble.radius), reach * 0.2 + 50.0)
-  roof = min(size * 1.35, F64(peak.height - height) * 0.6)
+  roof = min(whole(size * 1.35), (peak.height - height) * 3 / 5)
   downwind = reach * F64(air.wind_at(height)) / 170.0
   var billows = List<Billow>()
   for step in -sheets_on_a_side..=sheets_on_a_side {
     along = F64(step) / F64(sheets_on_a_side)
-    rise = size * (0.22 + 1.13 * (1.0 - along.abs()).pow(1.5))
+    rise = max(whole(size * (0.22 + 1.13 * (1.0 - along.abs()).pow(1.5))), 1)
     billows.push(Billow {
       shape: :sheet,
       x: peak.x + whole(angle.cos() * reach * along + downwind * along.abs()),
 
       // The sheets thin from below, which keeps their tops level.
-      height: height + max(whole(roof - rise), 0),
+      height: height + max(roof - rise, 0),
       z: flight.bubble.z + whole(angle.sin() * reach * along * 0.2),
       radius: whole(size * within(edit dice, 1.6, 2.4)),
-      rise: whole(rise),
+      rise,
       time: peak.time + (step.abs() + 1) * 14,
     })
   }

@@ -1,5 +1,5 @@
 import test_tabs { BrowserTab, TestColor, becomes_true, css, wait }
-import ./cloud { grow }
+import ./cloud { Cloud, grow }
 import ./helpers { open_page, open_still, wait_for_paint }
 import ./link { read_code }
 import ./paint/camera { Camera }
@@ -9,10 +9,13 @@ with test_tabs
 
 // The color of a canvas where a place in a preset's sky is drawn.
 fn color_of(tab: BrowserTab, canvas: Str, preset: Preset, place: (Int, Int, Int)) -> TestColor {
-  frame = tab.bounding_box(css(".picture"))
-  (width, height) = (frame.width.round().to_int_clamped(), frame.height.round().to_int_clamped())
-  (x, y) = Camera.framing(grow(preset.air(), 1), width, height).project(place.0, place.1, place.2)
+  (x, y) = camera_on(tab, grow(preset.air(), 1)).project(place.0, place.1, place.2)
   tab.color_at(css(canvas), x, y)
+}
+
+fn camera_on(tab: BrowserTab, grown: Cloud) -> Camera {
+  frame = tab.bounding_box(css(".picture"))
+  Camera.framing(grown, frame.width.round().to_int_clamped(), frame.height.round().to_int_clamped())
 }
 
 test "the workings mark the condensation height, and where a bubble was warmer and cooler" {
@@ -66,7 +69,7 @@ test "the rain falls from where the wind has carried the storm" {
   sky = "900_6_15_45_20_0_-16_-30_-45_-55_-55_-55{"_120".repeat(9)}"
   (weather, _) = read_code(sky) else panic("it's a good link")
   tab = open_still(address: "/?sky={sky}")
-  camera = Camera.framing(grow(weather.air, weather.seed), 896, 732)
+  camera = camera_on(tab, grow(weather.air, weather.seed))
   (upwind, beneath) = (camera.project(-1500, 3200, 0), camera.project(2500, 3200, 0))
   expect tab.color_at(css("#rain"), upwind.0, upwind.1).a == 0
   expect tab.color_at(css("#rain"), beneath.0, beneath.1).a > 100

@@ -27,7 +27,9 @@ pub fn paint_sky(pen: CanvasRenderingContext2D, sun: Sun) {
 }
 
 // `down` goes from 0 at the top of the picture to 1 at the horizon.
-fn blue_at(down: F32, colors: Palette) -> Rgb { colors.zenith.mix(colors.horizon, saturate(down).pow(1.9)) }
+fn blue_at(down: F32, colors: Palette) -> Rgb {
+  colors.zenith.mix(colors.horizon, saturate(down).pow(1.9))
+}
 
 // Each mark carries a little paint from higher or lower in the sky.
 fn paint_brush_marks(pen: CanvasRenderingContext2D, colors: Palette) {
@@ -37,7 +39,15 @@ fn paint_brush_marks(pen: CanvasRenderingContext2D, colors: Palette) {
     (x, down, size) = (dice.float() * F64(pen.canvas.width), dice.float(), 0.5 + dice.float())
     pen.fill_style = css_color(blue_at(F32(down + (dice.float() - 0.5) * 0.3), colors), alpha: 0.14)
     pen.begin_path()
-    pen.ellipse(x, down * horizon, horizon * size / 9.0, horizon * size / 110.0, (down - 1.0) * 0.3 * size, 0, tau)
+    pen.ellipse(
+      x,
+      down * horizon,
+      horizon * size / 9.0,
+      horizon * size / 110.0,
+      (down - 1.0) * 0.3 * size,
+      0,
+      tau,
+    )
     pen.fill()
   }
 }

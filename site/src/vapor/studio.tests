@@ -1,3 +1,4 @@
+import random
 import shading
 import ../cloud { grow }
 import ../presets { Preset }
@@ -68,4 +69,23 @@ test "a billow's shadow falls on the side away from the sun" {
   expect shadow_at(studio.vapor, shading.vec3(0, 2000, 0) - toward * (2000.0 / toward.y), toward).a
     > 0.3
   expect shadow_at(studio.vapor, shading.vec3(0, 0, 0), toward).a == 0.0
+}
+
+test "air that's scribbled at random can be painted, at any hour and any age" {
+  set_time_limit(2m)
+  var dice = random.new(each(0..16))
+  var scribbled = Preset.thunderhead.air()
+  scribbled.humidity = dice.between(10, 90)
+  for level in 0..9 {
+    scribbled.set_temperature(level, scribbled.temperatures[level] + dice.between(-25, 25))
+    scribbled.set_wind(level, dice.between(-150, 150))
+  }
+
+  grown = grow(scribbled, dice.below(100))
+  age = grown.age_at(dice.float())
+  subject = Subject { billows: grown.billows(), base: grown.base, stature: grown.stature, age }
+
+  // With an odd width, the middle rays run exactly along the grid.
+  camera = Camera.framing(grown, 31, 25)
+  expect lit_studio(subject, dice.below(1440)).paint(camera, 0, 25).size == 31 * 25 * 4
 }
