@@ -70,11 +70,24 @@ h1 { font-size: 1.35rem }
 
 /* The controls. */
 
-.desk { display: flex; flex-direction: column; gap: 0.8rem; padding: 1rem 1.25rem 0; overflow-y: auto }
+.desk {
+  display: flex;
+  flex-direction: column;
+  gap: 0.8rem;
+  padding: 1rem 1.25rem 0;
+  overflow-y: auto;
+}
+
 .presets { display: grid; grid-template-columns: repeat(3, 1fr); gap: 0.35rem }
 .desk button[aria-pressed="true"] { border-color: var(--primary); color: var(--primary-text) }
 .desk hgroup p { margin-top: 0.25rem; font-size: 0.82rem; line-height: 1.4 }
-.moisture { display: grid; grid-template-columns: auto 1fr 2.2rem; align-items: center; gap: 0.75rem; text-align: end }
+.moisture {
+  display: grid;
+  grid-template-columns: auto 1fr 2.2rem;
+  align-items: center;
+  gap: 0.75rem;
+  text-align: end;
+}
 
 .caption { padding-top: 0.7rem; border-top: 1px solid var(--border) }
 .caption h2 { font-size: 1.15rem; font-style: italic }

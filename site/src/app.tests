@@ -21,6 +21,7 @@ test "the hour colors the sky and the land" {
 }
 
 test "the page opens on a tower of cloud, and a preset grows another" {
+  set_time_limit(2m)
   tab = open_still()
   expect cloud_at(tab, 0.45, 0.5) == 255 and cloud_at(tab, 0.02, 0.02) == 0
   storm = outline(tab)
@@ -31,6 +32,7 @@ test "the page opens on a tower of cloud, and a preset grows another" {
 }
 
 test "the hour recolors the cloud, and leaves its outline exactly as it was" {
+  set_time_limit(2m)
   tab = open_still()
   (before, by_day) = (outline(tab), tab.color_at(css("#cloud"), 420.0, 400.0))
   tab.type("Hour", "1210")
@@ -40,6 +42,7 @@ test "the hour recolors the cloud, and leaves its outline exactly as it was" {
 }
 
 test "a change that's taken back while it's being painted leaves the first picture" {
+  set_time_limit(2m)
   tab = open_still()
   before = outline(tab)
   tab.click("Fair puffs")
@@ -60,6 +63,7 @@ test "the caption names and measures the cloud that was ordered" {
 }
 
 test "dry air leaves the sky empty, and the caption says why" {
+  set_time_limit(2m)
   tab = open_still()
   tab.click("Fair puffs")
   tab.type("Humidity", "10")

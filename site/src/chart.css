@@ -1,7 +1,14 @@
 .chart, .legend { --air: #f2b66d; --warmer: #e8735a66; --cooler: #5aa2f099; --wind: #8fd3cf }
 
 /* A finger can still scroll the page up and down over the chart. */
-.chart { display: block; width: 100%; overflow: visible; touch-action: pan-y; user-select: none; cursor: crosshair }
+.chart {
+  display: block;
+  width: 100%;
+  overflow: visible;
+  touch-action: pan-y;
+  user-select: none;
+  cursor: crosshair;
+}
 
 text { fill: #97a1b8; font-size: 11px; text-anchor: middle }
 text.title { fill: #d5dbea; font-size: 12.5px }
@@ -25,8 +32,23 @@ polygon.cooler { fill: var(--cooler) }
 .handle:hover .halo { fill-opacity: 0.25 }
 .handle:focus-visible .halo { stroke: white; stroke-width: 2 }
 
-.legend { display: flex; flex-wrap: wrap; justify-content: space-between; margin: 0.3rem 0 0; padding: 0; font-size: 0.7rem }
-.legend li { display: flex; align-items: center; gap: 0.25rem; margin: 0; color: var(--muted-foreground) }
+.legend {
+  display: flex;
+  flex-wrap: wrap;
+  justify-content: space-between;
+  margin: 0.3rem 0 0;
+  padding: 0;
+  font-size: 0.7rem;
+}
+
+.legend li {
+  display: flex;
+  align-items: center;
+  gap: 0.25rem;
+  margin: 0;
+  color: var(--muted-foreground);
+}
+
 .legend li::before { content: ""; width: 0.7rem }
 li.air::before { border-top: 2px solid var(--air) }
 li.bubble::before { border-top: 2px dashed white }

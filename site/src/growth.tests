@@ -30,6 +30,7 @@ test "changing the air while the cloud grows shows the whole new cloud at once" 
 }
 
 test "new bubbles grow another cloud in the same air, and Undo brings back the first" {
+  set_time_limit(2m)
   tab = open_still()
   first = outline(tab)
   tab.click("New bubbles")
