@@ -86,3 +86,10 @@ test "moister air lowers the condensation height, and Undo raises it again" {
   tab.click("Undo")
   expect tab.value("Humidity") == "55"
 }
+
+test "each arrow points the way that its wind blows, and is as long as the wind is strong" {
+  tab = open_page()
+  (label, place, turn) = each(("Wind at 0 km", "307.5 344", "-1"), ("Wind at 6 km", "318 227", "1"))
+  expect tab.attribute(label, "transform")?.replace(".0", "") == "translate({place})"
+  expect tab.attribute(css("[aria-label='{label}'] path"), "transform") == "scale({turn} 1)"
+}

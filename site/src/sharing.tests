@@ -43,3 +43,17 @@ test "saving waits for the finished picture, and gives one file of its size" {
   expect saved.body[1..4] == "PNG".bytes and saved.body.be32(16) == 896
   expect saved.body.size > 100_000
 }
+
+test "a saved picture has the cloud in it, since it changes when only the cloud does" {
+  set_time_limit(2m)
+  tab = open_page()
+  for saves, button in ["Towers", "New bubbles", "Undo"] {
+    tab.click(button)
+    tab.click("Save the picture")
+    expect becomes_true(10s, () => tab.downloads().size > saves)
+  }
+
+  sizes = tab.downloads().map(file => file.body.size)
+  expect (sizes[0] - sizes[1]).abs() > 1000
+  expect sizes[0] == sizes[2]
+}
