@@ -40,16 +40,21 @@ pub fn Flight.peak(self) -> Reading { @trail[@trail.size - 1] }
 // Follows a bubble up. It gains energy while it's warmer than the air around it, loses energy while
 // it's cooler, and stalls when it has none left.
 pub fn fly(bubble: Bubble, air: Air) -> Flight {
-  // A bubble cools all the way up.
-  claim every i in 1..result.trail.size {
-    is_above_and_cooler(result.trail[i], result.trail[i - 1])
-  }
+  claim result.bubble == bubble and is_start_of(bubble, result.trail[0], air)
+
+  // A bubble cools all the way up, and its peak is the last moment of its climb.
+  claim every i in 1..result.trail.size { is_stride_after(result.trail[i], result.trail[i - 1]) }
 
   // Nothing but being cooler than the air stops it.
   claim if result.ending is :stalled(settles_at) {
     result.peak().temperature < air.temperature_at(result.peak().height)
       and settles_at < result.peak().height
+  } else {
+    result.peak().height == ceiling
   }
+
+  // It has been cooler than the air ever since it passed the height where it settles.
+  claim if result.ending is :stalled(settles_at) { is_cooler_above(settles_at, result.trail, air) }
 
   base = air.condensation_height()
   var now = launch(bubble, air)
@@ -58,7 +63,7 @@ pub fn fly(bubble: Bubble, air: Air) -> Flight {
   var last_warm_height: Height = 0
   while now.height + stride <= ceiling {
     invariant trail.last() == now
-    invariant every i in 1..trail.size { is_above_and_cooler(trail[i], trail[i - 1]) }
+    invariant every i in 1..trail.size { is_stride_after(trail[i], trail[i - 1]) }
 
     height = now.height + stride
     around = air.temperature_at(height)
@@ -76,8 +81,22 @@ pub fn fly(bubble: Bubble, air: Air) -> Flight {
   Flight { bubble, trail, ending: :escaped }
 }
 
-spec fn is_above_and_cooler(later: Reading, earlier: Reading) -> Bool {
-  later.height > earlier.height and later.temperature < earlier.temperature
+spec fn is_start_of(bubble: Bubble, reading: Reading, air: Air) -> Bool {
+  reading.height == 0
+    and reading.time == bubble.release_time
+    and reading.temperature == air.temperatures[0] * 100 + bubble.warmth
+}
+
+spec fn is_stride_after(later: Reading, earlier: Reading) -> Bool {
+  later.height == earlier.height + stride
+    and later.time > earlier.time
+    and later.temperature < earlier.temperature
+}
+
+spec fn is_cooler_above(height: Height, trail: [Reading], air: Air) -> Bool {
+  every reading in trail {
+    if reading.height > height { reading.temperature < air.temperature_at(reading.height) }
+  }
 }
 
 fn launch(bubble: Bubble, air: Air) -> Reading {

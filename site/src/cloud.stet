@@ -42,6 +42,11 @@ pub fn Cloud.age_at(self, progress: F64) -> Int {
   whole(F64(max(last_billow, last_bubble)) * progress)
 }
 
+// The flight that a plume carries is the one that its bubble makes through this air.
+pub spec fn is_flown_through(plume: Plume, air: Air) -> Bool {
+  plume.flight == fly(plume.flight.bubble, air)
+}
+
 // The first rule: no cloud forms below the condensation height.
 pub spec fn is_all_above_condensation(plume: Plume, air: Air) -> Bool {
   every billow in plume.billows { billow.height >= air.condensation_height() }
@@ -53,7 +58,9 @@ pub spec fn spreads_only_after_cooling(plume: Plume, air: Air) -> Bool {
   peak = plume.flight.peak()
   every billow in plume.billows {
     if billow.shape == :sheet {
-      peak.time < billow.time and peak.temperature < air.temperature_at(peak.height)
+      plume.flight.ending is :stalled(_)
+        and peak.time < billow.time
+        and peak.temperature < air.temperature_at(peak.height)
     }
   }
 }
@@ -65,6 +72,8 @@ spec fn is_within_reach(plume: Plume) -> Bool {
 
 pub fn grow(air: Air, seed: Seed) -> Cloud {
   claim result.base == air.condensation_height()
+  claim result.plumes.map(plume => plume.flight.bubble) == thermals.release(air, seed)
+  claim every plume in result.plumes { is_flown_through(plume, air) }
   claim every plume in result.plumes { is_all_above_condensation(plume, air) }
   claim every plume in result.plumes { spreads_only_after_cooling(plume, air) }
   claim every plume in result.plumes { is_within_reach(plume) }
@@ -81,6 +90,7 @@ pub fn grow(air: Air, seed: Seed) -> Cloud {
 }
 
 fn plume_of(bubble: Bubble, air: Air, edit dice: Rng) -> Plume {
+  claim result.flight.bubble == bubble and is_flown_through(result, air)
   claim is_all_above_condensation(result, air)
   claim spreads_only_after_cooling(result, air)
   claim is_within_reach(result)

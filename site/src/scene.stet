@@ -1,6 +1,8 @@
 // All that the picture shows: the weather that was ordered, the cloud that it grew, and the hour.
 import ./air { Air }
-import ./cloud { Cloud, grow, is_all_above_condensation, spreads_only_after_cooling }
+import ./cloud {
+  Cloud, grow, is_all_above_condensation, is_flown_through, spreads_only_after_cooling,
+}
 import ./daylight { TimeOfDay }
 import ./thermals { Seed }
 
@@ -13,6 +15,7 @@ pub type Scene {
 }
   // The cloud is never out of date, and depends on nothing but the weather.
   claim @cloud == grow(@weather.air, @weather.seed)
+  claim every plume in @cloud.plumes { is_flown_through(plume, @weather.air) }
   claim every plume in @cloud.plumes { is_all_above_condensation(plume, @weather.air) }
   claim every plume in @cloud.plumes { spreads_only_after_cooling(plume, @weather.air) }
 
