@@ -45,6 +45,13 @@ pub fn Air.temperature_at(self, height: Height) -> Temperature {
   // The air that the bubbles meet passes through every point that was set.
   claim if height % level_spacing == 0 { result == @temperatures[height / level_spacing] * 100 }
 
+  // Between two of them it follows a straight line, to within a hundredth of a degree.
+  claim if height < ceiling {
+    (level, past) = (height / level_spacing, height % level_spacing)
+    weighted = @temperatures[level] * (level_spacing - past) + @temperatures[level + 1] * past
+    (result * level_spacing - weighted * 100).abs() < level_spacing
+  }
+
   below = level_below(height)
   between(@temperatures[below] * 100, @temperatures[below + 1] * 100, height)
 }

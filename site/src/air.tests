@@ -23,6 +23,24 @@ test "air at 30 degrees and 55% has a dew point of 19.98, and condenses at 1,252
   expect Preset.thunderhead.air().condensation_height() == 1252
 }
 
+// Bolton's formula (1980) finds the temperature at which air condenses without using a dew point.
+fn height_by_bolton(degrees: Int, humidity: Int) -> F64 {
+  kelvin = F64(degrees) + 273.15
+  condensing = 55.0 + 1.0 / (1.0 / (kelvin - 55.0) - (F64(humidity) / 100.0).ln() / 2840.0)
+  (kelvin - condensing) / 0.0098
+}
+
+// Espy's rule is an approximation, which is at its worst in very dry frost.
+test "every condensation height that can be ordered is close to Bolton's" {
+  for degrees in coldest(0)..=warmest(0) {
+    for humidity in 10..=90 {
+      sample = Air { temperatures: [degrees; level_count], winds: [0; level_count], humidity }
+      ratio = F64(sample.condensation_height()) / height_by_bolton(degrees, humidity)
+      expect ratio.is_near(1.0, if degrees >= 5 and humidity >= 30 { 0.035 } else { 0.065 })
+    }
+  }
+}
+
 test "moister air condenses lower, but always above the ground" (sample: Air) {
   moistest = Air { ..sample, humidity: 90 }
   expect 0 < moistest.condensation_height() <= sample.condensation_height()

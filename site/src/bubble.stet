@@ -37,10 +37,15 @@ pub data Flight { bubble: Bubble, trail: List<Reading>, ending: Ending } where t
 
 pub fn Flight.peak(self) -> Reading { @trail[@trail.size - 1] }
 
+pub spec fn Flight.is_read_at_each_stride(self) -> Bool {
+  every i in 0..@trail.size { @trail[i].height == i * stride }
+}
+
 // Follows a bubble up. It gains energy while it's warmer than the air around it, loses energy while
 // it's cooler, and stalls when it has none left.
 pub fn fly(bubble: Bubble, air: Air) -> Flight {
   claim result.bubble == bubble and is_start_of(bubble, result.trail[0], air)
+  claim result.is_read_at_each_stride()
 
   // A bubble cools all the way up, and its peak is the last moment of its climb.
   claim every i in 1..result.trail.size { is_stride_after(result.trail[i], result.trail[i - 1]) }

@@ -70,6 +70,25 @@ spec fn is_within_reach(plume: Plume) -> Bool {
   every billow in plume.billows { billow.height <= plume.flight.peak().height }
 }
 
+// An empty sky would keep both rules. So a bubble that climbs well above the condensation height
+// has to leave a heap, and one from the tower's core that settles above it has to spread.
+spec fn forms_when_it_should(plume: Plume, air: Air) -> Bool {
+  (flight, base) = (plume.flight, air.condensation_height())
+  should_spread = flight.ending is :stalled(height)
+    and height >= base
+    and flight.bubble.mixing <= most_mixing_to_spread
+  (not has_room_for_a_heap(flight, base) or plume.billows.any(billow => billow.shape == :heap))
+    and should_spread == plume.billows.any(billow => billow.shape == :sheet)
+}
+
+// The bubble went on climbing for its own radius after it had condensed. The heaps of one that's
+// under 2 m in radius could be rounded away.
+spec fn has_room_for_a_heap(flight: Flight, base: Int) -> Bool {
+  radius = flight.bubble.radius
+  radius >= 2
+    and flight.trail.any(reading => base <= reading.height <= flight.peak().height - radius)
+}
+
 pub fn grow(air: Air, seed: Seed) -> Cloud {
   claim result.base == air.condensation_height()
   claim result.plumes.map(plume => plume.flight.bubble) == thermals.release(air, seed)
@@ -77,6 +96,7 @@ pub fn grow(air: Air, seed: Seed) -> Cloud {
   claim every plume in result.plumes { is_all_above_condensation(plume, air) }
   claim every plume in result.plumes { spreads_only_after_cooling(plume, air) }
   claim every plume in result.plumes { is_within_reach(plume) }
+  claim every plume in result.plumes { forms_when_it_should(plume, air) }
 
   var plumes = List<Plume>()
   for number, bubble in thermals.release(air, seed) {
@@ -94,6 +114,7 @@ fn plume_of(bubble: Bubble, air: Air, edit dice: Rng) -> Plume {
   claim is_all_above_condensation(result, air)
   claim spreads_only_after_cooling(result, air)
   claim is_within_reach(result)
+  claim forms_when_it_should(result, air)
 
   flight = fly(bubble, air)
   base = air.condensation_height()
@@ -109,13 +130,19 @@ fn plume_of(bubble: Bubble, air: Air, edit dice: Rng) -> Plume {
 
 // The billows along the part of a trail that's above the cloud's base.
 fn heaps(flight: Flight, base: Int, edit dice: Rng) -> List<Billow> {
+  proved require flight.is_read_at_each_stride()
   claim every billow in result {
     billow.shape == :heap and base <= billow.height <= flight.peak().height
   }
 
+  claim if has_room_for_a_heap(flight, base) { result.size > 0 }
+
   var billows = List<Billow>()
   var last_top = base
-  for reading in flight.trail {
+  for at, reading in flight.trail {
+    invariant billows.size > 0
+      or (last_top == base and every i in 0..at { flight.trail[i].height < base })
+
     if reading.height < max(base, last_top) { continue }
 
     // A billow is never higher than its bubble went.
@@ -141,6 +168,7 @@ fn heaps(flight: Flight, base: Int, edit dice: Rng) -> List<Billow> {
 // The billows that a stalled bubble leaves as it slides outward and downwind, thinning as it goes.
 fn sheets(flight: Flight, height: Height, air: Air, edit dice: Rng) -> List<Billow> {
   require height <= flight.peak().height
+  claim result.size > 0 and result.all(billow => billow.shape == :sheet)
   claim every billow in result {
     height <= billow.height <= flight.peak().height and billow.time > flight.peak().time
   }

@@ -44,3 +44,8 @@ test "another seed grows another cloud" {
 test "any air grows billows that have a size" (sample: Air, seed: Seed) {
   expect grow(sample, seed).billows().all(billow => billow.radius > 0 and billow.rise > 0)
 }
+
+test "any air releases 310 bubbles, each large enough to leave heaps" (sample: Air, seed: Seed) {
+  bubbles = thermals.release(sample, seed)
+  expect bubbles.size == 310 and bubbles.all(bubble => bubble.radius >= 50 and bubble.warmth > 0)
+}
