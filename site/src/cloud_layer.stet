@@ -7,8 +7,9 @@ import ./daylight { Sun, TimeOfDay }
 import ./growth
 import ./paint/camera { Camera }
 import ./scene { Weather }
+import ./sitting { Sitting }
 import ./state
-import ./vapor/studio { Studio, Subject, open_studio }
+import ./vapor/studio { Studio, open_studio }
 
 const pixels_in_a_draft = 70_000.0
 
@@ -40,6 +41,8 @@ pub view CloudLayer() {
 }
 
 task keep_painting {
+  claim never uses Studio.pose except [pose]
+
   var studio = await worker.keep(() => open_studio()) else {
     @has_no_worker = true
     return
@@ -61,10 +64,12 @@ task keep_painting {
 }
 
 fn pose(edit studio: Kept<Studio>) {
-  cloud = state.scene.cloud
-  age = cloud.age_at(growth.stage)
-  subject = Subject { billows: cloud.billows(), base: cloud.base, stature: cloud.stature, age }
-  await studio.run((edit it) => it.pose(subject))
+  sitting = Sitting(state.scene, growth.stage)
+  await studio.run((edit it) => {
+    claim before Studio.pose(_, subject) { subject == sitting.subject }
+
+    it.pose(sitting.subject)
+  })
 }
 
 fn draft(order: Order, edit studio: Kept<Studio>) {

@@ -26,7 +26,7 @@ pub fn cloud_at(tab: BrowserTab, across: F64, down: F64) -> Int {
 }
 
 // The even pixels each have a ray of their own, and the others may be blended from them.
-fn even(pixels: F64) -> F64 { (pixels / 2.0).floor() * 2.0 }
+pub fn even(pixels: F64) -> F64 { (pixels / 2.0).floor() * 2.0 }
 
 // The same, at 48 points all over the sky.
 pub fn outline(tab: BrowserTab) -> List<Int> {

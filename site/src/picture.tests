@@ -1,9 +1,11 @@
 import test_tabs { BrowserTab, TestColor, becomes_true, css, wait }
 import ./cloud { Cloud, grow }
-import ./helpers { open_page, open_still, wait_for_paint }
+import ./daylight { Sun }
+import ./helpers { even, open_page, open_still, wait_for_paint }
 import ./link { read_code }
 import ./paint/camera { Camera }
 import ./presets { Preset }
+import ./vapor/studio { Subject, open_studio }
 
 with test_tabs
 
@@ -44,6 +46,31 @@ test "the painted cloud stops at its base" {
   expect color_of(tab, "#cloud", :desert, (0, 3500, 0)).a == 255
   for x in -15_000..=15_000 by 1500 {
     expect color_of(tab, "#cloud", :desert, (x, 3200, farthest)).a == 0
+  }
+}
+
+test "the canvas has the renderer's own pixels, for this cloud, this base and this hour" {
+  set_time_limit(2m)
+  tab = open_still()
+  grown = grow(Preset.thunderhead.air(), 1)
+  camera = camera_on(tab, grown)
+  var studio = open_studio()
+  studio.pose(Subject { billows: grown.billows(), base: 1252, stature: grown.stature, age: 9999 })
+  studio.light(Sun.at(17 * 60 + 45))
+
+  // Every 50 m around the base, and then every 500 m. Even pixels each have a ray of their own.
+  heights = List.filled_by(16, i => 700 + 50 * i) + List.filled_by(24, i => 1500 + 500 * i)
+  for height in heights {
+    for x in [-2000, 0, 4000] {
+      spot = camera.project(x, height, 0)
+      (column, row) = (even(spot.0), even(spot.1))
+      pixel = studio.paint(camera, row.to_int_clamped(), 1)[column.to_int_clamped() * 4..]
+      shown = tab.color_at(css("#cloud"), column, row)
+      expect shown.a == pixel[3]
+      if shown.a == 255 {
+        expect shown.r == pixel[0] and shown.g == pixel[1] and shown.b == pixel[2]
+      }
+    }
   }
 }
 

@@ -15,6 +15,7 @@ pub type Scene {
 }
   // The cloud is never out of date, and depends on nothing but the weather.
   claim @cloud == grow(@weather.air, @weather.seed)
+  claim @cloud.base == @weather.air.condensation_height()
   claim every plume in @cloud.plumes { is_flown_through(plume, @weather.air) }
   claim every plume in @cloud.plumes { is_all_above_condensation(plume, @weather.air) }
   claim every plume in @cloud.plumes { spreads_only_after_cooling(plume, @weather.air) }

@@ -37,6 +37,9 @@ pub fn look(vapor: Vapor, lighting: Lighting, from: Vec3, direction: Vec3) -> Rg
 
 // How far a ray can go next, and the share of its light that's stopped on the way.
 inline fn stride_from(vapor: Vapor, place: Vec3) -> (F32, F32) {
+  // Nothing stops a ray while it's under the volume's floor.
+  claim if place.y < 0.0 { result.1 == 0.0 }
+
   run = vapor.volume.clear_run(place)
   if run > 0.0 { return (run, 0.0) }
   outside = -vapor.volume.depth.sample(place)

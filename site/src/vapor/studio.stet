@@ -21,6 +21,8 @@ export fn open_studio() -> Studio {
 }
 
 export fn Studio.pose(edit self, subject: Subject) {
+  claim @vapor.volume.corner.y == F32(subject.base)
+
   @vapor.volume = Volume(subject.billows, subject.base, subject.age)
   @vapor.lump = (120.0 + 0.075 * F32(max(subject.stature - subject.base, 0))) / @vapor.volume.cell
   @lighting = none

@@ -1,6 +1,6 @@
 import random
 import shading
-import ../cloud { grow }
+import ../cloud { Shape, grow }
 import ../presets { Preset }
 
 const noon = 12 * 60
@@ -56,6 +56,18 @@ test "no vapor is left below the base, though the billows reach under it" {
   expect if is_cloudy { cloudy > billows.size / 2 } else { cloudy == 0 }
 }
 
+test "a billow that reaches under the base is painted down to it, and no lower" {
+  // From this far away there's next to no perspective, and each row is 10 m.
+  camera = Camera { width: 200, height: 400, x: 0.0, distance: 400_000.0, scale: 0.1 }
+  billow = Billow { ..heap_at(0), shape: each(Shape.all) }
+  studio = lit_studio(Subject { billows: [billow], base: 1800, stature: 3000, age: 999 }, noon)
+  pixels = studio.paint(camera, 0, 300)
+  lowest = pixels.chunks(4).list().find_last_where(pixel => pixel[3] > 0) else panic("it's clear")
+
+  // The horizon is at row 316, so row 135 covers the heights from 1,800 m to 1,810.
+  expect lowest / camera.width == 135
+}
+
 test "with no billows, the picture is clear" {
   camera = Camera { width: 20, height: 20, x: 0.0, distance: 9000.0, scale: 0.004 }
   studio = lit_studio(Subject { billows: [], base: 1000, stature: 900, age: 0 }, noon)
@@ -87,5 +99,9 @@ test "air that's scribbled at random can be painted, at any hour and any age" {
 
   // With an odd width, the middle rays run exactly along the grid.
   camera = Camera.framing(grown, 31, 25)
-  expect lit_studio(subject, dice.below(1440)).paint(camera, 0, 25).size == 31 * 25 * 4
+  studio = lit_studio(subject, dice.below(1440))
+  expect studio.paint(camera, 0, 25).size == 31 * 25 * 4
+
+  // The claim on place_of is about cells in this range.
+  expect 1.0 <= studio.vapor.volume.cell <= 1e4
 }

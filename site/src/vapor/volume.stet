@@ -26,6 +26,8 @@ pub type Volume {
 
 // The billows as they are `age` seconds after the first bubble left the ground.
 pub fn Volume.new(billows: [Billow], base: Int, age: Int) -> Volume {
+  claim result.corner.y == F32(base)
+
   var volume = Volume.around(billows, base)
   for billow in billows {
     swelling = smoothstep(0, F32(swelling_time), F32(age - billow.time)).sqrt()
@@ -70,7 +72,16 @@ fn radii_of(billow: Billow) -> Vec3 {
   vec3(F32(billow.radius), F32(billow.rise), F32(billow.radius))
 }
 
-pub fn Volume.place_of(self, meters: Vec3) -> Vec3 { (meters - @corner) / @cell }
+pub fn Volume.place_of(self, meters: Vec3) -> Vec3 {
+  // What's a meter or more under the cloud's base is under the floor, in any volume of a sky's
+  // size.
+  claim if 0.0 <= meters.y <= @corner.y - 1.0 and @corner.y <= 1e5 and 1.0 <= @cell <= 1e4 {
+    result.y < 0.0
+  }
+
+  (meters - @corner) / @cell
+}
+
 pub fn Volume.meters_of(self, place: Vec3) -> Vec3 { place * @cell + @corner }
 
 fn Volume.add(edit self, billow: Billow, swelling: F32) {
