@@ -49,3 +49,11 @@ test "any air releases 310 bubbles, each large enough to leave heaps" (sample: A
   bubbles = thermals.release(sample, seed)
   expect bubbles.size == 310 and bubbles.all(bubble => bubble.radius >= 50 and bubble.warmth > 0)
 }
+
+test "growth runs evenly from an empty sky until the last billow has swollen" {
+  grown = grow(each(Preset.all).air(), 1)
+  dates = grown.billows().map(billow => billow.time)
+  expect grown.age_at(0.0) == 0 and dates.all(date => date > 0)
+  expect dates.max() == grown.age_at(1.0) - swelling_time
+  expect (grown.age_at(0.25) * 4 - grown.age_at(1.0)).abs() <= 2
+}

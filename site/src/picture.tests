@@ -1,4 +1,4 @@
-import test_tabs { BrowserTab, TestColor, becomes_true, css, wait }
+import test_tabs { BrowserTab, TestColor, becomes_true, css, open_tab, wait }
 import ./cloud { Cloud, grow }
 import ./daylight { Sun }
 import ./helpers { even, open_page, open_still, wait_for_paint }
@@ -72,6 +72,20 @@ test "the canvas has the renderer's own pixels, for this cloud, this base and th
       }
     }
   }
+}
+
+test "as the storm grows, its anvil is painted when its sheets are due, and no sooner" {
+  set_time_limit(2m)
+  grown = grow(Preset.thunderhead.air(), 1)
+  reaching = grown.billows().filter(it => it.shape == :sheet and it.x + it.radius > 8000)
+  due = reaching.map(sheet => sheet.time).min() else panic("the anvil should reach 8 km downwind")
+  tab = open_tab("/")
+
+  // The growth plays for 6 s, and each stage is ordered 150 ms ahead.
+  wait(6s * due / grown.age_at(1.0) - 150ms)
+  expect color_of(tab, "#cloud", :thunderhead, (8000, 11_000, 0)).a == 0
+  wait(800ms)
+  expect color_of(tab, "#cloud", :thunderhead, (8000, 11_000, 0)).a > 100
 }
 
 test "it rains under a storm, and not under puffs" {

@@ -23,6 +23,11 @@ export fn open_studio() -> Studio {
 export fn Studio.pose(edit self, subject: Subject) {
   claim @vapor.volume.corner.y == F32(subject.base)
 
+  // No billow is painted before its date, which for a sheet is after its bubble has stalled.
+  claim before Volume.add(_, billow, _) {
+    subject.billows.has(billow) and billow.time < subject.age
+  }
+
   @vapor.volume = Volume(subject.billows, subject.base, subject.age)
   @vapor.lump = (120.0 + 0.075 * F32(max(subject.stature - subject.base, 0))) / @vapor.volume.cell
   @lighting = none

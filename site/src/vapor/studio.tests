@@ -68,6 +68,19 @@ test "a billow that reaches under the base is painted down to it, and no lower" 
   expect lowest / camera.width == 135
 }
 
+test "a heap or a sheet shows only after its date, and then swells for 70 seconds" {
+  set_time_limit(2m)
+  camera = Camera { width: 40, height: 80, x: 0.0, distance: 20_000.0, scale: 0.02 }
+  billow = Billow { ..heap_at(0), shape: each(Shape.all), time: 500 }
+  areas = [0, 500, 515, 535, 570, 9999].map(age => {
+    studio = lit_studio(Subject { billows: [billow], base: 1000, stature: 3000, age }, noon)
+    studio.paint(camera, 0, 60).chunks(4).list().count(pixel => pixel[3] > 0)
+  })
+
+  expect areas[0] == 0 and areas[1] == 0
+  expect 0 < areas[2] < areas[3] < areas[4] and areas[4] == areas[5]
+}
+
 test "with no billows, the picture is clear" {
   camera = Camera { width: 20, height: 20, x: 0.0, distance: 9000.0, scale: 0.004 }
   studio = lit_studio(Subject { billows: [], base: 1000, stature: 900, age: 0 }, noon)

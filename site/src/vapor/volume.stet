@@ -30,8 +30,9 @@ pub fn Volume.new(billows: [Billow], base: Int, age: Int) -> Volume {
 
   var volume = Volume.around(billows, base)
   for billow in billows {
+    if age <= billow.time { continue }
     swelling = smoothstep(0, F32(swelling_time), F32(age - billow.time)).sqrt()
-    if swelling > 0.0 { volume.add(billow, swelling) }
+    volume.add(billow, swelling)
   }
 
   measure_clearance(edit volume.clearance)
