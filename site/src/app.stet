@@ -3,12 +3,25 @@ import widgets/shortcuts { Command }
 import widgets/toasts { ToastList }
 import widgets/tooltips { Tooltips }
 import ./chart { Chart }
+import ./cloud
 import ./daylight { clock_text, name_of_light }
 import ./picture { Picture }
 import ./presets { Preset }
 import ./report { kilometers }
+import ./sharing
 import ./state
 import ./tools { Tools }
+
+// Only a link, the weather's controls and the shortcuts for Undo can grow another cloud.
+claim never uses cloud.grow except [
+  state.first_scene,
+  sharing.open_link,
+  Presets,
+  Chart,
+  Moisture,
+  Tools,
+  run_shortcut,
+]
 
 const config = site.Config { base: "./", wasm: ["site/src/vapor/studio"] }
 
@@ -20,16 +33,19 @@ const commands = [
   Command { id: Shortcut.cancel, label: "Cancel the drag", keys: "escape" },
 ]
 
+fn run_shortcut(shortcut: Shortcut) {
+  match shortcut {
+    :undo => state.step_back()
+    :redo => state.step_forward()
+    :cancel => state.cancel_drag()
+  }
+}
+
 view Page() {
   var listener = shortcuts.Listener()
 
   fn press(event: KeyEvent) {
-    shortcut = @listener.press(event, commands) else return
-    match shortcut {
-      :undo => state.step_back()
-      :redo => state.step_forward()
-      :cancel => state.cancel_drag()
-    }
+    if @listener.press(event, commands) is some(shortcut) { run_shortcut(shortcut) }
   }
 
   <main class="dark" on.keydown={press(event)}>
@@ -56,6 +72,9 @@ view Page() {
 }
 
 view Hour() {
+  // The third rule: nothing that this control does can grow a cloud.
+  claim never uses cloud.grow except [state.first_scene]
+
   time = state.scene.time
 
   <div class="hour">

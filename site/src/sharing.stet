@@ -12,13 +12,7 @@ live code = code_of(state.scene.weather, state.scene.time)
 
 // Opens the sky that's in the address, and from then on keeps the address up to date.
 task follow_address {
-  if router.query("sky") is some(given) {
-    match read_code(given) {
-      some((weather, time)) => state.open(weather, time)
-      none => toasts.show("That link is damaged, so here's the usual storm.", kind: :warning)
-    }
-  }
-
+  open_link()
   loop {
     written = @code
     await until @code != written
@@ -26,6 +20,14 @@ task follow_address {
     // Browsers limit how often the address may change.
     await sleep(400ms)
     router.replace("?sky={@code}")
+  }
+}
+
+fn open_link() {
+  given = router.query("sky") else return
+  match read_code(given) {
+    some((weather, time)) => state.open(weather, time)
+    none => toasts.show("That link is damaged, so here's the usual storm.", kind: :warning)
   }
 }
 

@@ -25,6 +25,20 @@ test "a link that's copied straight after a change has that change" {
   expect tab.texts(css("dd")) == figures and figures[0] == "3.2 km"
 }
 
+test "going through the hours changes nothing in the link but its time" {
+  set_time_limit(2m)
+  weather = "3_55_30_14_1_-12_-26_-41_-48_-48_-50_0_0_0_0_0_0_0_0_5"
+  tab = open_page(address: "/?sky=600_{weather}")
+  tab.resize(360, 500)
+  figures = tab.texts(css("dd"))
+  for time in 30..1440 by 60 {
+    tab.type("Hour", "{time}")
+    wait(500ms)
+    expect tab.address() == "/?sky={time}_{weather}"
+    expect tab.texts(css("dd")) == figures and tab.is_disabled("Undo")
+  }
+}
+
 test "a damaged link opens the usual storm, and says so" {
   tab = open_page(address: "/?sky=12_oops")
   expect tab.is_visible("That link is damaged, so here's the usual storm.")

@@ -14,7 +14,7 @@ const first_time = 17 * 60 + 45
 
 data Drag { pointer: Int, stroke: Stroke }
 
-pub var scene = Scene(first_weather, first_time)
+pub var scene = first_scene()
 pub var shows_trails = false
 
 var history = History<Weather>.new()
@@ -27,13 +27,21 @@ pub live survey = Report.of(@scene.cloud)
 pub live can_undo = @history.can_undo()
 pub live can_redo = @history.can_redo()
 
+fn first_scene() -> Scene { Scene(first_weather, first_time) }
+
 // Starts from a sky that came in a link. That isn't a step to undo.
 pub fn open(weather: Weather, time: TimeOfDay) {
   @scene = Scene(weather, time)
   @settled = weather
 }
 
-pub fn set_time(time: TimeOfDay) { @scene.set_time(time) }
+pub fn set_time(time: TimeOfDay) {
+  // The third rule, for the scene that's on the page.
+  claim identical(@scene.cloud, old @scene.cloud)
+  claim @scene.time == time and @scene.weather == old @scene.weather
+
+  @scene.set_time(time)
+}
 
 pub fn toggle_trails() { @shows_trails = not @shows_trails }
 

@@ -33,7 +33,12 @@ export fn Studio.pose(edit self, subject: Subject) {
   @lighting = none
 }
 
-export fn Studio.light(edit self, sun: Sun) { @lighting = Lighting(@vapor, sun) }
+export fn Studio.light(edit self, sun: Sun) {
+  // The third rule, in the renderer: light doesn't change the cloud's shape.
+  claim identical(@vapor, old @vapor)
+
+  @lighting = Lighting(@vapor, sun)
+}
 
 // The red, green, blue and alpha of each pixel in some rows of the camera's picture.
 export fn Studio.paint(self, camera: Camera, first_row: Int, rows: Int) -> List<u8> {
