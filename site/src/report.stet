@@ -19,6 +19,20 @@ pub table Kind | title: Str                    | story: Str {
 pub data Report { kind: Kind, base: Int, top: Int?, spread: Int?, updraft: Int }
 
 pub fn Report.of(cloud: Cloud) -> Report {
+  claim result.base == cloud.base
+  claim (result.kind == :clear) == cloud.billows().is_empty()
+  claim if result.top is some(top) {
+    cloud.billows().all(billow => billow.height + billow.rise <= top)
+      and cloud.billows().any(billow => billow.height + billow.rise == top)
+      and suits_depth(result.kind, top - cloud.base)
+  } else {
+    result.kind == :clear
+  }
+
+  // The caption never tells of a flat top, or measures one, unless a bubble has spread.
+  claim (result.spread is not none) == cloud.billows().any(billow => billow.shape == :sheet)
+  claim if result.kind is :shelf | :anvil_storm { result.spread is not none }
+
   billows = cloud.billows()
   readings = cloud.plumes.flat_map(plume => plume.flight.trail)
   top = billows.map(billow => billow.height + billow.rise).max()
@@ -30,8 +44,19 @@ pub fn Report.of(cloud: Cloud) -> Report {
   Report { kind: kind else :clear, base: cloud.base, top, spread, updraft: fastest * 36 / 10 }
 }
 
+spec fn suits_depth(kind: Kind, depth: Int) -> Bool {
+  match kind {
+    :clear => false
+    :puffs => depth < 1500
+    :heaps => 1500 <= depth < 3000
+    :towers => depth >= 3000
+    :shelf => depth >= 1500
+    :bald_storm | :anvil_storm => depth >= 4000
+  }
+}
+
 table kind_of(depth: Int, is_icy: Bool, is_flat: Bool) -> Kind {
-  0..=1499    | _     | _     => :puffs
+  ..=1499     | _     | _     => :puffs
   1500..=3999 | _     | true  => :shelf
   1500..=2999 | _     | _     => :heaps
   3000..=3999 | _     | _     => :towers

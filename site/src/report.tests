@@ -22,6 +22,52 @@ test "a cloud is measured to the edges of its billows" {
     == Report { kind: :anvil_storm, base: 1000, top: 9000, spread: 9000, updraft: 90 }
 }
 
+// A cloud of one billow, whose bubble ends at `temperature`. With a `spread`, that billow is a
+// sheet.
+fn report_on(depth: Int, temperature: Int, spread: Int) -> Report {
+  trail: List<Reading> = [Reading { time: 0, x: 0, height: 1000 + depth, temperature, speed: 0 }]
+  flight = Flight { bubble: Bubble { radius: 1, warmth: 1, mixing: 1 }, trail, ending: :escaped }
+  heap = billow_at(:heap, 0, 800 + depth)
+  billow = if spread == 0 { heap } else { Billow { ..heap, shape: :sheet, radius: spread / 2 } }
+  Report.of(Cloud {
+    base: 1000,
+    stature: 1000 + depth,
+    plumes: [Plume { flight, billows: [billow] }],
+  })
+}
+
+fn title_of(depth: Int, temperature: Int, spread: Int) -> Text {
+  report_on(depth, temperature, spread).kind.title
+}
+
+// Each pair of rows lies on the two sides of an edge.
+test title_of {
+  1499, 0, 0        => "Cumulus humilis"
+  1500, 0, 0        => "Cumulus mediocris"
+  2999, 0, 0        => "Cumulus mediocris"
+  3000, 0, 0        => "Cumulus congestus"
+  3999, -4000, 0    => "Cumulus congestus"
+  4000, -4000, 0    => "Cumulonimbus calvus"
+  9000, -3000, 0    => "Cumulus congestus"
+  9000, -3001, 0    => "Cumulonimbus calvus"
+  9000, -4000, 8100 => "Cumulonimbus calvus"
+  9000, -4000, 8102 => "Cumulonimbus incus"
+  1499, -4000, 9000 => "Cumulus humilis"
+  1500, -4000, 9000 => "Stratocumulus cumulogenitus"
+  2000, 0, 1800     => "Cumulus mediocris"
+  2000, 0, 1802     => "Stratocumulus cumulogenitus"
+  3999, -4000, 9000 => "Stratocumulus cumulogenitus"
+  4000, -4000, 9000 => "Cumulonimbus incus"
+  4000, -3000, 9000 => "Stratocumulus cumulogenitus"
+  4000, -3001, 9000 => "Cumulonimbus incus"
+}
+
+test "only a cumulonimbus is a storm" {
+  kind = each(Kind.all)
+  expect Report { ..report_on(9000, 0, 0), kind }.is_storm()
+    == kind.title.starts_with("Cumulonimbus")
+}
+
 test "each preset grows what its label says, whichever bubbles rise" {
   seed = each(1..=12)
   expect Preset.all.map(preset => kind_in(preset.air(), seed: seed))
