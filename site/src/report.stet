@@ -8,7 +8,7 @@ pub table Kind | title: Str                    | story: Str {
   clear        | "A clear sky"                 | "The bubbles stall too soon to make a cloud. Add moisture, or cool the air above the ground."
   puffs        | "Cumulus humilis"             | "The bubbles meet warmer air soon after they condense. Cool the air above them to let them grow."
   heaps        | "Cumulus mediocris"           | "The bubbles climb a little way as cloud, and then run out of warmth."
-  towers       | "Cumulus congestus"           | "The bubbles climb for kilometers, but stop before they're cold enough to freeze."
+  towers       | "Cumulus congestus"           | "The bubbles climb for kilometers, but stop short of building a storm."
   shelf        | "Stratocumulus cumulogenitus" | "The bubbles run into a lid of warm air, and flatten out beneath it."
   bald_storm   | "Cumulonimbus calvus"         | "The top is turning to ice, but has no anvil. Warm the air near the top to give it one."
   anvil_storm  | "Cumulonimbus incus"          | "The bubbles freeze, turn cooler than the air around them, and spread into an anvil."

@@ -1,4 +1,4 @@
-import ./air { Air }
+import ./air { Air, Degrees }
 import ./bubble { Bubble, Flight, Reading }
 import ./cloud { Plume, Shape, grow }
 import ./presets { Preset }
@@ -92,4 +92,12 @@ test "a storm with nothing to stop it has no anvil, until the air near its top i
   expect kind_in(sample) == :bald_storm
   sample.set_temperature(7, -50)
   expect kind_in(sample) == :anvil_storm
+}
+
+test "a winter tower that's icy, but too shallow for a storm, isn't said to stop before it freezes" {
+  temperatures: [Degrees; 9] = [0, -18, -27, -35, -45, -55, -55, -55, -55]
+  grown = grow(Air { temperatures, winds: [0; 9], humidity: 70 }, 1)
+  kind = Report.of(grown).kind
+  expect kind == :towers and grown.plumes[0].flight.peak().temperature < freezing_top
+  expect kind.story == "The bubbles climb for kilometers, but stop short of building a storm."
 }
