@@ -74,6 +74,9 @@ test "a click sets the wind, and the arrow keys move any point" {
   expect tab.attribute("Wind at 10 km", "aria-valuenow") == "-85"
   tab.press_in("Temperature at 0 km", "right")
   expect temperatures(tab).starts_with("31° 14°")
+  tab.press_in("Temperature at 0 km", "pageup")
+  tab.press_in("Temperature at 2 km", "pagedown")
+  expect temperatures(tab).starts_with("36° 9°")
 }
 
 test "moister air lowers the condensation height, and Undo raises it again" {

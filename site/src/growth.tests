@@ -22,6 +22,18 @@ test "the cloud grows from its base to its anvil, and can be watched again" {
   expect cloud_at(tab, 0.7, 0.17) < 50
 }
 
+test "a preset or new bubbles play the growth from its start" {
+  set_time_limit(2m)
+  tab = open_still()
+  tab.set_reduced_motion(false)
+  tab.click(each("Desert storm", "New bubbles"))
+  wait(300ms)
+  expect cloud_at(tab, 0.45, 0.4) == 0
+  tab.set_frame_rate(2)
+  wait_for_paint(tab)
+  expect cloud_at(tab, 0.45, 0.4) == 255
+}
+
 test "changing the air while the cloud grows shows the whole new cloud at once" {
   tab = open_playing()
   tab.press_in("Wind at 0 km", "right")

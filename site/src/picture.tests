@@ -106,6 +106,17 @@ test "a storm flashes after dark, unless the person has asked for less motion" {
   expect becomes_true(10s, () => tab.count(css(".striking")) == 1)
 }
 
+test "there's no lightning by day, or from a cloud that isn't a storm" {
+  set_time_limit(2m)
+  (preset, time) = each(("Thunderhead", "720"), ("Towers", "0"))
+  tab = open_page()
+  tab.click(preset)
+  tab.type("Hour", time)
+  wait_for_paint(tab)
+  tab.set_reduced_motion(false)
+  expect not becomes_true(10s, () => tab.count(css(".striking")) == 1)
+}
+
 test "the rain falls from where the wind has carried the storm" {
   sky = "900_6_15_45_20_0_-16_-30_-45_-55_-55_-55{"_120".repeat(9)}"
   (weather, _) = read_code(sky) else panic("it's a good link")

@@ -3,6 +3,9 @@ import ./helpers { open_page }
 
 with test_tabs
 
+// All of a link's code but its time.
+const calm_storm = "3_55_30_14_1_-12_-26_-41_-48_-48_-50_0_0_0_0_0_0_0_0_5"
+
 test "a reload keeps the sky" {
   tab = open_page()
   tab.click("Towers")
@@ -27,16 +30,26 @@ test "a link that's copied straight after a change has that change" {
 
 test "going through the hours changes nothing in the link but its time" {
   set_time_limit(2m)
-  weather = "3_55_30_14_1_-12_-26_-41_-48_-48_-50_0_0_0_0_0_0_0_0_5"
-  tab = open_page(address: "/?sky=600_{weather}")
+  tab = open_page(address: "/?sky=600_{calm_storm}")
   tab.resize(360, 500)
   figures = tab.texts(css("dd"))
   for time in 30..1440 by 60 {
     tab.type("Hour", "{time}")
     wait(500ms)
-    expect tab.address() == "/?sky={time}_{weather}"
+    expect tab.address() == "/?sky={time}_{calm_storm}"
     expect tab.texts(css("dd")) == figures and tab.is_disabled("Undo")
   }
+}
+
+test "Undo goes back as far as a link's sky, and leaves the hour alone" {
+  tab = open_page(address: "/?sky=600_{calm_storm}")
+  tab.click("Towers")
+  tab.type("Hour", "400")
+  tab.click("Undo")
+  wait(500ms)
+  expect tab.address() == "/?sky=400_{calm_storm}" and tab.is_disabled("Undo")
+  tab.click("Redo")
+  expect tab.texts(css("h2")) == ["Cumulus congestus"] and tab.value("Hour") == "400"
 }
 
 test "a damaged link opens the usual storm, and says so" {
