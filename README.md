@@ -25,23 +25,56 @@ It's written in Stet, whose pages are experimental. It has been tried only in Ch
 
 ## The rules
 
-These are proved for any air and any set of bubbles, for calls that return.
+The proofs hold for any air and any set of bubbles, for calls that return. Those about the page's
+handlers also rest on Stet's experimental model of a page. No rule relies on a check at run time.
 
-1. **No cloud forms below the computed condensation height.** Every billow is centered at or above
-   it. The lowest billows are cut off flat, and the renderer finds no cloud below the floor of its
-   volume. That this floor is set at the condensation height is only tested.
-2. **A bubble spreads into a flat top only after it becomes cooler than the air around it.** Every
-   billow of a flat top is dated after the end of its bubble's climb, and the bubble was cooler than
-   the air there.
-3. **Changing the light leaves the list of billows exactly as it was.** A scene's cloud is always
-   the one that its weather grows, whatever the hour.
+**1. No cloud forms below the computed condensation height.**
 
-It's also proved that a bubble cools all the way up, and that no billow is centered higher than its
-bubble went.
+- *Proved:* every billow is centered at or above it. The page hands the renderer a scene's billows
+  and that height, and the renderer puts its floor there. No step of a ray finds cloud under the
+  floor, which is what cuts the lowest billows off flat.
+- *Only tested:* the height's own formula, which is compared with Bolton's for every temperature and
+  humidity that can be ordered, and the way from the rays to the canvas.
 
-The rest is only tested: the formulas for the dew point, the condensation height, cooling and the
-sun; that clouds and anvils do form, and drift downwind; the caption's names and figures; the chart,
-Undo and links; and the canvases, at sample pixels. How it looks was judged by eye.
+**2. A bubble spreads into a flat top only after it becomes cooler than the air around it.**
+
+- *Proved:* every billow of a flat top is dated after its bubble stalled, and the bubble was cooler
+  than the air there. That flight is the bubble's own, from the ground up, through air that follows
+  the points that were set. The renderer adds no billow to its cloud until its date has passed.
+- *Only tested:* how a billow swells, and that the page asks for the right age as the growth plays.
+  The cloud has 40 stages, each ordered up to 0.15 s ahead of the bubbles' rings.
+
+**3. Changing the light leaves the list of billows exactly as it was.**
+
+- *Proved:* the page's handler for the hour leaves the cloud and the weather as they were, a scene's
+  cloud is always the one that its weather grows, and lighting it in the renderer leaves its shape
+  alone. The compiler checks that, once the page has started, nothing can grow a cloud but opening
+  a link, the presets, the chart, the humidity, the row of buttons and the shortcuts.
+- *Only tested:* that the painted outline stays the same.
+
+These are proved too.
+
+- A bubble cools all the way up, and no billow is centered higher than its bubble went.
+- A bubble that goes on climbing for its own radius after it condenses leaves a billow, if that
+  radius is at least 2 m. One spreads just when it mixes little enough, and stalls and settles at
+  or above the condensation height. That such bubbles are released, and get that far, is only tested.
+- The caption's base and top are the cloud's. It says that the sky is clear just when there are no
+  billows, and names or measures a flat top only if a bubble has spread. A name is only given at the
+  depths below. Choosing among the names that a depth allows is only tested, on both sides of each edge.
+
+| From base to top | Name |
+|-|-|
+| Under 1.5 km | Cumulus humilis |
+| 1.5 to 3 km | Cumulus mediocris, or stratocumulus if it's flat |
+| 3 to 4 km | Cumulus congestus, or stratocumulus if it's flat |
+| 4 km or more | The same, unless it's icy. Then cumulonimbus calvus, or incus if it's flat |
+
+A cloud is flat if it has spread wider than nine tenths of its depth, and icy if a bubble has cooled
+below -30 °C.
+
+The rest is only tested: the formulas for the dew point, cooling and the sun; that clouds drift
+downwind; the caption's spread and updraft, and the text that it shows; the chart, Undo and links;
+rain and lightning; and the canvases, at sample pixels. How it looks was judged by eye.
 
 ## Where it takes liberties
 
@@ -64,6 +97,7 @@ It's all in site/src.
 |-|-|
 | air, bubble, thermals, cloud, scene | The weather and its rules, with no vars or views |
 | daylight, report, plot, link, presets | The sun, the caption, the chart's geometry, links and ready-made skies |
+| sitting | Carries a scene's cloud to the renderer, unchanged |
 | vapor/ | Turns billows into pixels by following rays. It runs as Wasm, in a worker |
 | paint/ | The camera, the palette, and what's brushed straight onto the 2D canvases |
 | state, growth, sharing, canvases | What the page knows |
