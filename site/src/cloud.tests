@@ -57,3 +57,9 @@ test "growth runs evenly from an empty sky until the last billow has swollen" {
   expect dates.max() == grown.age_at(1.0) - swelling_time
   expect (grown.age_at(0.25) * 4 - grown.age_at(1.0)).abs() <= 2
 }
+
+test "when the chart's bubble only just gets through a warm layer, a tower still follows it" {
+  capped = Air { ..stormy, temperatures: [39, 24, 4, -8, -27, -37, -54, -50, -55], humidity: 44 }
+  expect thermals.strongest_flight(capped).peak().height == 14_400
+  expect grow(capped, 1).billows().any(billow => billow.height > 12_000)
+}
