@@ -63,3 +63,13 @@ test "when the chart's bubble only just gets through a warm layer, a tower still
   expect thermals.strongest_flight(capped).peak().height == 14_400
   expect grow(capped, 1).billows().any(billow => billow.height > 12_000)
 }
+
+fn curve_of(flight: Flight) -> List<(Int, Int)> {
+  flight.trail.map(reading => (reading.height, reading.temperature))
+}
+
+test "the chart's curve is the tower's own, and no bubble goes higher" (sample: Air, seed: Seed) {
+  grown = grow(sample, seed)
+  expect curve_of(grown.plumes[0].flight) == curve_of(thermals.strongest_flight(sample))
+  expect grown.plumes.map(plume => plume.flight.peak().height).max() == grown.stature
+}

@@ -25,6 +25,9 @@ pub fn stature(air: Air) -> Int { strongest_flight(air).peak().height }
 
 // The main tower's bubbles come first.
 pub fn release(air: Air, seed: Seed) -> List<Bubble> {
+  // The chart doesn't promise a climb that no bubble is fit to make.
+  claim result.size > 0 and is_as_strong(result[0], strongest_flight(air).bubble)
+
   top = F64(stature(air))
   depth = max(top - F64(air.condensation_height()), 0.0)
   var dice = random.new(seed)
@@ -36,6 +39,8 @@ pub fn release(air: Air, seed: Seed) -> List<Bubble> {
 
   bubbles
 }
+
+spec fn is_as_strong(a: Bubble, b: Bubble) -> Bool { a.warmth == b.warmth and a.mixing == b.mixing }
 
 // The bubbles lie in a sunflower's spiral. The outer ones mix more and stop lower, which heaps the
 // cloud up toward its middle.
