@@ -10,20 +10,23 @@ const bubbles_in_a_huddle = 7
 // A bubble in the middle of the tower is shielded by the others, so it hardly mixes.
 pub const least_mixing = 7
 
+// No bubble starts more than this much warmer than the air at the ground.
+const most_warmth = 240
+
 pub const seed_count = 10_000
 
 // Chooses among the ways in which the same air can bubble.
 pub type Seed = Int where 0 <= it < seed_count
 
 pub fn strongest_flight(air: Air) -> Flight {
-  fly(Bubble { radius: 0, warmth: 240, mixing: least_mixing }, air)
+  fly(Bubble { radius: 0, warmth: most_warmth, mixing: least_mixing }, air)
 }
 
 // How high the strongest bubbles get. Deeper currents are also wider, so this sets the scale of the
 // whole sky.
 pub fn stature(air: Air) -> Int { strongest_flight(air).peak().height }
 
-// The main tower's bubbles come first.
+// The main tower's bubbles come first, starting with the strongest, which is in its middle.
 pub fn release(air: Air, seed: Seed) -> List<Bubble> {
   // The chart doesn't promise a climb that no bubble is fit to make.
   claim result.size > 0 and is_as_strong(result[0], strongest_flight(air).bubble)
@@ -33,6 +36,7 @@ pub fn release(air: Air, seed: Seed) -> List<Bubble> {
   var dice = random.new(seed)
   var bubbles = List<Bubble>()
   for rank in 0..tower_bubbles { bubbles.push(tower_bubble(rank, depth, edit dice)) }
+  bubbles[0] = Bubble { ..bubbles[0], warmth: most_warmth, mixing: least_mixing }
   for number in 0..huddles {
     bubbles.append(huddle(site_of_huddle(number, top, depth, edit dice), depth, edit dice))
   }
@@ -53,7 +57,7 @@ fn tower_bubble(rank: Int, depth: F64, edit dice: Rng) -> Bubble {
     x: whole(angle.cos() * distance * 1.35),
     z: whole(angle.sin() * distance * 0.85),
     radius: whole(size * within(edit dice, 0.8, 1.2)),
-    warmth: dice.between(170, 240),
+    warmth: dice.between(170, most_warmth),
     mixing: least_mixing + whole(outward.pow(1.6) * within(edit dice, 36.0, 64.0)),
     release_time: whole((1.0 - outward) * within(edit dice, 20.0, 200.0)),
   }
@@ -84,7 +88,7 @@ fn huddle(site: (F64, F64), depth: F64, edit dice: Rng) -> List<Bubble> {
       x: whole(site.0 + angle.cos() * distance),
       z: whole(site.1 + angle.sin() * distance * 0.6),
       radius: whole(size * within(edit dice, 0.8, 1.2)),
-      warmth: dice.between(160, 240),
+      warmth: dice.between(160, most_warmth),
       mixing: whole(mixing * (1.0 + 0.1 * F64(rank))),
       release_time: dice.below(300),
     })
