@@ -88,6 +88,27 @@ test "as the storm grows, its anvil is painted when its sheets are due, and no s
   expect color_of(tab, "#cloud", :thunderhead, (8000, 11_000, 0)).a > 100
 }
 
+test "the anvil has spread no further than its bubbles have had time to" {
+  set_time_limit(2m)
+  grown = grow(Preset.thunderhead.air(), 1)
+  tab = open_tab("/")
+  wait(3990ms)
+
+  // Finds the anvil's downwind edge, in the renderer's own picture of that moment.
+  camera = camera_on(tab, grown)
+  age = grown.age_at(3990.0 / 6000.0)
+  var studio = open_studio()
+  studio.pose(Subject { billows: grown.billows(), base: grown.base, stature: grown.stature, age })
+  studio.light(Sun.at(0))
+  row = camera.project(0, 11_000, 0).1
+  pixels = studio.paint(camera, row.to_int_clamped(), 1)
+  edge = pixels.chunks(4).list().find_last_where(pixel => pixel[3] > 0) else panic("it's clear")
+
+  // A draft's pixels are three times as wide as the canvas's.
+  expect tab.color_at(css("#cloud"), F64(edge + 6), row).a == 0
+  expect tab.color_at(css("#cloud"), F64(edge - 100), row).a > 0
+}
+
 test "it rains under a storm, and not under puffs" {
   tab = open_still()
   expect color_of(tab, "#rain", :thunderhead, (0, 600, 0)).a > 100
