@@ -8,7 +8,15 @@ const stages = 40.0
 // Goes from 0 when the first bubble leaves the ground to 1 when the cloud is full grown.
 pub var progress = if wants_stillness() { 1.0 } else { 0.0 }
 
-pub live stage = (@progress * stages).ceil() / stages
+pub live stage = stage_at(@progress)
+
+fn stage_at(share: F64) -> F64 {
+  // The cloud is never ahead of its bubbles. It's close behind them, and they finish together.
+  claim if 0.0 <= share <= 1.0 { share - 0.03 <= result <= share }
+  claim if share == 1.0 { result == 1.0 }
+
+  (share * stages).ceil() / stages
+}
 
 pub fn wants_stillness() -> Bool { Window.matches_media("(prefers-reduced-motion: reduce)") }
 

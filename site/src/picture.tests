@@ -81,8 +81,8 @@ test "as the storm grows, its anvil is painted when its sheets are due, and no s
   due = reaching.map(sheet => sheet.time).min() else panic("the anvil should reach 8 km downwind")
   tab = open_tab("/")
 
-  // The growth plays for 6 s, and each stage is ordered 150 ms ahead.
-  wait(6s * due / grown.age_at(1.0) - 150ms)
+  // The growth plays for 6 s.
+  wait(6s * due / grown.age_at(1.0))
   expect color_of(tab, "#cloud", :thunderhead, (8000, 11_000, 0)).a == 0
   wait(800ms)
   expect color_of(tab, "#cloud", :thunderhead, (8000, 11_000, 0)).a > 100
