@@ -15,7 +15,8 @@ fn stage_at(share: F64) -> F64 {
   claim if 0.0 <= share <= 1.0 { share - 0.03 <= result <= share }
   claim if share == 1.0 { result == 1.0 }
 
-  (share * stages).ceil() / stages
+  // The product can be rounded up to a whole stage.
+  min((share * stages).floor() / stages, share)
 }
 
 pub fn wants_stillness() -> Bool { Window.matches_media("(prefers-reduced-motion: reduce)") }
