@@ -101,3 +101,10 @@ test "a winter tower that's icy, but too shallow for a storm, isn't said to stop
   expect kind == :towers and grown.plumes[0].flight.peak().temperature < freezing_top
   expect kind.story == "The bubbles climb for kilometers, but stop short of building a storm."
 }
+
+test "a storm whose bubbles stall under 16 km isn't said to reach above it" {
+  temperatures: [Degrees; 9] = [37, -7, -11, 7, -17, -52, -28, -72, -36]
+  grown = grow(Air { temperatures, winds: [0; 9], humidity: 90 }, 18)
+  expect grown.stature == 15_800
+  expect Report.of(grown).top is some(top) and 15_000 < top <= 15_800
+}
