@@ -65,9 +65,9 @@ pub spec fn spreads_only_after_cooling(plume: Plume, air: Air) -> Bool {
   }
 }
 
-// No billow is left higher than its bubble ever went.
+// No part of a billow is higher than its bubble ever went.
 spec fn is_within_reach(plume: Plume) -> Bool {
-  every billow in plume.billows { billow.height <= plume.flight.peak().height }
+  every billow in plume.billows { billow.height + billow.rise <= plume.flight.peak().height }
 }
 
 // An empty sky would keep both rules. So a bubble that climbs well above the condensation height
@@ -132,7 +132,7 @@ fn plume_of(bubble: Bubble, air: Air, edit dice: Rng) -> Plume {
 fn heaps(flight: Flight, base: Int, edit dice: Rng) -> List<Billow> {
   proved require flight.is_read_at_each_stride()
   claim every billow in result {
-    billow.shape == :heap and base <= billow.height <= flight.peak().height
+    billow.shape == :heap and base <= billow.height <= flight.peak().height - billow.rise
   }
 
   claim if has_room_for_a_heap(flight, base) { result.size > 0 }
@@ -167,10 +167,11 @@ fn heaps(flight: Flight, base: Int, edit dice: Rng) -> List<Billow> {
 
 // The billows that a stalled bubble leaves as it slides outward and downwind, thinning as it goes.
 fn sheets(flight: Flight, height: Height, air: Air, edit dice: Rng) -> List<Billow> {
-  require height <= flight.peak().height
+  require height < flight.peak().height
   claim result.size > 0 and result.all(billow => billow.shape == :sheet)
   claim every billow in result {
-    height <= billow.height <= flight.peak().height and billow.time > flight.peak().time
+    height <= billow.height <= flight.peak().height - billow.rise
+      and billow.time > flight.peak().time
   }
 
   peak = flight.peak()
