@@ -179,12 +179,13 @@ fn sheets(flight: Flight, height: Height, air: Air, edit dice: Rng) -> List<Bill
   angle = within(edit dice, -1.0, 1.0)
   reach = depth * within(edit dice, 0.8, 0.95) * staying_power(flight, air)
   size = min(F64(flight.bubble.radius), reach * 0.2 + 50.0)
-  roof = min(whole(size * 1.35), (peak.height - height) * 3 / 5)
+  room = peak.height - height
+  roof = min(whole(size * 1.35), room * 3 / 5)
   downwind = reach * F64(air.wind_at(height)) / 170.0
   var billows = List<Billow>()
   for step in -sheets_on_a_side..=sheets_on_a_side {
     along = F64(step) / F64(sheets_on_a_side)
-    rise = max(whole(size * (0.22 + 1.13 * (1.0 - along.abs()).pow(1.5))), 1)
+    rise = whole(size * (0.22 + 1.13 * (1.0 - along.abs()).pow(1.5))).clamp(1, room)
     billows.push(Billow {
       shape: :sheet,
       x: peak.x + whole(angle.cos() * reach * along + downwind * along.abs()),
