@@ -147,3 +147,16 @@ test "the rain falls from where the wind has carried the storm" {
   expect tab.color_at(css("#rain"), upwind.0, upwind.1).a == 0
   expect tab.color_at(css("#rain"), beneath.0, beneath.1).a > 100
 }
+
+test "under a narrow storm, no rain falls from the clear sky on either side" {
+  sky = "900_1_44_39_24_4_-8_-27_-37_-54_-50_-55{"_0".repeat(9)}"
+  (weather, _) = read_code(sky) else panic("it's a good link")
+  tab = open_still(address: "/?sky={sky}")
+  camera = camera_on(tab, grow(weather.air, weather.seed))
+  wetness = [-2500, 0, 2500].map(x => {
+    (column, row) = camera.project(x, 1400, 0)
+    tab.color_at(css("#rain"), column, row).a
+  })
+
+  expect wetness[0] == 0 and wetness[1] > 100 and wetness[2] == 0
+}
