@@ -2,12 +2,14 @@
 import browser
 import random { Rng }
 import ../air { Air }
-import ../cloud { Cloud }
-import ../thermals { whole, within }
+import ../cloud { Billow, Cloud }
+import ../thermals { tower_bubbles, whole, within }
 import ./camera { Camera }
 import ./palette { Palette, css_color }
 
-const rain_strokes = 170
+// A narrow storm gets fewer strokes, or they would pile up into a solid bar.
+const most_rain_strokes = 170
+const rain_strokes_for_a_billow = 40
 
 // Rain that has further than this to fall dries up on the way.
 const longest_fall = 2500
@@ -34,7 +36,7 @@ pub fn paint_rain(
 
   slant = (bottom - top) * F64(air.wind_at(0) + air.wind_at(1000)) / 120.0
   var dice = random.new(2)
-  for _ in 0..rain_strokes {
+  for _ in 0..min(feet_of(cloud).size * rain_strokes_for_a_billow, most_rain_strokes) {
     x = under_storm(camera, cloud, edit dice)
     pen.line_width = camera.scale * within(edit dice, 100.0, 750.0)
     pen.begin_path()
@@ -89,8 +91,14 @@ fn paint_bolt(pen: CanvasRenderingContext2D, camera: Camera, from: (F64, F64), e
 
 // A column of the picture that's beneath the main tower, and most likely near its middle.
 fn under_storm(camera: Camera, cloud: Cloud, edit dice: Rng) -> F64 {
-  reach = F64(cloud.stature - cloud.base) * 0.4
-  core = cloud.plumes[0].flight
-  middle = core.trail.first_where(reading => reading.height >= cloud.base)?.x else core.bubble.x
-  camera.project(middle + whole((dice.float() - dice.float()) * reach), 0, 0).0
+  feet = feet_of(cloud)
+  foot = feet[min(dice.below(feet.size), dice.below(feet.size))]
+  camera.project(foot.x + whole(F64(foot.radius) * within(edit dice, -0.7, 0.7)), 0, foot.z).0
+}
+
+// The main tower's billows that rest on its base, from the middle outward. A storm always has one,
+// from its strongest bubble.
+fn feet_of(cloud: Cloud) -> List<Billow> {
+  lowest = cloud.plumes[..tower_bubbles].filter_map(plume => plume.billows.first())
+  lowest.filter(billow => billow.height - billow.rise <= cloud.base)
 }
