@@ -96,3 +96,11 @@ test "each arrow points the way that its wind blows, and is as long as the wind 
   expect tab.attribute(label, "transform")?.replace(".0", "") == "translate({place})"
   expect tab.attribute(css("[aria-label='{label}'] path"), "transform") == "scale({turn} 1)"
 }
+
+test "a point that has been dragged stays put when the drag goes on into a sweep" {
+  tab = open_page()
+  pull_out_a_lid(tab)
+  tab.point_at(chart, 216.0, 220.0)
+  tab.pointer_up()
+  expect temperatures(tab) == "30° 14° 15° 5° -26° -41° -48° -48° -50°"
+}
