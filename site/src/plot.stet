@@ -63,13 +63,23 @@ fn nearest_level(y: F64) -> Level {
 
 // A stroke drags the point that it began nearest to. If it reaches another level it becomes a
 // sweep, and the curve is then drawn along its path.
-pub type Stroke { curve: Curve, start: Point, last: Point, is_sweep: Bool = false }
+pub type Stroke {
+  curve: Curve,
+  start: Point,
+  last: Point,
+
+  // Where a sweep would leave that first point. It follows a drag, but not the slant of a sweep
+  // that has yet to reach another level.
+  anchor_x: F64,
+  is_sweep: Bool = false,
+}
 
 pub fn Stroke.new(start: Point) -> Stroke {
   Stroke {
     curve: if start.x > plot_right + 8.0 { :wind } else { :temperature },
     start,
     last: start,
+    anchor_x: start.x,
   }
 }
 
@@ -77,16 +87,22 @@ pub fn Stroke.extend(edit self, to: Point, edit sample: Air) {
   first = nearest_level(@start.y)
   for level in 0..level_count {
     x = crossing(@last, to, y_of(level * level_spacing)) else continue
+    if level == first { @anchor_x = x }
     if level != first and not @is_sweep {
       @is_sweep = true
-      @curve.move_to(edit sample, first, @start.x)
+      @curve.move_to(edit sample, first, @anchor_x)
     }
 
     @curve.move_to(edit sample, level, x)
   }
 
   if not @is_sweep { @curve.move_to(edit sample, first, to.x) }
+  if is_sideways(@start, to) { @anchor_x = to.x }
   @last = to
+}
+
+fn is_sideways(from: Point, to: Point) -> Bool {
+  (to.x - from.x).abs() >= 4.0 * (to.y - from.y).abs()
 }
 
 // Where a move crosses a level line, if it does.
