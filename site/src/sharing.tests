@@ -16,6 +16,13 @@ test "a reload keeps the sky" {
   expect tab.is_disabled("Undo")
 }
 
+test "a reload straight after a change keeps that change" {
+  tab = open_page()
+  tab.click("Towers")
+  tab.reload()
+  expect tab.texts(css("h2")) == ["Cumulus congestus"]
+}
+
 test "a link that's copied straight after a change has that change" {
   tab = open_page()
   tab.click("Desert storm")
