@@ -1,4 +1,4 @@
-import test_tabs { becomes_true, css, wait }
+import test_tabs { BrowserTab, becomes_true, css, wait }
 import ./helpers { open_page }
 
 with test_tabs
@@ -21,6 +21,37 @@ test "a reload straight after a change keeps that change" {
   tab.click("Towers")
   tab.reload()
   expect tab.texts(css("h2")) == ["Cumulus congestus"]
+}
+
+type Change = preset | bubbles | hour | humidity | key | undo | redo | drag | cancel
+
+fn make(change: Change, tab: BrowserTab) {
+  match change {
+    :preset => tab.click("Towers")
+    :bubbles => tab.click("New bubbles")
+    :hour => tab.type("Hour", "400")
+    :humidity => tab.type("Humidity", "70")
+    :key => tab.press_in("Wind at 2 km", "right")
+    :undo => tab.click("Undo")
+    :redo => tab.click("Redo")
+    :drag => {
+      tab.point_at(css(".chart"), 165.0, 266.0)
+      tab.pointer_down()
+      tab.point_at(css(".chart"), 216.0, 266.0)
+    }
+    :cancel => tab.press("escape")
+  }
+}
+
+test "the address follows every kind of change at once, however quickly they come" {
+  tab = open_page()
+  for change in Change.all {
+    before = tab.address()
+    make(change, tab)
+    expect tab.address() != before
+  }
+
+  expect tab.address() == "/?sky=400_2_70_28_12_1_-6_-16_-30_-46_-55_-55_0_10_10_15_15_20_20_15_10"
 }
 
 test "a link that's copied straight after a change has that change" {
