@@ -17,8 +17,7 @@ task follow_address {
     written = @code
     await until @code != written
 
-    // Browsers limit how often the address may change.
-    await sleep(400ms)
+    // The router keeps within a browser's limit on how often the address may change.
     router.replace("?sky={@code}")
   }
 }
