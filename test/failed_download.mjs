@@ -25,7 +25,7 @@ const profile = fs.mkdtempSync(join(tmpdir(), "thunderhead-"))
 const browser = spawn(
   CHROME ?? CHROME_PATH ?? "chromium",
   ["--headless", "--no-sandbox", "--remote-debugging-pipe", `--user-data-dir=${profile}`],
-  { stdio: ["ignore", "ignore", "ignore", "pipe", "pipe"], timeout: 120_000 },
+  { stdio: ["ignore", "ignore", "ignore", "pipe", "pipe"], timeout: 180_000 },
 )
 
 // In the DevTools protocol, each message is JSON that ends with a zero byte.
@@ -60,16 +60,33 @@ async function expectSoon(tab, what, condition) {
     await sleep(100)
   }
 
-  assert.fail(`without ${missing}, ${what}`)
+  console.error(`without ${missing}, ${what}`)
+  process.exitCode = 1
 }
 
-try {
-  const tab = await openWithout(".wasm")
+async function tryWithout(file) {
+  const tab = await openWithout(file)
   await expectSoon(tab, "a message should show in front of the painting", () => {
     const { x, y, width, height } = document.querySelector(".alert").getBoundingClientRect()
     const front = document.elementFromPoint(x + width / 2, y + height / 2)
     return front.textContent === "The cloud couldn't be loaded. Try reloading the page."
   })
+  await expectSoon(tab, "the painting shouldn't stay busy", () => {
+    return document.querySelector(".picture").ariaBusy === "false"
+  })
+  await run(tab, () => document.querySelector("[aria-label='Save the picture']").click())
+  await expectSoon(tab, "Save should say why it can't", () => {
+    return document.querySelector(".toasts").innerText.includes("There's no picture to save")
+  })
+}
+
+try {
+  const page = fs.readFileSync(join(SITE, "index.html"), "utf8")
+  const loadedLater = fs.readdirSync(join(SITE, "assets")).filter((file) => {
+    return extname(file) in types && !page.includes(file)
+  })
+  assert(loadedLater.length >= 2, "there should be a worker and its Wasm")
+  for (const file of loadedLater) await tryWithout(file)
 } finally {
   send("Browser.close")
   await once(browser, "exit")
