@@ -26,6 +26,7 @@ h1 { font-size: 1.35rem }
 .easel { display: grid; grid-template-rows: minmax(0, 1fr); min-height: 0 }
 .picture { position: relative; overflow: hidden }
 .picture canvas { position: absolute; inset: 0; width: 100%; height: 100% }
+.picture .alert { position: absolute; inset: auto 1rem 1rem; z-index: 1; margin: 0 }
 #lightning { opacity: 0 }
 #lightning.striking { animation: flash 700ms ease-out }
 

@@ -9,7 +9,7 @@ import { tmpdir } from "node:os"
 import { extname, join } from "node:path"
 import { setTimeout as sleep } from "node:timers/promises"
 
-const { SITE, PORT, CHROME, CHROME_PATH } = process.env
+const { SITE, CHROME, CHROME_PATH } = process.env
 const types = { ".html": "text/html", ".js": "text/javascript", ".wasm": "application/wasm" }
 
 let missing = ""
@@ -18,7 +18,8 @@ const server = createServer((request, response) => {
   if (file.endsWith(missing) || !fs.existsSync(file)) return response.writeHead(404).end()
   response.writeHead(200, { "content-type": types[extname(file)], "cache-control": "no-store" })
   response.end(fs.readFileSync(file))
-}).listen(PORT, "127.0.0.1")
+}).listen(0, "127.0.0.1")
+await once(server, "listening")
 
 // Chromium's own sandbox won't start in most containers, and this only opens our own page.
 const profile = fs.mkdtempSync(join(tmpdir(), "thunderhead-"))
@@ -45,9 +46,11 @@ function send(method, params, sessionId) {
 
 async function openWithout(file) {
   missing = file
-  const url = `http://127.0.0.1:${PORT}/index.html`
-  const { targetId } = await send("Target.createTarget", { url })
-  return (await send("Target.attachToTarget", { targetId, flatten: true })).sessionId
+  const url = `http://127.0.0.1:${server.address().port}/index.html`
+  const { targetId } = await send("Target.createTarget", { url: "about:blank" })
+  const { sessionId } = await send("Target.attachToTarget", { targetId, flatten: true })
+  await send("Page.navigate", { url }, sessionId)
+  return sessionId
 }
 
 async function run(tab, code) {

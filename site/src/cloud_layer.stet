@@ -32,6 +32,7 @@ var finished: Order? = none
 var has_no_worker = false
 
 pub live is_finished = @finished is not none and @finished == @wanted and growth.stage == 1.0
+pub live is_busy = not @is_finished and not @has_no_worker
 
 pub view CloudLayer() {
   <canvas id="cloud"></canvas>

@@ -17,11 +17,7 @@ live sun = Sun.at(state.scene.time)
 live description = "{state.survey.kind.title} over a plain, at {clock_text(state.scene.time)}"
 
 pub view Picture() {
-  <div
-    class="picture"
-    aria-busy={not cloud_layer.is_finished}
-    on.mount={canvases.follow_size_of(element)}
-  >
+  <div class="picture" aria-busy={cloud_layer.is_busy} on.mount={canvases.follow_size_of(element)}>
     <canvas id="backdrop" role="img" aria-label={@description}></canvas>
     <CloudLayer/>
     <canvas id="rain"></canvas>

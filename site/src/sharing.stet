@@ -44,7 +44,12 @@ pub action save_picture() {
   skip if running
 
   growth.skip_to_end()
-  await until cloud_layer.is_finished
+  await until not cloud_layer.is_busy
+  if not cloud_layer.is_finished {
+    toasts.show("There's no picture to save, since the cloud couldn't be loaded.", kind: :warning)
+    return
+  }
+
   (width, height) = canvases.size else return
   pen = OffscreenCanvas(width, height).get_context("2d") else panic("a new canvas has a 2D context")
   pen.draw_image(document.element("canvas#backdrop"), 0, 0)
