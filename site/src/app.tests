@@ -85,6 +85,14 @@ test "on a phone the painting stays in view while the controls are used" {
   expect not tab.overflows_horizontally(css("html, .desk"))
 }
 
+test "in a short window, tabbing to the humidity brings it out from behind the buttons" {
+  tab = open_page()
+  tab.resize(1280, 560)
+  tab.press_in("Wind at 16 km", "tab")
+  expect tab.is_focused("Humidity")
+  expect not tab.bounding_box(css("#humidity")).overlaps(tab.bounding_box(css(".tools")))
+}
+
 test "the page survives being used at random" {
   set_time_limit(3m)
   tab = open_page()
