@@ -93,6 +93,21 @@ test "in a short window, tabbing to the humidity brings it out from behind the b
   expect not tab.bounding_box(css("#humidity")).overlaps(tab.bounding_box(css(".tools")))
 }
 
+test "each control is in sight when Tab reaches it, at any height of window" {
+  set_time_limit(3m)
+  tab = open_page()
+  for height in 300..=620 by 40 {
+    tab.resize(700, height)
+    tab.press_in("Hour", "tab")
+    buttons = tab.bounding_box(css(".tools"))
+    while not tab.is_focused("New bubbles") {
+      control = tab.bounding_box(css(":focus"))
+      expect 0.0 <= control.y + control.height / 2.0 <= buttons.y
+      tab.press("tab")
+    }
+  }
+}
+
 test "the page survives being used at random" {
   set_time_limit(3m)
   tab = open_page()
