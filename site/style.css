@@ -77,6 +77,9 @@ h1 { font-size: 1.35rem }
   gap: 0.8rem;
   padding: 1rem 1.25rem 0;
   overflow-y: auto;
+
+  /* A control that gets the focus is scrolled clear of the row of buttons. */
+  scroll-padding-block: 1.5rem 5rem;
 }
 
 .presets { display: grid; grid-template-columns: repeat(3, 1fr); gap: 0.35rem }
