@@ -104,3 +104,9 @@ test "a point that has been dragged stays put when the drag goes on into a sweep
   tab.pointer_up()
   expect temperatures(tab) == "30° 14° 15° 5° -26° -41° -48° -48° -50°"
 }
+
+test "Alt and the left arrow, which is the browser's Back, doesn't change the wind" {
+  tab = open_page()
+  tab.press_in("Wind at 0 km", "alt+left")
+  expect tab.attribute("Wind at 0 km", "aria-valuenow") == "-10"
+}
