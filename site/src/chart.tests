@@ -110,3 +110,15 @@ test "Alt and the left arrow, which is the browser's Back, doesn't change the wi
   tab.press_in("Wind at 0 km", "alt+left")
   expect tab.attribute("Wind at 0 km", "aria-valuenow") == "-10"
 }
+
+test "a point takes its keys only when Alt, Control and Meta are up" {
+  tab = open_page()
+  point = each("Wind at 4 km", "Temperature at 4 km")
+  for key in ["left", "right", "up", "down", "pageup", "pagedown"] {
+    before = tab.attribute(point, "aria-valuenow")
+    for held in ["alt", "ctrl", "meta"] { tab.press_in(point, "{held}+{key}") }
+    expect tab.attribute(point, "aria-valuenow") == before
+    tab.press_in(point, key)
+    expect tab.attribute(point, "aria-valuenow") != before
+  }
+}
