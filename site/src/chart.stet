@@ -122,6 +122,8 @@ view Handle(curve: Curve, level: Level) {
   live amount = curve.value_at(@ordered, level)
 
   fn press(event: KeyEvent) {
+    // These are the browser's shortcuts, such as Back.
+    if event.alt or event.ctrl or event.meta { return }
     steps = match event.key {
       "ArrowRight" | "ArrowUp" => 1
       "ArrowLeft" | "ArrowDown" => -1
