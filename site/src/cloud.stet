@@ -65,6 +65,23 @@ pub spec fn spreads_only_after_cooling(plume: Plume, air: Air) -> Bool {
   }
 }
 
+// A flat top can't be passed off as heaps. Each is round, and is left where its bubble was at the
+// time.
+spec fn is_heaped_along_trail(plume: Plume) -> Bool {
+  every billow in plume.billows { billow.shape == :sheet or is_ball_on(plume.flight, billow) }
+}
+
+spec fn is_ball_on(flight: Flight, billow: Billow) -> Bool {
+  reach = flight.bubble.radius
+  billow.rise == billow.radius
+    and (billow.z - flight.bubble.z).abs() <= reach
+    and any reading in flight.trail {
+      billow.height == reading.height
+        and billow.time == reading.time
+        and (billow.x - reading.x).abs() <= reach
+    }
+}
+
 // No part of a billow is higher than its bubble ever went.
 spec fn is_within_reach(plume: Plume) -> Bool {
   every billow in plume.billows { billow.height + billow.rise <= plume.flight.peak().height }
@@ -95,6 +112,7 @@ pub fn grow(air: Air, seed: Seed) -> Cloud {
   claim every plume in result.plumes { is_flown_through(plume, air) }
   claim every plume in result.plumes { is_all_above_condensation(plume, air) }
   claim every plume in result.plumes { spreads_only_after_cooling(plume, air) }
+  claim every plume in result.plumes { is_heaped_along_trail(plume) }
   claim every plume in result.plumes { is_within_reach(plume) }
   claim every plume in result.plumes { forms_when_it_should(plume, air) }
 
@@ -113,6 +131,7 @@ fn plume_of(bubble: Bubble, air: Air, edit dice: Rng) -> Plume {
   claim result.flight.bubble == bubble and is_flown_through(result, air)
   claim is_all_above_condensation(result, air)
   claim spreads_only_after_cooling(result, air)
+  claim is_heaped_along_trail(result)
   claim is_within_reach(result)
   claim forms_when_it_should(result, air)
 
@@ -135,6 +154,7 @@ fn heaps(flight: Flight, base: Int, edit dice: Rng) -> List<Billow> {
     billow.shape == :heap and base <= billow.height <= flight.peak().height - billow.rise
   }
 
+  claim every billow in result { is_ball_on(flight, billow) }
   claim if has_room_for_a_heap(flight, base) { result.size > 0 }
 
   var billows = List<Billow>()
