@@ -8,15 +8,30 @@ It's written in Stet, whose pages are experimental. It has been tried only in Ch
 
     stet run --watch    # serves it at http://127.0.0.1:8080, and needs Node 22.15 or later
     stet prove          # proves the claims
-    stet test           # runs the tests, many of which need Chromium
+    stet test --scripts # runs the tests, many of which need Chromium
     stet release        # writes the site to site/dist
+
+## Open questions
+
+The spec doesn't settle these. Each says what the page does today, and then the alternative.
+
+1. **Should every bubble spread when it can climb no more?** Only the few in the tower's core do, and
+   the rest evaporate. If they all did, small puffs would have flat tops too.
+2. **Should the air go on above 16 km?** A bubble that's still coasting up there never spreads, even
+   if it's cooler than the air, so some of the fiercest storms have no anvil. It could stall there.
+3. **Should a finger draw a whole curve?** A swipe up or down over the chart scrolls the controls, so
+   a finger has to set off sideways. If it drew, a phone would have little left to scroll by.
+4. **Are the names' edges right?** By the table below, a tower 8 km deep can be a stratocumulus, and a
+   storm can be said to have no anvil while its spread is 13 km. Either edge could move.
+5. **Should the view follow a leaning tower?** It only makes room for the anvil, so a gale can carry
+   a corner of a storm that has none out of the picture. It could step further back.
 
 ## Using it
 
 - **Drag the dots** to set the temperature at each height, and **the arrows** to set the wind. Sweep
-  up or down to draw a whole curve. The arrow keys work too, and Escape cancels a drag.
-- The dashed curve is a bubble at its strongest. It gains energy where the gap is red, and loses it
-  where it's blue. As on a forecaster's chart, the lines of equal temperature lean to the right.
+  a mouse up or down to draw a whole curve. The arrow keys work too, and Escape cancels a drag.
+- The dashed curve is the tower's strongest bubble. It gains energy where the gap is red, and loses
+  it where it's blue. As on a forecaster's chart, the lines of equal temperature lean to the right.
 - **Humidity** moves the cloud's base. **The strip under the picture** sets the hour. Try a storm at
   about 7:15 pm, and stay for the lightning.
 - **New bubbles** grows another cloud in the same air. The buttons beside it replay the growth, show
@@ -40,9 +55,11 @@ handlers also rest on Stet's experimental model of a page. No rule relies on a c
 
 - *Proved:* every billow of a flat top is dated after its bubble stalled, and the bubble was cooler
   than the air there. That flight is the bubble's own, from the ground up, through air that follows
-  the points that were set. The renderer adds no billow to its cloud until its date has passed.
-- *Only tested:* how a billow swells, and that the page asks for the right age as the growth plays.
-  The cloud has 40 stages, each ordered up to 0.15 s ahead of the bubbles' rings.
+  the points that were set. Every other billow is round, and is centered where its bubble was at its
+  date, give or take the bubble's radius to each side. The renderer adds no billow to its cloud until
+  its date has passed. The growth has 40 stages, and the one for a moment is never ahead of it.
+- *Only tested:* how far a flat top reaches, how a billow swells, and that the page paints that stage
+  as the growth plays.
 
 **3. Changing the light leaves the list of billows exactly as it was.**
 
@@ -54,10 +71,12 @@ handlers also rest on Stet's experimental model of a page. No rule relies on a c
 
 These are proved too.
 
-- A bubble cools all the way up, and no billow is centered higher than its bubble went.
+- A bubble cools all the way up, and no billow's top is higher than its bubble went.
+- The first bubble starts as warm as the chart's, and mixes as little. That it follows the chart's
+  curve, and that no other goes higher, is only tested.
 - A bubble that goes on climbing for its own radius after it condenses leaves a billow, if that
   radius is at least 2 m. One spreads just when it mixes little enough, and stalls and settles at
-  or above the condensation height. That such bubbles are released, and get that far, is only tested.
+  or above the condensation height. That any bubble gets that far is only tested.
 - The caption's base and top are the cloud's. It says that the sky is clear just when there are no
   billows, and names or measures a flat top only if a bubble has spread. A name is only given at the
   depths below. Choosing among the names that a depth allows is only tested, on both sides of each edge.
@@ -74,7 +93,8 @@ below -30 °C.
 
 The rest is only tested: the formulas for the dew point, cooling and the sun; that clouds drift
 downwind; the caption's spread and updraft, and the text that it shows; the chart, Undo and links;
-rain and lightning; and the canvases, at sample pixels. How it looks was judged by eye.
+the keyboard; rain and lightning; a renderer that fails to download; and the canvases, at sample
+pixels. How it looks was judged by eye.
 
 ## Where it takes liberties
 
@@ -82,8 +102,7 @@ It's a painting, and no forecast. The cooling rates are the textbook's, but the 
 mixing and how far they spread were chosen to look right.
 
 - All the bubbles condense at one height, which comes from the air at the ground.
-- Only the bubbles in the tower's core spread. The others evaporate where they stop, and one that's
-  still climbing at 16 km just ends there.
+- A bubble that stalls just above that height may leave no billow.
 - The view steps back to fit a taller cloud. The scale of heights is true at the main tower, so
   farther clouds look lower than they are.
 - The rain and lightning are decoration. Rain isn't cloud, and falls below the base.
