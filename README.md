@@ -11,25 +11,11 @@ It's written in Stet, whose pages are experimental. It has been tried only in Ch
     stet test --scripts # runs the tests, many of which need Chromium
     stet release        # writes the site to site/dist
 
-## Open questions
-
-The spec doesn't settle these. Each says what the page does today, and then the alternative.
-
-1. **Should every bubble spread when it can climb no more?** Only the few in the tower's core do, and
-   the rest evaporate. If they all did, small puffs would have flat tops too.
-2. **Should the air go on above 16 km?** A bubble that's still coasting up there never spreads, even
-   if it's cooler than the air, so some of the fiercest storms have no anvil. It could stall there.
-3. **Should a finger draw a whole curve?** A swipe up or down over the chart scrolls the controls, so
-   a finger has to set off sideways. If it drew, a phone would have little left to scroll by.
-4. **Are the names' edges right?** By the table below, a tower 8 km deep can be a stratocumulus, and a
-   storm can be said to have no anvil while its spread is 13 km. Either edge could move.
-5. **Should the view follow a leaning tower?** It only makes room for the anvil, so a gale can carry
-   a corner of a storm that has none out of the picture. It could step further back.
-
 ## Using it
 
 - **Drag the dots** to set the temperature at each height, and **the arrows** to set the wind. Sweep
   a mouse up or down to draw a whole curve. The arrow keys work too, and Escape cancels a drag.
+  A finger's swipe up or down scrolls the controls, so to draw it has to set off sideways.
 - The dashed curve is the tower's strongest bubble. It gains energy where the gap is red, and loses
   it where it's blue. As on a forecaster's chart, the lines of equal temperature lean to the right.
 - **Humidity** moves the cloud's base. **The strip under the picture** sets the hour. Try a storm at
@@ -102,9 +88,13 @@ It's a painting, and no forecast. The cooling rates are the textbook's, but the 
 mixing and how far they spread were chosen to look right.
 
 - All the bubbles condense at one height, which comes from the air at the ground.
+- Only the few bubbles in the tower's core spread. The rest evaporate, or small puffs would have flat
+  tops too.
 - A bubble that stalls just above that height may leave no billow.
 - The view steps back to fit a taller cloud. The scale of heights is true at the main tower, so
   farther clouds look lower than they are.
+- The view makes room for an anvil, but doesn't follow a leaning tower. So a gale can carry a corner
+  of a storm out of the picture.
 - The rain and lightning are decoration. Rain isn't cloud, and falls below the base.
 - With reduced motion there's no lightning, and the growth plays only when it's asked for.
 
