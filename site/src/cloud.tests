@@ -73,3 +73,24 @@ test "the chart's curve is the tower's own, and no bubble goes higher" (sample: 
   expect curve_of(grown.plumes[0].flight) == curve_of(thermals.strongest_flight(sample))
   expect grown.plumes.map(plume => plume.flight.peak().height).max() == grown.stature
 }
+
+fn checksum_of(preset: Preset) -> Int {
+  var sum = 0
+  for it in grow(preset.air(), 1).billows() {
+    for number in [Int(it.shape), it.x, it.height, it.z, it.radius, it.rise, it.time] {
+      sum = (sum * 31 + number).floor_mod(1_000_000_007)
+    }
+  }
+
+  sum
+}
+
+// The ready-made skies keep exactly their billows.
+test checksum_of {
+  :puffs       => 300_896_851
+  :towers      => 475_781_656
+  :lid         => 812_810_582
+  :thunderhead => 905_856_241
+  :gale        => 443_811_911
+  :desert      => 300_171_895
+}
