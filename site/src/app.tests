@@ -1,4 +1,4 @@
-import test_tabs { css, open_tab, wait }
+import test_tabs { BrowserTab, css, open_tab, wait }
 import ./cloud { grow }
 import ./report { Report }
 import ./helpers { cloud_at, open_page, open_still, outline, wait_for_paint }
@@ -60,6 +60,33 @@ test "the caption names and measures the cloud that was ordered" {
   expect tab.texts(css("dt")) == ["Condenses", "Top", "Spread", "Updraft"]
   expect tab.texts(css("dd")) == ["1.3 km", top, spread, "{survey.updraft} km/h"]
   expect tab.name_of(css("#backdrop")) == "Cumulonimbus incus over a plain, at 5:45 pm"
+}
+
+// The name, the top and the spread.
+fn caption_on(tab: BrowserTab) -> Text {
+  (tab.texts(css("h2")) + tab.texts(css("dd"))[1..3]).join(", ")
+}
+
+test "a storm that reaches 16 km cooler than the air has an anvil, all of it in the picture" {
+  set_time_limit(2m)
+  tab = open_still(address: "/?sky=900_1_78_33_17_6_-5_-18_-33_-50_-66_-78{"_0".repeat(9)}")
+  expect caption_on(tab) == "Cumulonimbus incus, 16.0 km, 26.8 km"
+
+  // It overhangs clear sky on both sides of the tower, and there's sky all around it.
+  for across in [0.22, 0.78] {
+    expect cloud_at(tab, across, 0.13) > 200 and cloud_at(tab, across, 0.3) == 0
+  }
+
+  for step in 0..20 {
+    share = F64(step) / 20.0
+    expect cloud_at(tab, share, 0.01) == 0
+    expect cloud_at(tab, 0.01, share * 0.3) == 0 and cloud_at(tab, 0.99, share * 0.3) == 0
+  }
+}
+
+test "a storm whose core is still warmer than the air at 16 km has no anvil" {
+  tab = open_page(address: "/?sky=900_1_78_30_17_6_-5_-18_-33_-50_-75_-95{"_0".repeat(9)}")
+  expect caption_on(tab) == "Cumulonimbus calvus, 16.0 km, None"
 }
 
 test "dry air leaves the sky empty, and the caption says why" {
