@@ -50,12 +50,12 @@ pub fn fly(bubble: Bubble, air: Air) -> Flight {
   // A bubble cools all the way up, and its peak is the last moment of its climb.
   claim every i in 1..result.trail.size { is_stride_after(result.trail[i], result.trail[i - 1]) }
 
-  // Nothing but being cooler than the air stops it.
+  // Nothing but being cooler than the air stops it, and it never escapes while it's cooler.
   claim if result.ending is :stalled(settles_at) {
     result.peak().temperature < air.temperature_at(result.peak().height)
       and settles_at < result.peak().height
   } else {
-    result.peak().height == ceiling
+    result.peak().height == ceiling and result.peak().temperature >= air.temperature_at(ceiling)
   }
 
   // It has been cooler than the air ever since it passed the height where it settles.

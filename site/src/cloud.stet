@@ -98,6 +98,21 @@ spec fn forms_when_it_should(plume: Plume, air: Air) -> Bool {
     and should_spread == plume.billows.any(billow => billow.shape == :sheet)
 }
 
+// No storm loses its anvil. A bubble from the core that was as warm as the air after it condensed,
+// and ends its climb cooler, has to spread, at whatever height and however its flight is labeled.
+spec fn keeps_its_anvil(plume: Plume, air: Air) -> Bool {
+  (flight, peak) = (plume.flight, plume.flight.peak())
+  was_warm_cloud = any reading in flight.trail {
+    reading.height >= air.condensation_height()
+      and reading.temperature >= air.temperature_at(reading.height)
+  }
+
+  ends_cooler = peak.temperature < air.temperature_at(peak.height)
+  if flight.bubble.mixing <= most_mixing_to_spread and was_warm_cloud and ends_cooler {
+    plume.billows.any(billow => billow.shape == :sheet)
+  }
+}
+
 // The bubble went on climbing for its own radius after it had condensed. The heaps of one that's
 // under 2 m in radius could be rounded away.
 spec fn has_room_for_a_heap(flight: Flight, base: Int) -> Bool {
@@ -115,6 +130,7 @@ pub fn grow(air: Air, seed: Seed) -> Cloud {
   claim every plume in result.plumes { is_heaped_along_trail(plume) }
   claim every plume in result.plumes { is_within_reach(plume) }
   claim every plume in result.plumes { forms_when_it_should(plume, air) }
+  claim every plume in result.plumes { keeps_its_anvil(plume, air) }
 
   var plumes = List<Plume>()
   for number, bubble in thermals.release(air, seed) {
@@ -134,6 +150,7 @@ fn plume_of(bubble: Bubble, air: Air, edit dice: Rng) -> Plume {
   claim is_heaped_along_trail(result)
   claim is_within_reach(result)
   claim forms_when_it_should(result, air)
+  claim keeps_its_anvil(result, air)
 
   flight = fly(bubble, air)
   base = air.condensation_height()
