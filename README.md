@@ -39,6 +39,9 @@ handlers also rest on Stet's experimental model of a page. No rule relies on a c
 
 **2. A bubble spreads into a flat top only after it becomes cooler than the air around it.**
 
+The air ends at 16 km. A bubble that gets there strictly cooler than the air stalls there, and settles
+and spreads like any other. One that's as warm as the air there, or warmer, doesn't spread.
+
 - *Proved:* every billow of a flat top is dated after its bubble stalled, and the bubble was cooler
   than the air there. That flight is the bubble's own, from the ground up, through air that follows
   the points that were set. Every other billow is round, and is centered where its bubble was at its
@@ -57,12 +60,14 @@ handlers also rest on Stet's experimental model of a page. No rule relies on a c
 
 These are proved too.
 
-- A bubble cools all the way up, and no billow's top is higher than its bubble went.
+- A bubble cools all the way up, and stalls just when it ends its climb cooler than the air, at 16 km
+  too. No billow's top is higher than its bubble went, so none passes 16 km.
 - The first bubble starts as warm as the chart's, and mixes as little. That it follows the chart's
   curve, and that no other goes higher, is only tested.
 - A bubble that goes on climbing for its own radius after it condenses leaves a billow, if that
   radius is at least 2 m. One spreads just when it mixes little enough, and stalls and settles at
-  or above the condensation height. That any bubble gets that far is only tested.
+  or above the condensation height. So one from the core spreads if it was ever as warm as the air
+  after it condensed, and ends its climb cooler. That any bubble gets that far is only tested.
 - The caption's base and top are the cloud's. It says that the sky is clear just when there are no
   billows, and names or measures a flat top only if a bubble has spread. A name is only given at the
   depths below. Choosing among the names that a depth allows is only tested, on both sides of each edge.
@@ -91,6 +96,7 @@ mixing and how far they spread were chosen to look right.
 - Only the few bubbles in the tower's core spread. The rest evaporate, or small puffs would have flat
   tops too.
 - A bubble that stalls just above that height may leave no billow.
+- A bubble that only turns cooler just under 16 km has little room to spread in, so its anvil is wispy.
 - The view steps back to fit a taller cloud. The scale of heights is true at the main tower, so
   farther clouds look lower than they are.
 - The view makes room for an anvil, but doesn't follow a leaning tower. So a gale can carry a corner

@@ -73,7 +73,7 @@ test "a storm that reaches 16 km cooler than the air has an anvil, all of it in 
   expect caption_on(tab) == "Cumulonimbus incus, 16.0 km, 26.8 km"
 
   // It overhangs clear sky on both sides of the tower, and there's sky all around it.
-  for across in [0.22, 0.78] {
+  for across in [0.28, 0.75] {
     expect cloud_at(tab, across, 0.13) > 200 and cloud_at(tab, across, 0.3) == 0
   }
 

@@ -30,7 +30,7 @@ pub data Bubble {
 pub data Reading { time: Int, x: Int, height: Height, temperature: Temperature, speed: Int }
 
 // A bubble that stalls sinks back to the height where it turned cooler than the air. One that
-// escapes is still climbing at the ceiling.
+// escapes is still at least as warm as the air at the ceiling.
 pub type Ending = stalled(settles_at: Height) | escaped
 
 pub data Flight { bubble: Bubble, trail: List<Reading>, ending: Ending } where trail.size > 0
@@ -42,7 +42,7 @@ pub spec fn Flight.is_read_at_each_stride(self) -> Bool {
 }
 
 // Follows a bubble up. It gains energy while it's warmer than the air around it, loses energy while
-// it's cooler, and stalls when it has none left.
+// it's cooler, and stalls when it has none left. It also stalls if it's cooler where the air ends.
 pub fn fly(bubble: Bubble, air: Air) -> Flight {
   claim result.bubble == bubble and is_start_of(bubble, result.trail[0], air)
   claim result.is_read_at_each_stride()
@@ -76,7 +76,7 @@ pub fn fly(bubble: Bubble, air: Air) -> Flight {
     energy = energy_after_stride(energy, temperature - around)
     now = Reading { ..drifted(now, air), height, temperature, speed: speed_of(energy) }
     trail.push(now)
-    if energy <= 0 {
+    if energy <= 0 or (height == ceiling and temperature < around) {
       return Flight { bubble, trail, ending: :stalled(last_warm_height) }
     }
 

@@ -24,7 +24,7 @@ test "a storm spreads near its top, and wider than its tower" {
 }
 
 test "nothing spreads while the bubbles stay warmer than the air" {
-  unstable = Air { ..stormy, temperatures: [30, 10, -10, -30, -50, -65, -75, -85, -95] }
+  unstable = Air { ..stormy, temperatures: [36, 10, -10, -30, -50, -65, -75, -85, -95] }
   escaped =
     grow(Air { ..unstable, humidity: 90 }, 1).plumes.filter(it => it.flight.ending == :escaped)
   expect escaped.size > 0

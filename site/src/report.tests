@@ -89,6 +89,9 @@ test "a storm with nothing to stop it has no anvil, until the air near its top i
     temperatures: [34, 16, 1, -14, -30, -50, -70, -85, -95],
   }
 
+  // This core is just cooler than the air at 16 km, which stops it. A tropical one isn't.
+  expect kind_in(sample) == :anvil_storm
+  sample = Air { ..sample, temperatures: [30, 17, 6, -5, -18, -33, -50, -75, -95], humidity: 78 }
   expect kind_in(sample) == :bald_storm
   sample.set_temperature(7, -50)
   expect kind_in(sample) == :anvil_storm
