@@ -89,6 +89,23 @@ test "a storm whose core is still warmer than the air at 16 km has no anvil" {
   expect caption_on(tab) == "Cumulonimbus calvus, 16.0 km, None"
 }
 
+const light_winds = "_0_5_10_15_15_20_20_15_10"
+
+test "a flat tower 9 km high isn't called stratocumulus" {
+  tab = open_page(address: "/?sky=1065_18_66_28_12_1_-16_-12_-30_-46_-57_-55{light_winds}")
+  expect caption_on(tab) == "Cumulus congestus, 9.2 km, 7.6 km"
+}
+
+test "a cloud under a lid is stratocumulus at 3 km, and altocumulus at 5 km" {
+  tab = open_page(address: "/?sky=900_1_75_12_-3_8_-6_-20_-36_-52_-55_-55{"_0".repeat(9)}")
+  expect caption_on(tab) == "Stratocumulus cumulogenitus, 3.0 km, 3.0 km"
+  story = tab.texts(css(".caption p"))
+  expect story == ["The bubbles run into a lid of warm air, and flatten out beneath it."]
+  tab.click("Under a lid")
+  expect caption_on(tab) == "Altocumulus cumulogenitus, 5.2 km, 6.7 km"
+  expect tab.texts(css(".caption p")) == story
+}
+
 test "dry air leaves the sky empty, and the caption says why" {
   set_time_limit(2m)
   tab = open_still()
