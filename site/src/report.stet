@@ -29,6 +29,9 @@ pub fn Report.of(cloud: Cloud) -> Report {
     result.kind == :clear
   }
 
+  // Cloud watchers know stratocumulus as a low cloud, and altocumulus as one of middling height.
+  claim if result.top is some(top) { suits_top(result.kind.title, top) }
+
   // The caption never tells of a flat top, or measures one, unless a bubble has spread.
   claim (result.spread is not none) == cloud.billows().any(billow => billow.shape == :sheet)
   claim if result.kind is :shelf | :anvil_storm { result.spread is not none }
@@ -52,6 +55,14 @@ spec fn suits_depth(kind: Kind, depth: Int) -> Bool {
     :towers => depth >= 3000
     :shelf => depth >= 1500
     :bald_storm | :anvil_storm => depth >= 4000
+  }
+}
+
+spec fn suits_top(title: Str, top: Int) -> Bool {
+  match title {
+    "Stratocumulus cumulogenitus" => top <= 4000
+    "Altocumulus cumulogenitus" => 4000 < top <= 7000
+    else => true
   }
 }
 
