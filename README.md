@@ -70,17 +70,24 @@ These are proved too.
   after it condensed, and ends its climb cooler. That any bubble gets that far is only tested.
 - The caption's base and top are the cloud's. It says that the sky is clear just when there are no
   billows, and names or measures a flat top only if a bubble has spread. A name is only given at the
-  depths below. Choosing among the names that a depth allows is only tested, on both sides of each edge.
+  depths and tops below, so no stratocumulus passes 4 km, and no altocumulus 7 km. Choosing among the
+  names that those allow is only tested, on both sides of each edge.
 
 | From base to top | Name |
 |-|-|
 | Under 1.5 km | Cumulus humilis |
-| 1.5 to 3 km | Cumulus mediocris, or stratocumulus if it's flat |
-| 3 to 4 km | Cumulus congestus, or stratocumulus if it's flat |
+| 1.5 to 3 km | Cumulus mediocris, or by the next table if it's flat |
+| 3 to 4 km | Cumulus congestus, or by the next table if it's flat |
 | 4 km or more | The same, unless it's icy. Then cumulonimbus calvus, or incus if it's flat |
 
+| Top above the ground, before rounding | Name |
+|-|-|
+| Up to and including 4 km | Stratocumulus cumulogenitus |
+| Above that, up to and including 7 km | Altocumulus cumulogenitus |
+| Above 7 km | The one that it would have if it weren't flat |
+
 A cloud is flat if it has spread wider than nine tenths of its depth, and icy if a bubble has cooled
-below -30 °C.
+below -30 °C. Only a cumulonimbus has rain or lightning.
 
 The rest is only tested: the formulas for the dew point, cooling and the sun; that clouds drift
 downwind; the caption's spread and updraft, and the text that it shows; the chart, Undo and links;

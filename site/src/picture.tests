@@ -129,7 +129,7 @@ test "a storm flashes after dark, unless the person has asked for less motion" {
 
 test "there's no lightning by day, or from a cloud that isn't a storm" {
   set_time_limit(2m)
-  (preset, time) = each(("Thunderhead", "720"), ("Towers", "0"))
+  (preset, time) = each(("Thunderhead", "720"), ("Towers", "0"), ("Under a lid", "0"))
   tab = open_page()
   tab.click(preset)
   tab.type("Hour", time)

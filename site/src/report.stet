@@ -4,12 +4,15 @@ import ./cloud { Billow, Cloud }
 // A cloud whose top is colder than this turns to ice there, and becomes a storm.
 const freezing_top = -3000
 
+const lid_story = "The bubbles run into a lid of warm air, and flatten out beneath it."
+
 pub table Kind | title: Str                    | story: Str {
   clear        | "A clear sky"                 | "The bubbles stall too soon to make a cloud. Add moisture, or cool the air above the ground."
   puffs        | "Cumulus humilis"             | "The bubbles meet warmer air soon after they condense. Cool the air above them to let them grow."
   heaps        | "Cumulus mediocris"           | "The bubbles climb a little way as cloud, and then run out of warmth."
   towers       | "Cumulus congestus"           | "The bubbles climb for kilometers, but stop short of building a storm."
-  shelf        | "Stratocumulus cumulogenitus" | "The bubbles run into a lid of warm air, and flatten out beneath it."
+  low_shelf    | "Stratocumulus cumulogenitus" | lid_story
+  middle_shelf | "Altocumulus cumulogenitus"   | lid_story
   bald_storm   | "Cumulonimbus calvus"         | "The top is turning to ice, but has no anvil. Warm the air near the top to give it one."
   anvil_storm  | "Cumulonimbus incus"          | "The bubbles freeze, turn cooler than the air around them, and spread into an anvil."
 }
@@ -34,15 +37,16 @@ pub fn Report.of(cloud: Cloud) -> Report {
 
   // The caption never tells of a flat top, or measures one, unless a bubble has spread.
   claim (result.spread is not none) == cloud.billows().any(billow => billow.shape == :sheet)
-  claim if result.kind is :shelf | :anvil_storm { result.spread is not none }
+  claim if result.kind is :low_shelf | :middle_shelf | :anvil_storm { result.spread is not none }
 
   billows = cloud.billows()
   readings = cloud.plumes.flat_map(plume => plume.flight.trail)
   top = billows.map(billow => billow.height + billow.rise).max()
   spread = width_of(billows.filter(billow => billow.shape == :sheet))
   is_icy = readings.any(reading => reading.temperature < freezing_top)
-  kind =
-    top.map(it => kind_of(it - cloud.base, is_icy, (spread else 0) > (it - cloud.base) * 9 / 10))
+  kind = top.map(
+    it => kind_of(it - cloud.base, it, is_icy, (spread else 0) > (it - cloud.base) * 9 / 10)
+  )
   fastest = readings.map(reading => reading.speed).max() else 0
   Report { kind: kind else :clear, base: cloud.base, top, spread, updraft: fastest * 36 / 10 }
 }
@@ -53,7 +57,7 @@ spec fn suits_depth(kind: Kind, depth: Int) -> Bool {
     :puffs => depth < 1500
     :heaps => 1500 <= depth < 3000
     :towers => depth >= 3000
-    :shelf => depth >= 1500
+    :low_shelf | :middle_shelf => depth >= 1500
     :bald_storm | :anvil_storm => depth >= 4000
   }
 }
@@ -66,15 +70,14 @@ spec fn suits_top(title: Str, top: Int) -> Bool {
   }
 }
 
-table kind_of(depth: Int, is_icy: Bool, is_flat: Bool) -> Kind {
-  ..=1499     | _     | _     => :puffs
-  1500..=3999 | _     | true  => :shelf
-  1500..=2999 | _     | _     => :heaps
-  3000..=3999 | _     | _     => :towers
-  _           | true  | true  => :anvil_storm
-  _           | true  | false => :bald_storm
-  _           | false | true  => :shelf
-  _           | false | false => :towers
+table kind_of(depth: Int, top: Int, is_icy: Bool, is_flat: Bool) -> Kind {
+  ..=1499     | _           | _    | _     => :puffs
+  4000..      | _           | true | true  => :anvil_storm
+  4000..      | _           | true | false => :bald_storm
+  _           | ..=4000     | _    | true  => :low_shelf
+  _           | 4001..=7000 | _    | true  => :middle_shelf
+  1500..=2999 | _           | _    | _     => :heaps
+  _           | _           | _    | _     => :towers
 }
 
 pub fn Report.is_storm(self) -> Bool { @kind is :bald_storm | :anvil_storm }

@@ -24,16 +24,12 @@ test "a cloud is measured to the edges of its billows" {
 
 // A cloud of one billow, whose bubble ends at `temperature`. With a `spread`, that billow is a
 // sheet.
-fn report_on(depth: Int, temperature: Int, spread: Int) -> Report {
-  trail: List<Reading> = [Reading { time: 0, x: 0, height: 1000 + depth, temperature, speed: 0 }]
+fn report_on(depth: Int, temperature: Int, spread: Int, base: Int = 1000) -> Report {
+  trail: List<Reading> = [Reading { time: 0, x: 0, height: base + depth, temperature, speed: 0 }]
   flight = Flight { bubble: Bubble { radius: 1, warmth: 1, mixing: 1 }, trail, ending: :escaped }
-  heap = billow_at(:heap, 0, 800 + depth)
+  heap = billow_at(:heap, 0, base + depth - 200)
   billow = if spread == 0 { heap } else { Billow { ..heap, shape: :sheet, radius: spread / 2 } }
-  Report.of(Cloud {
-    base: 1000,
-    stature: 1000 + depth,
-    plumes: [Plume { flight, billows: [billow] }],
-  })
+  Report.of(Cloud { base, stature: base + depth, plumes: [Plume { flight, billows: [billow] }] })
 }
 
 fn title_of(depth: Int, temperature: Int, spread: Int) -> Text {
@@ -56,10 +52,29 @@ test title_of {
   1500, -4000, 9000 => "Stratocumulus cumulogenitus"
   2000, 0, 1800     => "Cumulus mediocris"
   2000, 0, 1802     => "Stratocumulus cumulogenitus"
-  3999, -4000, 9000 => "Stratocumulus cumulogenitus"
+  3999, -4000, 9000 => "Altocumulus cumulogenitus"
   4000, -4000, 9000 => "Cumulonimbus incus"
-  4000, -3000, 9000 => "Stratocumulus cumulogenitus"
+  4000, -3000, 9000 => "Altocumulus cumulogenitus"
   4000, -3001, 9000 => "Cumulonimbus incus"
+}
+
+fn title_when_flat(base: Int, top: Int, temperature: Int) -> Text {
+  report_on(top - base, temperature, 20_000, base: base).kind.title
+}
+
+test title_when_flat {
+  1000, 4000, 0     => "Stratocumulus cumulogenitus"
+  1000, 4001, 0     => "Altocumulus cumulogenitus"
+  2500, 4000, -4000 => "Stratocumulus cumulogenitus"
+  2500, 4001, -4000 => "Altocumulus cumulogenitus"
+  1000, 7000, 0     => "Altocumulus cumulogenitus"
+  1000, 7001, 0     => "Cumulus congestus"
+  3500, 7000, -4000 => "Altocumulus cumulogenitus"
+  3500, 7001, -4000 => "Cumulus congestus"
+  4500, 7000, 0     => "Altocumulus cumulogenitus"
+  4500, 7001, 0     => "Cumulus mediocris"
+  4500, 5999, 0     => "Cumulus humilis"
+  4500, 6000, 0     => "Altocumulus cumulogenitus"
 }
 
 test "only a cumulonimbus is a storm" {
@@ -71,7 +86,7 @@ test "only a cumulonimbus is a storm" {
 test "each preset grows what its label says, whichever bubbles rise" {
   seed = each(1..=12)
   expect Preset.all.map(preset => kind_in(preset.air(), seed: seed))
-    == [:puffs, :towers, :shelf, :anvil_storm, :anvil_storm, :anvil_storm]
+    == [:puffs, :towers, :middle_shelf, :anvil_storm, :anvil_storm, :anvil_storm]
 }
 
 test "the advice for a clear sky and for puffs works" {
