@@ -106,6 +106,21 @@ test "a cloud under a lid is stratocumulus at 3 km, and altocumulus at 5 km" {
   expect tab.texts(css(".caption p")) == story
 }
 
+test "a storm that's said to have no anvil has only a slight spread" {
+  tab = open_page(address: "/?sky=1065_1_58_30_12_1_-6_-16_-30_-46_-55_-55{light_winds}")
+  expect caption_on(tab) == "Cumulonimbus calvus, 9.9 km, Slight"
+}
+
+test "of the ready-made skies, only a flat one has its spread measured" {
+  tab = open_page()
+  spreads = ["Fair puffs", "Towers", "Thunderhead"].map(preset => {
+    tab.click(preset)
+    tab.texts(css("dd"))[2]
+  })
+
+  expect spreads == ["Slight", "Slight", "18.9 km"]
+}
+
 test "dry air leaves the sky empty, and the caption says why" {
   set_time_limit(2m)
   tab = open_still()
