@@ -39,6 +39,11 @@ pub fn Report.of(cloud: Cloud) -> Report {
   claim (result.spread is not none) == cloud.billows().any(billow => billow.shape == :sheet)
   claim if result.kind is :low_shelf | :middle_shelf | :anvil_storm { result.spread is not none }
 
+  // It gives a width only if the cloud is flat.
+  claim if result.spread is some(width) {
+    result.top is some(top) and width * 10 > (top - cloud.base) * 9
+  }
+
   billows = cloud.billows()
   readings = cloud.plumes.flat_map(plume => plume.flight.trail)
   top = billows.map(billow => billow.height + billow.rise).max()
