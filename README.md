@@ -69,9 +69,12 @@ These are proved too.
   or above the condensation height. So one from the core spreads if it was ever as warm as the air
   after it condensed, and ends its climb cooler. That any bubble gets that far is only tested.
 - The caption's base and top are the cloud's. It says that the sky is clear just when there are no
-  billows, and names or measures a flat top only if a bubble has spread. A name is only given at the
+  billows, and names a flat top only if the cloud is flat. A name is only given at the
   depths and tops below, so no stratocumulus passes 4 km, and no altocumulus 7 km. Choosing among the
   names that those allow is only tested, on both sides of each edge.
+- Spread gives a figure just when the cloud is flat, whatever its name, and so never for a storm that
+  "has no anvil". It's "Slight" if a bubble has spread but the cloud isn't flat, and "None" if none
+  has. Measuring the width, from the leftmost sheet to the rightmost, is only tested.
 
 | From base to top | Name |
 |-|-|
@@ -90,7 +93,7 @@ A cloud is flat if it has spread wider than nine tenths of its depth, and icy if
 below -30 °C. Only a cumulonimbus has rain or lightning.
 
 The rest is only tested: the formulas for the dew point, cooling and the sun; that clouds drift
-downwind; the caption's spread and updraft, and the text that it shows; the chart, Undo and links;
+downwind; the caption's updraft, and the text that it shows; the chart, Undo and links;
 the keyboard; rain and lightning; a renderer that fails to download; and the canvases, at sample
 pixels. How it looks was judged by eye.
 

@@ -133,7 +133,7 @@ view Caption() {
     <dl>
       <div><dt>"Condenses"</dt><dd>{kilometers(survey.base)}</dd></div>
       <div><dt>"Top"</dt><dd>{survey.top.map(kilometers) else "None"}</dd></div>
-      <div><dt>"Spread"</dt><dd>{survey.spread.map(kilometers) else "None"}</dd></div>
+      <div><dt>"Spread"</dt><dd>{survey.spread.label()}</dd></div>
       <div><dt>"Updraft"</dt><dd>"{survey.updraft} km/h"</dd></div>
     </dl>
   </section>

@@ -17,9 +17,11 @@ pub table Kind | title: Str                    | story: Str {
   anvil_storm  | "Cumulonimbus incus"          | "The bubbles freeze, turn cooler than the air around them, and spread into an anvil."
 }
 
-// Lengths are in meters, and the updraft is in kilometers an hour. A clear sky has no `top`, and
-// `spread`, the width of the flat top, is none if no bubble has spread.
-pub data Report { kind: Kind, base: Int, top: Int?, spread: Int?, updraft: Int }
+// A cloud is flat if it has spread wider than nine tenths of its depth. Any less is slight.
+pub type Spread = absent | slight | flat(width: Int)
+
+// Lengths are in meters, and the updraft is in kilometers an hour. A clear sky has no `top`.
+pub data Report { kind: Kind, base: Int, top: Int?, spread: Spread, updraft: Int }
 
 pub fn Report.of(cloud: Cloud) -> Report {
   claim result.base == cloud.base
@@ -35,23 +37,25 @@ pub fn Report.of(cloud: Cloud) -> Report {
   // Cloud watchers know stratocumulus as a low cloud, and altocumulus as one of middling height.
   claim if result.top is some(top) { suits_top(result.kind.title, top) }
 
-  // The caption never tells of a flat top, or measures one, unless a bubble has spread.
-  claim (result.spread is not none) == cloud.billows().any(billow => billow.shape == :sheet)
-  claim if result.kind is :low_shelf | :middle_shelf | :anvil_storm { result.spread is not none }
+  // The caption tells of spreading just when a bubble has spread.
+  spec sheets = cloud.billows().filter(billow => billow.shape == :sheet)
+  claim (result.spread != :absent) == cloud.billows().any(billow => billow.shape == :sheet)
 
-  // It gives a width only if the cloud is flat.
-  claim if result.spread is some(width) {
-    result.top is some(top) and width * 10 > (top - cloud.base) * 9
+  // It gives a width just when the cloud is flat, whatever its name.
+  claim if result.top is some(top) and width_of(sheets) is some(width) {
+    result.spread == if width * 10 > (top - cloud.base) * 9 { :flat(width) } else { :slight }
   }
+
+  // A name that tells of a flat top comes with its width, and one that denies an anvil doesn't.
+  claim if result.kind is :low_shelf | :middle_shelf | :anvil_storm { result.spread is :flat(_) }
+  claim if result.kind == :bald_storm { result.spread is not :flat(_) }
 
   billows = cloud.billows()
   readings = cloud.plumes.flat_map(plume => plume.flight.trail)
   top = billows.map(billow => billow.height + billow.rise).max()
-  spread = width_of(billows.filter(billow => billow.shape == :sheet))
+  spread = top.map(it => spread_of(billows, it - cloud.base)) else :absent
   is_icy = readings.any(reading => reading.temperature < freezing_top)
-  kind = top.map(
-    it => kind_of(it - cloud.base, it, is_icy, (spread else 0) > (it - cloud.base) * 9 / 10)
-  )
+  kind = top.map(it => kind_of(it - cloud.base, it, is_icy, spread is :flat(_)))
   fastest = readings.map(reading => reading.speed).max() else 0
   Report { kind: kind else :clear, base: cloud.base, top, spread, updraft: fastest * 36 / 10 }
 }
@@ -87,10 +91,23 @@ table kind_of(depth: Int, top: Int, is_icy: Bool, is_flat: Bool) -> Kind {
 
 pub fn Report.is_storm(self) -> Bool { @kind is :bald_storm | :anvil_storm }
 
+fn spread_of(billows: [Billow], depth: Int) -> Spread {
+  width = width_of(billows.filter(billow => billow.shape == :sheet)) else return :absent
+  if width * 10 > depth * 9 { :flat(width) } else { :slight }
+}
+
 fn width_of(billows: [Billow]) -> Int? {
   left = try billows.map(billow => billow.x - billow.radius).min()
   right = try billows.map(billow => billow.x + billow.radius).max()
   right - left
+}
+
+pub fn Spread.label(self) -> Text {
+  match self {
+    :absent => "None"
+    :slight => "Slight"
+    :flat(width) => kilometers(width)
+  }
 }
 
 pub fn kilometers(meters: Int) -> Text { "{(F64(meters) / 1000.0).to_fixed(1)} km" }

@@ -19,7 +19,7 @@ test "a cloud is measured to the edges of its billows" {
     billow_at(:heap, -9000, 8800), billow_at(:sheet, -2000, 8000), billow_at(:sheet, 6000, 8000),
   ]
   expect Report.of(Cloud { base: 1000, stature: 9500, plumes: [Plume { flight, billows }] })
-    == Report { kind: :anvil_storm, base: 1000, top: 9000, spread: 9000, updraft: 90 }
+    == Report { kind: :anvil_storm, base: 1000, top: 9000, spread: :flat(9000), updraft: 90 }
 }
 
 // A cloud of one billow, whose bubble ends at `temperature`. With a `spread`, that billow is a
@@ -75,6 +75,18 @@ test title_when_flat {
   4500, 7001, 0     => "Cumulus mediocris"
   4500, 5999, 0     => "Cumulus humilis"
   4500, 6000, 0     => "Altocumulus cumulogenitus"
+}
+
+fn spread_label(depth: Int, spread: Int) -> Text { report_on(depth, 0, spread).spread.label() }
+
+// Puffs and towers have a width too, if they're flat.
+test spread_label {
+  1000, 0    => "None"
+  1000, 2    => "Slight"
+  1000, 900  => "Slight"
+  999, 900   => "0.9 km"
+  9000, 8100 => "Slight"
+  9000, 8102 => "8.1 km"
 }
 
 test "only a cumulonimbus is a storm" {
