@@ -122,3 +122,24 @@ test "a point takes its keys only when Alt, Control and Meta are up" {
     expect tab.attribute(point, "aria-valuenow") != before
   }
 }
+
+const cold_day = "/?sky=720_1_90_2_3_-8_-21_-35_-50_-58_-58_-58_5_5_5_5_5_5_5_5_5"
+
+fn is_condensation_covered(tab: BrowserTab) -> Bool {
+  word = tab.bounding_box(css("text", text: "Condensation"))
+  marks = tab.bounding_boxes(css(".temperature text, .temperature circle:not(.halo)"))
+  expect marks.size == 18
+  marks.any(mark => mark.overlaps(word))
+}
+
+test "on a cold day, the ground's temperature isn't printed on the word Condensation" {
+  set_time_limit(2m)
+  tab = open_page(address: cold_day)
+  expect not is_condensation_covered(tab)
+  for _ in 0..4 { tab.press_in("Temperature at 0 km", "pagedown") }
+  for degrees in -15..=45 {
+    expect temperatures(tab).starts_with("{degrees}° ")
+    expect not is_condensation_covered(tab)
+    tab.press("right")
+  }
+}
