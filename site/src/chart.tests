@@ -1,3 +1,4 @@
+import random
 import test_tabs { BrowserTab, css }
 import ./helpers { open_page }
 
@@ -141,5 +142,26 @@ test "on a cold day, the ground's temperature isn't printed on the word Condensa
     expect temperatures(tab).starts_with("{degrees}° ")
     expect not is_condensation_covered(tab)
     tab.press("right")
+  }
+}
+
+test "in any air, the word Condensation is by its line, inside the chart and uncovered" {
+  set_time_limit(3m)
+  tab = open_page()
+  tab.resize(390, 1200)
+  var dice = random.new(1)
+  for _ in 0..60 {
+    // A base is always under 5 km, so it's the lowest points that come near the word.
+    for y in [344.0, 305.0, 266.0, 227.0] {
+      tab.point_at(chart, F64(dice.between(36, 252)), y)
+      if y == 344.0 { tab.pointer_down() }
+    }
+
+    tab.pointer_up()
+    tab.type("Humidity", "{dice.between(10, 90)}")
+    expect not is_condensation_covered(tab)
+    (word, line) = (tab.bounding_box(css("text.base")), tab.bounding_box(css("line.base")))
+    expect (word.y + word.height - line.y).abs() < 4.0
+    expect line.x < word.x and word.x + word.width < line.x + line.width
   }
 }
