@@ -18,6 +18,8 @@ It's written in Stet, whose pages are experimental. It has been tried only in Ch
   A finger's swipe up or down scrolls the controls, so to draw it has to set off sideways.
 - The dashed curve is the tower's strongest bubble. It gains energy where the gap is red, and loses
   it where it's blue. As on a forecaster's chart, the lines of equal temperature lean to the right.
+- The word "Condensation" is at the left end of its line, or at the right if a temperature's dot or
+  label is in the way.
 - **Humidity** moves the cloud's base. **The strip under the picture** sets the hour. Try a storm at
   about 7:15 pm, and stay for the lightning.
 - **New bubbles** grows another cloud in the same air. The buttons beside it replay the growth, show
@@ -93,9 +95,9 @@ A cloud is flat if it has spread wider than nine tenths of its depth, and icy if
 below -30 °C. Only a cumulonimbus has rain or lightning.
 
 The rest is only tested: the formulas for the dew point, cooling and the sun; that clouds drift
-downwind; the caption's updraft, and the text that it shows; the chart, Undo and links;
-the keyboard; rain and lightning; a renderer that fails to download; and the canvases, at sample
-pixels. How it looks was judged by eye.
+downwind; the caption's updraft, and the text that it shows; the chart, and that "Condensation" stays
+clear of its temperatures; Undo and links; the keyboard; rain and lightning; a renderer that fails to
+download; and the canvases, at sample pixels. How it looks was judged by eye.
 
 ## Where it takes liberties
 
@@ -121,7 +123,7 @@ It's all in site/src.
 | Where | What |
 |-|-|
 | air, bubble, thermals, cloud, scene | The weather and its rules, with no vars or views |
-| daylight, report, plot, link, presets | The sun, the caption, the chart's geometry, links and ready-made skies |
+| daylight, report, plot, labels, link, presets | The sun, the caption, the chart's geometry, links and ready-made skies |
 | sitting | Carries a scene's cloud to the renderer, unchanged |
 | vapor/ | Turns billows into pixels by following rays. It runs as Wasm, in a worker |
 | paint/ | The camera, the palette, and what's brushed straight onto the 2D canvases |

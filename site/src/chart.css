@@ -13,7 +13,7 @@
 text { fill: #97a1b8; font-size: 11px; text-anchor: middle }
 text.title { fill: #d5dbea; font-size: 12.5px }
 text.height { text-anchor: end }
-text.base { text-anchor: start; fill: #b9c8e8 }
+text.base { fill: #b9c8e8 }
 
 .well { fill: var(--well) }
 .rule { stroke: #ffffff14 }

@@ -1,6 +1,7 @@
 // The chart of temperature and wind against height, whose points can be dragged.
 import ./air { Level, ceiling, coldest, level_count, level_spacing, strongest_wind, warmest }
 import ./bubble { Reading }
+import ./labels { condensation_label, dot_radius, temperature_label }
 import ./plot {
   Curve, Point, calm_x, chart_height, chart_width, plot_left, plot_right, temperature_point,
   wind_step, y_of,
@@ -86,6 +87,7 @@ fn height_name(level: Level) -> Text { "{level * level_spacing / 1000} km" }
 // The strongest bubble's temperature as it climbs, shaded by how it compares with the air.
 view BubblePath() {
   base = y_of(state.scene.cloud.base)
+  label = condensation_label(@ordered, @flight.ending)
 
   <g clip-path="url(#plot)">
     <polygon class="warmer" points={gap_outline(@trail, is_warmer: true)}/>
@@ -95,7 +97,7 @@ view BubblePath() {
       points={points_text(@trail.map(it => temperature_point(it.temperature, it.height)))}
     />
     <line class="base" x1={plot_left} x2={plot_right} y1={base} y2={base}/>
-    <text class="base" x={plot_left + 5.0} y={base - 4.0}>"Condensation"</text>
+    <text class="base" x={label.at.x} y={label.at.y}>{label.words}</text>
   </g>
 }
 
@@ -109,12 +111,6 @@ fn gap_outline(readings: [Reading], is_warmer: Bool) -> Text {
   }
 
   points_text(along_bubble + along_air.reversed())
-}
-
-// A temperature is written on the side away from the bubble's curve, if there's room there.
-fn is_labeled_on_right(point: Point) -> Bool {
-  is_bubble_cooler = @flight.ending is :stalled(height) and point.y < y_of(height)
-  point.x < plot_left + 36.0 or (is_bubble_cooler and point.x < plot_right - 36.0)
 }
 
 view Handle(curve: Curve, level: Level) {
@@ -162,13 +158,9 @@ view Handle(curve: Curve, level: Level) {
         "{@amount.abs()}"
       </text>
     } else {
-      <circle r="5.5"/>
-      <text
-        x={if is_labeled_on_right(@point) { 22 } else { -22 }}
-        y={if level == 0 { -4 } else { 4 }}
-      >
-        "{@amount}°"
-      </text>
+      label = temperature_label(@ordered, @flight.ending, level)
+      <circle r={dot_radius}/>
+      <text x={label.at.x - @point.x} y={label.at.y - @point.y}>{label.words}</text>
     }
   </g>
 }

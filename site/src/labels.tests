@@ -1,0 +1,29 @@
+import ./presets { Preset }
+import ./thermals { strongest_flight }
+
+test "in the ready-made skies, Condensation is at the left end of its line" {
+  sample = each(Preset.all).air()
+  expect condensation_label(sample, strongest_flight(sample).ending).at.x == 76.0
+}
+
+test "there's room for Condensation at every base, though the air zigzags from end to end" {
+  set_time_limit(2m)
+  ending = each(Ending.escaped, Ending.stalled(0))
+  var sample = Preset.puffs.air()
+  for step in 0..=60 {
+    for level in 0..level_count {
+      sample.set_temperature(
+        level,
+        if level % 2 == 0 { air.coldest(level) + step } else { air.warmest(level) - step },
+      )
+    }
+
+    for humidity in 10..=90 {
+      sample.humidity = humidity
+      label = condensation_label(sample, ending)
+      word = label.area()
+      expect plot_left < word.left and word.right < plot_right and word.bottom < y_of(0)
+      expect not label.touches_a_temperature(sample, ending)
+    }
+  }
+}
