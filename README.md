@@ -33,11 +33,16 @@ handlers also rest on Stet's experimental model of a page. No rule relies on a c
 
 **1. No cloud forms below the computed condensation height.**
 
+None is shown there either, growing or finished, beyond the blur of a rough draft's own pixels. After
+a change, the last sky's picture stays until a draft of the new one has dissolved over it.
+
 - *Proved:* every billow is centered at or above it. The page hands the renderer a scene's billows
   and that height, and the renderer puts its floor there. No step of a ray finds cloud under the
   floor, which is what cuts the lowest billows off flat.
 - *Only tested:* the height's own formula, which is compared with Bolton's for every temperature and
-  humidity that can be ordered, and the way from the rays to the canvas.
+  humidity that can be ordered, and the way from the rays to the canvas. For that, the floor on the
+  canvas has to be within one of a draft's pixels of the renderer's, in some 40 columns: as a cloud
+  grows in three sizes of window, during a drag, and partway through a dissolve.
 
 **2. A bubble spreads into a flat top only after it becomes cooler than the air around it.**
 

@@ -1,4 +1,9 @@
-import test_tabs { css, open_tab, wait }
+import test_tabs { BrowserTab, css, open_tab, wait }
+import ./cloud { Cloud, grow }
+import ./helpers { open_page, wait_for_paint }
+import ./presets { Preset }
+import ./thermals { whole }
+import ./vapor/studio { Subject }
 
 with test_tabs
 
@@ -12,4 +17,123 @@ test "three seconds into its growth, the storm doesn't hang under its base" {
   // The horizon is at row 588.
   rows = List.filled_by(50, i => 530 + i)
   expect rows.last_where(row => tab.color_at(layer, 400.0, F64(row)).a > 200) == 551
+}
+
+// A point of the page's picture that has to be solid cloud, or else clear sky.
+data Probe { x: F64, y: F64, is_solid: Bool }
+
+// Points that hug a cloud's floor from above and below, all across the picture. They're found in
+// the renderer's own sharp picture, one pixel of a draft away from its edge.
+fn probes_of_floor(
+  tab: BrowserTab,
+  grown: Cloud,
+  stage: F64,
+  pixel_ratio: F64 = 1.0,
+) -> List<Probe> {
+  frame = tab.bounding_box(css(".picture"))
+  (width, height) =
+    (whole(frame.width.round() * pixel_ratio), whole(frame.height.round() * pixel_ratio))
+  camera = Camera.framing(grown, width, height)
+  blur = whole((F64(width * height) / pixels_in_a_draft).sqrt())
+  var studio = open_studio()
+  studio.pose(Subject {
+    billows: grown.billows(),
+    base: grown.base,
+    stature: grown.stature,
+    age: grown.age_at(stage),
+  })
+
+  studio.light(Sun.at(0))
+  first_row = whole(camera.project(0, grown.base, 0).1) - 8 * blur
+  rows = whole(camera.horizon()) - first_row
+  pixels = studio.paint(camera, first_row, rows)
+
+  var probes = List<Probe>()
+  for column in blur..width - blur by width / 40 {
+    // For each row, how opaque the pixels are that a draft could blur into this column.
+    near = List.filled_by(
+      rows,
+      row => List.filled_by(2 * blur + 1, i => pixels[(row * width + column - blur + i) * 4 + 3]),
+    )
+    lowest = near.find_last_where(row => row.any(opacity => opacity > 0)) else continue
+    x = (F64(column) + 0.5) / pixel_ratio
+    probes.push(Probe {
+      x,
+      y: (F64(first_row + lowest + blur) + 1.5) / pixel_ratio,
+      is_solid: false,
+    })
+
+    for row in reverse blur..rows - blur {
+      if near[row - blur..=row + blur].all(it => it.all(opacity => opacity > 200)) {
+        probes.push(Probe { x, y: (F64(first_row + row) + 0.5) / pixel_ratio, is_solid: true })
+        break
+      }
+    }
+  }
+
+  // Early on, the bubbles may not have reached the base.
+  expect stage < 0.25 or probes.count(probe => probe.is_solid) >= 10
+  probes
+}
+
+fn misses(tab: BrowserTab, probes: [Probe]) -> List<Probe> {
+  // A style could move the canvas itself.
+  expect tab.bounding_box(layer) == tab.bounding_box(css(".picture"))
+  probes.filter(probe => {
+    opacity = tab.color_at(layer, probe.x, probe.y).a
+    if probe.is_solid { opacity < 190 } else { opacity > 10 }
+  })
+}
+
+test "all through its growth, a cloud's floor is within a draft's pixel of where it belongs" {
+  set_time_limit(3m)
+  (preset, width, height, pixel_ratio) = each(
+    (Preset.thunderhead, 1280, 800, 1.0),
+    (Preset.desert, 390, 800, 2.0),
+    (Preset.puffs, 900, 500, 1.0),
+  )
+  tab = open_page()
+  tab.resize(width, height, pixel_ratio: pixel_ratio)
+  tab.click(preset.label)
+  tab.click("Watch it grow")
+
+  // A stage lasts for 150 ms, and has fully appeared by the time that the next is due.
+  for stage in [8.0, 17.0, 26.0, 35.0] {
+    wait(9 * 150ms)
+    probes = probes_of_floor(tab, grow(preset.air(), 1), stage / 40.0, pixel_ratio: pixel_ratio)
+    expect misses(tab, probes) == []
+  }
+}
+
+test "while a point is dragged, the floor is in its place from the draft to the finished picture" {
+  set_time_limit(3m)
+  tab = open_page()
+  var dragged = Preset.thunderhead.air()
+  dragged.set_temperature(0, 35)
+  probes = probes_of_floor(tab, grow(dragged, 1), 1.0)
+  tab.point_at(css(".chart"), 198.0, 344.0)
+  tab.pointer_down()
+  tab.point_at(css(".chart"), 216.0, 344.0)
+
+  // The draft has just replaced the old sky's picture.
+  wait(150ms)
+  expect tab.attribute(css(".picture"), "aria-busy") == "true" and misses(tab, probes) == []
+  wait_for_paint(tab)
+  expect misses(tab, probes) == []
+}
+
+test "the floor stays put while one picture of a cloud dissolves into another" {
+  set_time_limit(3m)
+  tab = open_page()
+  tab.click("Desert storm")
+  wait_for_paint(tab)
+  probes = probes_of_floor(tab, grow(Preset.desert.air(), 1), 1.0)
+  tab.type("Hour", "720")
+  expect tab.attribute(css(".picture"), "aria-busy") == "true"
+
+  // In a test, the worker answers every 10 ms. Any later, and a dissolve would be over.
+  while tab.attribute(css(".picture"), "aria-busy") == "true" {
+    wait(10ms)
+    expect misses(tab, probes) == []
+  }
 }
