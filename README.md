@@ -54,8 +54,8 @@ and spreads like any other. One that's as warm as the air there, or warmer, does
   the points that were set. Every other billow is round, and is centered where its bubble was at its
   date, give or take the bubble's radius to each side. The renderer adds no billow to its cloud until
   its date has passed. The growth has 40 stages, and the one for a moment is never ahead of it.
-- *Only tested:* how far a flat top reaches, how a billow swells, and that the page paints that stage
-  as the growth plays.
+- *Only tested:* that a bubble settles just where it was last as warm as the air, how far a flat top
+  reaches, how a billow swells, and that the page paints that stage as the growth plays.
 
 **3. Changing the light leaves the list of billows exactly as it was.**
 
@@ -76,9 +76,9 @@ These are proved too.
   or above the condensation height. So one from the core spreads if it was ever as warm as the air
   after it condensed, and ends its climb cooler. That any bubble gets that far is only tested.
 - The caption's base and top are the cloud's. It says that the sky is clear just when there are no
-  billows, and names a flat top only if the cloud is flat. A name is only given at the
-  depths and tops below, so no stratocumulus passes 4 km, and no altocumulus 7 km. Choosing among the
-  names that those allow is only tested, on both sides of each edge.
+  billows, and names a flat top only if the cloud is flat. A name is only given at the depths below.
+  No stratocumulus has its top above 4 km, and an altocumulus has it above that but not above 7 km.
+  Choosing among the names that those allow is only tested, on both sides of each edge.
 - Spread gives a figure just when the cloud is flat, whatever its name, and so never for a storm that
   "has no anvil". It's "Slight" if a bubble has spread but the cloud isn't flat, and "None" if none
   has. Measuring the width, from the leftmost sheet to the rightmost, is only tested.
@@ -110,9 +110,9 @@ It's a painting, and no forecast. The cooling rates are the textbook's, but the 
 mixing and how far they spread were chosen to look right.
 
 - All the bubbles condense at one height, which comes from the air at the ground.
+- A bubble that stalls just above that height may leave no billow.
 - Only the few bubbles in the tower's core spread. The rest evaporate, or small puffs would have flat
   tops too.
-- A bubble that stalls just above that height may leave no billow.
 - A bubble that only turns cooler just under 16 km has little room to spread in, so its anvil is wispy.
 - The view steps back to fit a taller cloud. The scale of heights is true at the main tower, so
   farther clouds look lower than they are.

@@ -19,12 +19,15 @@ test "a cloud cools at the rates that textbooks give" {
   expect (moist_cooling(reading) - published).abs() <= 2
 }
 
-test "a bubble overshoots, and settles where it was last as warm as the air" {
-  flight = fly(Bubble { ..sealed_bubble, mixing: 8 }, stormy)
+test "a bubble overshoots, and settles where it was last as warm as the air, from 16 km too" {
+  tropical = Air { ..stormy, temperatures: [32, 17, 6, -5, -18, -33, -50, -66, -78], humidity: 78 }
+  sample = each(stormy, tropical)
+  flight = fly(Bubble { ..sealed_bubble, mixing: 8 }, sample)
+  expect (flight.peak().height == ceiling and flight.peak().speed > 0) == (sample == tropical)
   :stalled(settles_at) = flight.ending else panic("it should stall")
   expect flight.peak().height > settles_at + 500
   for reading in flight.trail {
-    is_cooler = reading.temperature < stormy.temperature_at(reading.height)
+    is_cooler = reading.temperature < sample.temperature_at(reading.height)
     if reading.height >= settles_at { expect is_cooler == (reading.height > settles_at) }
   }
 }
