@@ -13,18 +13,23 @@ It's written in Stet, whose pages are experimental. It has been tried only in Ch
 
 ## Using it
 
-- **Drag the dots** to set the temperature at each height, and **the arrows** to set the wind. Sweep
-  a mouse up or down to draw a whole curve. The arrow keys work too, and Escape cancels a drag.
-  A finger's swipe up or down scrolls the controls, so to draw it has to set off sideways.
+- **Drag the dots** to set the temperature and humidity at each height, and **the arrows** to set the
+  wind. Sweep a mouse up or down to draw a whole curve. The arrow keys work too, and Escape cancels a
+  drag. A finger's swipe up or down scrolls the controls, so to draw it has to set off sideways.
 - The dashed curve is the tower's strongest bubble. It gains energy where the gap is red, and loses
   it where it's blue. As on a forecaster's chart, the lines of equal temperature lean to the right.
 - The word "Condensation" is at the left end of its line, or at the right if a temperature's dot or
   label is in the way.
-- **Humidity** moves the cloud's base. **The strip under the picture** sets the hour. Try a storm at
-  about 7:15 pm, and stay for the lightning.
+- Dry air aloft starves a tower, since the humidity at a bubble's own height decides how much
+  evaporation chills it. Air that's over 90% makes a layer of cloud. Humidity runs from 10 to 100
+  aloft, and from 10 to 90 at the ground.
+- **The Humidity slider** moves just the ground's, and with it the cloud's base. **The strip under the
+  picture** sets the hour. Try a storm at about 7:15 pm, and stay for the lightning.
 - **New bubbles** grows another cloud in the same air. The buttons beside it replay the growth, show
   the bubbles' trails, undo, redo, copy a link and save the picture. The address follows the
   sky, so a bookmark keeps it. Undo covers the weather, and not the hour.
+- A link ends with the eight humidities from 2 km up. An older link has none, and gets the ground's
+  humidity at every height, as the first six ready-made skies do. Any other count is refused.
 
 ## The rules
 
@@ -57,13 +62,20 @@ and spreads like any other. One that's as warm as the air there, or warmer, does
 - *Only tested:* that a bubble settles just where it was last as warm as the air, how far a flat top
   reaches, how a billow swells, and that the page paints that stage as the growth plays.
 
-**3. Changing the light leaves the list of billows exactly as it was.**
+**3. Changing the light leaves the billows and the layers exactly as they were.**
 
 - *Proved:* the page's handler for the hour leaves the cloud and the weather as they were, a scene's
   cloud is always the one that its weather grows, and lighting it in the renderer leaves its shape
   alone. The compiler checks that, once the page has started, nothing can grow a cloud but opening
   a link, the presets, the chart, the humidity, the row of buttons and the shortcuts.
 - *Only tested:* that the painted outline stays the same.
+
+**4. Layers lie at just those heights, from the condensation height up, where humidity is over 90%.**
+
+Each unbroken stretch is one layer, with its ends to the nearest meter, and a dot at exactly 90 parts
+two. None is painted below the condensation height.
+
+**5. Every old link and ready-made sky keeps exactly its billows, and has no layer.**
 
 These are proved too.
 
@@ -97,7 +109,22 @@ These are proved too.
 | Above 7 km | The one that it would have if it weren't flat |
 
 A cloud is flat if it has spread wider than nine tenths of its depth, and icy if a bubble has cooled
-below -30 °C. Only a cumulonimbus has rain or lightning.
+below -30 °C.
+
+A layer covers about a tenth of the sky for each point by which its stretch's wettest dot passes 90,
+even if that dot is under the condensation height. The first row that fits names it.
+
+| Layer | With gaps | Whole sky |
+|-|-|-|
+| At least 3 km deep, base under 4 km | Nimbostratus, which closes its gaps | Nimbostratus |
+| Top above 7 km | Cirrus | Cirrostratus |
+| Top above 4 km, or base at least 2 km | Altocumulus | Altostratus |
+| Any other | Stratocumulus | Stratus |
+
+The caption lists the layers, lowest first, and its four figures describe only the bubbles. The lowest
+layer gets the title if there are no billows, or if it's stratus or nimbostratus and the bubbles make
+no cumulonimbus. Stratus, altostratus and nimbostratus hide what's above them, and dull what's beneath.
+Only cumulonimbus and nimbostratus rain, and only cumulonimbus flashes.
 
 The rest is only tested: the formulas for the dew point, cooling and the sun; that clouds drift
 downwind; the caption's updraft, and the text that it shows; the chart, and that "Condensation" stays
