@@ -1,3 +1,6 @@
+import random
+import ./cloud { grow }
+
 test "any sky on the chart reads back from its code" (given: Weather, time: TimeOfDay) {
   var weather = given
   for level, degrees in given.air.temperatures { weather.air.set_temperature(level, degrees) }
@@ -18,4 +21,31 @@ test "a damaged code is refused" {
     ("14", "x"),
   )
   expect read_code(code.replace(good, bad)) is none
+}
+
+// A link from before there were humidities aloft.
+fn old_code(edit dice: random.Rng) -> Text {
+  var numbers: List<Int> = [dice.below(1440), dice.below(10_000), dice.between(10, 90)]
+  for usual in [28, 12, 0, -12, -26, -41, -50, -55, -58] {
+    numbers.push(usual + dice.between(-8, 8))
+  }
+
+  for _ in 0..9 { numbers.push(dice.between(-120, 120)) }
+
+  numbers.map(number => "{number}").join("_")
+}
+
+test "old links keep exactly their billows" {
+  set_time_limit(2m)
+  var dice = random.new(1), sum = 0
+  for _ in 0..100 {
+    (weather, _) = read_code(old_code(edit dice)) else panic("it's a good link")
+    for it in grow(weather.air, weather.seed).billows() {
+      for number in [Int(it.shape), it.x, it.height, it.z, it.radius, it.rise, it.time] {
+        sum = (sum * 31 + number).floor_mod(1_000_000_007)
+      }
+    }
+  }
+
+  expect sum == 353_935_611
 }

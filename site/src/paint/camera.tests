@@ -23,3 +23,18 @@ test "the anvil is in the picture, on a wide screen or a tall one" {
     expect 0.0 < x < F64(width) and 0.0 < y < framed.horizon()
   }
 }
+
+fn framing_of(preset: Preset) -> Text {
+  framed = Camera.framing(grow(preset.air(), 1), 896, 744)
+  "{framed.x.to_fixed(0)} {framed.distance.to_fixed(0)} {framed.scale.to_fixed(5)}"
+}
+
+// The first six ready-made skies keep their framing.
+test framing_of {
+  :puffs       => "0 12370 0.11404"
+  :towers      => "0 24365 0.05790"
+  :lid         => "0 18490 0.07629"
+  :thunderhead => "1803 36115 0.03888"
+  :gale        => "4527 33667 0.03254"
+  :desert      => "0 36605 0.03854"
+}
