@@ -1,9 +1,11 @@
-// The air that someone orders: its temperature and wind at each height, and its moisture.
+// The air that someone orders: its temperature, wind and humidity at each height.
 
 pub const level_count = 9
+pub const levels_aloft = level_count - 1
 pub const level_spacing = 2000
 pub const ceiling = (level_count - 1) * level_spacing
 pub const strongest_wind = 120
+pub const driest = 10
 
 // One of the heights at which the air can be set. Level 0 is the ground.
 pub type Level = Int where 0 <= it < level_count
@@ -21,17 +23,27 @@ pub type Temperature = Int
 pub type Wind = Int where -strongest_wind <= it <= strongest_wind
 
 // The relative humidity at the ground, in percent.
-pub type Humidity = Int where 10 <= it <= 90
+pub type Humidity = Int where driest <= it <= 90
+
+// The same at a higher level, where the air can be saturated.
+pub type HumidityAloft = Int where driest <= it <= 100
 
 pub data Air {
   temperatures: [Degrees; level_count],
   winds: [Wind; level_count],
   humidity: Humidity,
+
+  // From level 1 up.
+  humidities_aloft: [HumidityAloft; levels_aloft],
 }
 
 // Each level can be set within 60 degrees, in a range that is colder higher up.
 pub fn coldest(level: Level) -> Degrees { -15 - 10 * level }
 pub fn warmest(level: Level) -> Degrees { 45 - 10 * level }
+
+pub fn wettest(level: Level) -> Int {
+  if level == 0 { 90 } else { 100 }
+}
 
 pub fn Air.set_temperature(edit self, level: Level, degrees: Int) {
   @temperatures[level] = degrees.clamp(coldest(level), warmest(level))
@@ -39,6 +51,20 @@ pub fn Air.set_temperature(edit self, level: Level, degrees: Int) {
 
 pub fn Air.set_wind(edit self, level: Level, wind: Int) {
   @winds[level] = wind.clamp(-strongest_wind, strongest_wind)
+}
+
+pub fn Air.set_humidity(edit self, level: Level, percent: Int) {
+  allowed = percent.clamp(driest, wettest(level))
+  if level == 0 { @humidity = allowed } else { @humidities_aloft[level - 1] = allowed }
+}
+
+pub fn Air.humidity_of(self, level: Level) -> Int {
+  if level == 0 { @humidity } else { @humidities_aloft[level - 1] }
+}
+
+// The air of an old link, which has the ground's humidity at every height.
+pub spec fn Air.is_evenly_humid(self) -> Bool {
+  every level in 0..levels_aloft { @humidities_aloft[level] == @humidity }
 }
 
 pub fn Air.temperature_at(self, height: Height) -> Temperature {
@@ -59,6 +85,23 @@ pub fn Air.temperature_at(self, height: Height) -> Temperature {
 pub fn Air.wind_at(self, height: Height) -> Int {
   below = level_below(height)
   between(@winds[below], @winds[below + 1], height)
+}
+
+// In hundredths of a percent.
+pub fn Air.humidity_at(self, height: Height) -> Int {
+  // It follows a straight line between the points that were set, as the temperature does.
+  claim if height % level_spacing == 0 { result == @humidity_of(height / level_spacing) * 100 }
+  claim if height < ceiling {
+    (level, past) = (height / level_spacing, height % level_spacing)
+    weighted = @humidity_of(level) * (level_spacing - past) + @humidity_of(level + 1) * past
+    (result * level_spacing - weighted * 100).abs() < level_spacing
+  }
+
+  // An old link's bubbles meet exactly the humidity that they always did.
+  claim if @is_evenly_humid() { result == @humidity * 100 }
+
+  below = level_below(height)
+  between(@humidity_of(below) * 100, @humidity_of(below + 1) * 100, height)
 }
 
 fn level_below(height: Height) -> Level { min(height / level_spacing, level_count - 2) }

@@ -34,7 +34,7 @@ fn height_by_bolton(degrees: Int, humidity: Int) -> F64 {
 test "every condensation height that can be ordered is close to Bolton's" {
   for degrees in coldest(0)..=warmest(0) {
     for humidity in 10..=90 {
-      sample = Air { temperatures: [degrees; level_count], winds: [0; level_count], humidity }
+      sample = Air { ..Preset.trades.air(), temperatures: [degrees; level_count], humidity }
       ratio = F64(sample.condensation_height()) / height_by_bolton(degrees, humidity)
       expect ratio.is_near(1.0, if degrees >= 5 and humidity >= 30 { 0.035 } else { 0.065 })
     }
@@ -52,4 +52,16 @@ test "a setting stops at the end of its range" {
   sample.set_temperature(2, -99)
   sample.set_wind(3, -500)
   expect (sample.temperatures[0], sample.temperatures[2], sample.winds[3]) == (45, -35, -120)
+}
+
+test "humidity runs from 10 to 90 at the ground, and to 100 aloft" {
+  var sample = Preset.puffs.air()
+  for level, percent in [101, 101, 9] { sample.set_humidity(level, percent) }
+  expect sample.humidity == 90 and sample.humidities_aloft == [100, 10, 52, 52, 52, 52, 52, 52]
+  expect [0, 100, 3000, ceiling].map(it => sample.humidity_at(it)) == [9000, 9050, 5500, 5200]
+}
+
+test "the humidities aloft don't move the condensation height" (sample: Air, other: Air) {
+  changed = Air { ..sample, humidities_aloft: other.humidities_aloft }
+  expect changed.condensation_height() == sample.condensation_height()
 }

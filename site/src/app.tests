@@ -1,7 +1,7 @@
 import test_tabs { BrowserTab, css, open_tab, wait }
 import ./cloud { grow }
 import ./report { Report }
-import ./helpers { cloud_at, open_page, open_still, outline, wait_for_paint }
+import ./helpers { cloud_at, open_page, open_still, outline, trade_winds, tropical_day, wait_for_paint }
 
 with test_tabs
 
@@ -130,6 +130,15 @@ test "dry air leaves the sky empty, and the caption says why" {
   expect tab.texts(css("h2")) == ["A clear sky"] and tab.has_text(css(".caption"), "Add moisture")
   expect tab.texts(css("dd"))[..3] == ["4.2 km", "None", "None"]
   expect outline(tab).all(opacity => opacity == 0)
+}
+
+test "dry air aloft starves a trade-wind tower, which an old link still grows into a storm" {
+  tab = open_page(address: "/?sky={tropical_day}")
+  expect caption_on(tab) == "Cumulonimbus incus, 13.7 km, 22.2 km"
+  tab.visit("/?sky={trade_winds}")
+  expect tab.texts(css("h2")) == ["Cumulus congestus"]
+  expect tab.texts(css("dd"))[..2] == ["0.6 km", "5.1 km"]
+  expect tab.texts(css(".presets [aria-pressed=true]")) == ["Trade winds"]
 }
 
 test "on a phone the painting stays in view while the controls are used" {

@@ -138,8 +138,8 @@ fn cooling(bubble: Bubble, reading: Reading, air: Air, is_cloud: Bool) -> Temper
 
   expansion = if is_cloud { moist_cooling(reading) } else { dry_cooling }
 
-  // Outside air also evaporates some of a cloud, which chills it more on a drier day.
-  evaporation = if is_cloud { (110 - air.humidity) * 8 } else { 0 }
+  // Outside air also evaporates some of a cloud, which chills it more where that air is drier.
+  evaporation = if is_cloud { (11_000 - air.humidity_at(reading.height)) * 8 / 100 } else { 0 }
   extra_warmth = reading.temperature - air.temperature_at(reading.height)
   expansion + max((extra_warmth + evaporation) * bubble.mixing / 1000, 0)
 }

@@ -1,3 +1,4 @@
+import ./helpers { evenly_humid }
 import ./presets { Preset }
 
 const sealed_bubble = Bubble { radius: 500, warmth: 200, mixing: 0 }
@@ -20,7 +21,8 @@ test "a cloud cools at the rates that textbooks give" {
 }
 
 test "a bubble overshoots, and settles where it was last as warm as the air, from 16 km too" {
-  tropical = Air { ..stormy, temperatures: [32, 17, 6, -5, -18, -33, -50, -66, -78], humidity: 78 }
+  tropical =
+    evenly_humid(Air { ..stormy, temperatures: [32, 17, 6, -5, -18, -33, -50, -66, -78] }, 78)
   sample = each(stormy, tropical)
   flight = fly(Bubble { ..sealed_bubble, mixing: 8 }, sample)
   expect (flight.peak().height == ceiling and flight.peak().speed > 0) == (sample == tropical)
@@ -47,4 +49,13 @@ test "a bubble that mixes more stops lower" {
 test "a bubble drifts with the wind" {
   wind = each(-60, 0, 60)
   expect fly(sealed_bubble, Air { ..stormy, winds: [wind; 9] }).peak().x.sign() == wind.sign()
+}
+
+test "dry air chills a bubble only once it gets there" {
+  bubble = Bubble { ..sealed_bubble, mixing: 20 }
+  var parched = stormy
+  parched.set_humidity(3, 10)
+  (usual, chilled) = (fly(bubble, stormy).trail, fly(bubble, parched).trail)
+  expect chilled[..=41] == usual[..=41]
+  expect chilled[60].temperature < usual[60].temperature - 40
 }

@@ -1,3 +1,4 @@
+import ./helpers { evenly_humid }
 import ./presets { Preset }
 
 const stormy = Preset.thunderhead.air()
@@ -13,7 +14,7 @@ test "a cloud begins within a stride of the condensation height" {
 }
 
 test "air that's too dry for any bubble to condense stays clear" {
-  expect grow(Air { ..Preset.puffs.air(), humidity: 10 }, 1).billows().is_empty()
+  expect grow(evenly_humid(Preset.puffs.air(), 10), 1).billows().is_empty()
 }
 
 test "a storm spreads near its top, and wider than its tower" {
@@ -25,8 +26,7 @@ test "a storm spreads near its top, and wider than its tower" {
 
 test "nothing spreads while the bubbles stay warmer than the air" {
   unstable = Air { ..stormy, temperatures: [36, 10, -10, -30, -50, -65, -75, -85, -95] }
-  escaped =
-    grow(Air { ..unstable, humidity: 90 }, 1).plumes.filter(it => it.flight.ending == :escaped)
+  escaped = grow(evenly_humid(unstable, 90), 1).plumes.filter(it => it.flight.ending == :escaped)
   expect escaped.size > 0
   expect escaped.all(plume => plume.billows.all(billow => billow.shape == :heap))
 }
@@ -59,7 +59,8 @@ test "growth runs evenly from an empty sky until the last billow has swollen" {
 }
 
 test "when the chart's bubble only just gets through a warm layer, a tower still follows it" {
-  capped = Air { ..stormy, temperatures: [39, 24, 4, -8, -27, -37, -54, -50, -55], humidity: 44 }
+  capped =
+    evenly_humid(Air { ..stormy, temperatures: [39, 24, 4, -8, -27, -37, -54, -50, -55] }, 44)
   expect thermals.strongest_flight(capped).peak().height == 14_400
   expect grow(capped, 1).billows().any(billow => billow.height > 12_000)
 }

@@ -1,5 +1,14 @@
-// Steps and questions that the page's tests share.
+// Steps and questions that the tests share.
 import test_tabs { BrowserTab, becomes_true, css, open_blank_tab }
+import ./air { Air, Humidity }
+import ./link { read_code }
+
+// Old links' codes, to which a test can add the eight humidities aloft.
+pub const tropical_day = "900_1_75_26_14_8_-4_-18_-33_-49_-64_-75_-25_-25_-10_0_10_20_30_30_10"
+pub const stable_evening = "1140_1_35_18_10_0_-13_-27_-42_-54_-56_-56_5_15_25_40_55_70_70_50_30"
+
+pub const trade_winds = "{tropical_day}_40_15_15_15_15_15_15_15"
+pub const mackerel_sky = "{stable_evening}_40_60_96_36_93_63_20_20"
 
 // Opens the page without its animations.
 pub fn open_page(address: Str = "/") -> BrowserTab {
@@ -32,3 +41,10 @@ pub fn even(pixels: F64) -> F64 { (pixels / 2.0).floor() * 2.0 }
 pub fn outline(tab: BrowserTab) -> List<Int> {
   List.filled_by(48, i => cloud_at(tab, 0.15 + F64(i % 8) * 0.1, 0.2 + F64(i / 8) * 0.1))
 }
+
+// The same air, with one humidity at every height.
+pub fn evenly_humid(air: Air, humidity: Humidity) -> Air {
+  Air { ..air, humidity, humidities_aloft: [humidity; 8] }
+}
+
+pub fn air_of(code: Str) -> Air { (read_code(code) else panic("it's a good link")).0.air }

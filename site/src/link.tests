@@ -1,5 +1,6 @@
 import random
 import ./cloud { grow }
+import ./helpers { air_of, mackerel_sky, stable_evening, tropical_day }
 
 test "any sky on the chart reads back from its code" (given: Weather, time: TimeOfDay) {
   var weather = given
@@ -48,4 +49,32 @@ test "old links keep exactly their billows" {
   }
 
   expect sum == 353_935_611
+}
+
+test "an old link has the ground's humidity at every height" {
+  expect air_of(tropical_day).humidity == 75 and air_of(tropical_day).humidities_aloft == [75; 8]
+}
+
+test "a link ends with its humidities from 2 km up" {
+  expect air_of(mackerel_sky).humidities_aloft == [40, 60, 96, 36, 93, 63, 20, 20]
+}
+
+test "a link has eight humidities aloft, or none" {
+  count = each(0..=17)
+  expect (read_code(stable_evening + "_20".repeat(count)) is not none) == (count is 0 | 8)
+}
+
+fn opens_with_ending(ending: Str) -> Bool {
+  read_code("{stable_evening}_40_60_96_36_93_63_20{ending}") is not none
+}
+
+test opens_with_ending {
+  ""       => false
+  "_"      => false
+  "_20_20" => false
+  "_20_x"  => false
+  "_9"     => false
+  "_10"    => true
+  "_100"   => true
+  "_101"   => false
 }

@@ -1,6 +1,7 @@
 import ./air { Air, Degrees }
 import ./bubble { Bubble, Flight, Reading }
 import ./cloud { Plume, Shape, grow }
+import ./helpers { evenly_humid }
 import ./presets { Preset }
 
 fn kind_in(sample: Air, seed: Int = 1) -> Kind { Report.of(grow(sample, seed)).kind }
@@ -98,7 +99,7 @@ test "only a cumulonimbus is a storm" {
 test "each preset grows what its label says, whichever bubbles rise" {
   seed = each(1..=12)
   expect Preset.all.map(preset => kind_in(preset.air(), seed: seed))
-    == [:puffs, :towers, :middle_shelf, :anvil_storm, :anvil_storm, :anvil_storm]
+    == [:puffs, :towers, :middle_shelf, :anvil_storm, :anvil_storm, :anvil_storm, :towers]
 }
 
 test "the advice for a clear sky and for puffs works" {
@@ -118,7 +119,8 @@ test "a storm with nothing to stop it has no anvil, until the air near its top i
 
   // This core is just cooler than the air at 16 km, which stops it. A tropical one isn't.
   expect kind_in(sample) == :anvil_storm
-  sample = Air { ..sample, temperatures: [30, 17, 6, -5, -18, -33, -50, -75, -95], humidity: 78 }
+  sample =
+    evenly_humid(Air { ..sample, temperatures: [30, 17, 6, -5, -18, -33, -50, -75, -95] }, 78)
   expect kind_in(sample) == :bald_storm
   sample.set_temperature(7, -50)
   expect kind_in(sample) == :anvil_storm
@@ -126,7 +128,7 @@ test "a storm with nothing to stop it has no anvil, until the air near its top i
 
 test "a winter tower that's icy, but too shallow for a storm, isn't said to stop before it freezes" {
   temperatures: [Degrees; 9] = [0, -18, -27, -35, -45, -55, -55, -55, -55]
-  grown = grow(Air { temperatures, winds: [0; 9], humidity: 70 }, 1)
+  grown = grow(Air { temperatures, winds: [0; 9], humidity: 70, humidities_aloft: [70; 8] }, 1)
   kind = Report.of(grown).kind
   expect kind == :towers and grown.plumes[0].flight.peak().temperature < freezing_top
   expect kind.story == "The bubbles climb for kilometers, but stop short of building a storm."
@@ -134,7 +136,7 @@ test "a winter tower that's icy, but too shallow for a storm, isn't said to stop
 
 test "a storm whose bubbles stall under 16 km isn't said to reach above it" {
   temperatures: [Degrees; 9] = [37, -7, -11, 7, -17, -52, -28, -72, -36]
-  grown = grow(Air { temperatures, winds: [0; 9], humidity: 90 }, 18)
+  grown = grow(Air { temperatures, winds: [0; 9], humidity: 90, humidities_aloft: [90; 8] }, 18)
   expect grown.stature == 15_800
   expect Report.of(grown).top is some(top) and 15_000 < top <= 15_800
 }

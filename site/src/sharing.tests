@@ -4,7 +4,7 @@ import ./helpers { open_page }
 with test_tabs
 
 // All of a link's code but its time.
-const calm_storm = "3_55_30_14_1_-12_-26_-41_-48_-48_-50_0_0_0_0_0_0_0_0_5"
+const calm_storm = "3_55_30_14_1_-12_-26_-41_-48_-48_-50_0_0_0_0_0_0_0_0_5_60_50_96_40_30_20_15_10"
 
 test "a reload keeps the sky" {
   tab = open_page()
@@ -51,7 +51,8 @@ test "the address follows every kind of change at once, however quickly they com
     expect tab.address() != before
   }
 
-  expect tab.address() == "/?sky=400_2_70_28_12_1_-6_-16_-30_-46_-55_-55_0_10_10_15_15_20_20_15_10"
+  expect tab.address()
+    == "/?sky=400_2_70_28_12_1_-6_-16_-30_-46_-55_-55_0_10_10_15_15_20_20_15_10{"_58".repeat(8)}"
 }
 
 test "a link that's copied straight after a change has that change" {
