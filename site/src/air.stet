@@ -7,6 +7,9 @@ pub const ceiling = (level_count - 1) * level_spacing
 pub const strongest_wind = 120
 pub const driest = 10
 
+// Air that's more humid than this is cloud.
+pub const cloudy_humidity = 90
+
 // One of the heights at which the air can be set. Level 0 is the ground.
 pub type Level = Int where 0 <= it < level_count
 

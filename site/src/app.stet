@@ -57,7 +57,7 @@ view Page() {
       <hgroup>
         <h1>"An Afternoon Thunderhead"</h1>
         <p>
-          "Drag the dots and arrows to shape the air. Cold air aloft builds a cloud, and warm air stops it."
+          "Drag the dots and arrows to shape the air. Cold air aloft builds a tower, and wet air a layer."
         </p>
       </hgroup>
       <Presets/>

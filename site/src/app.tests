@@ -1,7 +1,9 @@
 import test_tabs { BrowserTab, css, open_tab, wait }
 import ./cloud { grow }
 import ./report { Report }
-import ./helpers { cloud_at, open_page, open_still, outline, trade_winds, tropical_day, wait_for_paint }
+import ./helpers {
+  cloud_at, open_page, open_still, outline, trade_winds, tropical_day, wait_for_paint,
+}
 
 with test_tabs
 

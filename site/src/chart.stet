@@ -1,10 +1,10 @@
-// The chart of temperature and wind against height, whose points can be dragged.
-import ./air { Level, ceiling, coldest, level_count, level_spacing, strongest_wind, warmest }
+// The chart of temperature, humidity and wind against height, whose points can be dragged.
+import ./air { Level, ceiling, cloudy_humidity, level_count, level_spacing }
 import ./bubble { Reading }
 import ./labels { condensation_label, dot_radius, temperature_label }
 import ./plot {
-  Curve, Point, calm_x, chart_height, chart_width, plot_left, plot_right, temperature_point,
-  wind_step, y_of,
+  Curve, Point, calm_x, chart_height, chart_width, halo_radius, humidity_left, humidity_right,
+  humidity_x, plot_left, plot_right, temperature_point, wind_left, wind_step, y_of,
 }
 import ./state
 import ./thermals
@@ -21,7 +21,7 @@ pub view Chart() {
     class="chart"
     viewBox="0 0 {chart_width} {chart_height}"
     role="group"
-    aria-label="Temperature and wind at each height"
+    aria-label="Temperature, humidity and wind at each height"
     on.pointerdown={if event.button == 0 { state.begin_drag(event.id, point_of(event)) }}
     on.pointermove={state.continue_drag(event.id, point_of(event))}
     on.pointerup={state.end_drag(event.id, point_of(event))}
@@ -30,12 +30,8 @@ pub view Chart() {
     <g aria-hidden="true">
       <Paper/>
       <BubblePath/>
-      <polyline
-        class="air"
-        points={points_text(
-          List.filled_by(level_count, level => Curve.temperature.point_at(@ordered, level))
-        )}
-      />
+      <polyline class="air" points={outline_of(:temperature)}/>
+      <polyline class="humidity" points={outline_of(:humidity)}/>
     </g>
     for curve in Curve.all {
       for level in 0..level_count { <Handle curve={curve} level={level}/> }
@@ -57,19 +53,44 @@ fn points_text(points: [Point]) -> Text {
   points.map(point => "{point.x.to_fixed(1)},{point.y.to_fixed(1)}").join(" ")
 }
 
+fn outline_of(curve: Curve) -> Text {
+  points_text(List.filled_by(level_count, level => curve.point_at(@ordered, level)))
+}
+
+view Column(title: Str, left: F64, right: F64) {
+  <rect class="well" x={left} y={top} width={right - left} height={ground - top}/>
+  <text class="title" x={(left + right) / 2.0} y="11">{title}</text>
+}
+
 view Paper() {
+  cloudy_x = humidity_x(cloudy_humidity)
+
   <clipPath id="plot">
     <rect x={plot_left} y={top} width={plot_right - plot_left} height={ground - top}/>
   </clipPath>
-  <rect class="well" x={plot_left} y={top} width={plot_right - plot_left} height={ground - top}/>
-  <rect class="well" x={calm_x - 44.0} y={top} width="88" height={ground - top}/>
-  <text class="title" x={(plot_left + plot_right) / 2.0} y="11">"Temperature, °C"</text>
-  <text class="title" x={calm_x} y="11">"Wind, km/h"</text>
+  <text class="height" x={plot_left - 2.0} y="11">"km"</text>
+  <Column title="Temperature, °C" left={plot_left} right={plot_right}/>
+  <Column title="Humidity, %" left={humidity_left} right={humidity_right}/>
+  <Column title="Wind, km/h" left={wind_left} right={chart_width}/>
+  <rect
+    class="cloudy"
+    x={cloudy_x}
+    y={top}
+    width={humidity_right - cloudy_x}
+    height={ground - top}
+  />
+  <line class="cloudy" x1={cloudy_x} x2={cloudy_x} y1={top} y2={ground}/>
+  <text class="cloudy" x={cloudy_x} y={ground + 18.0}>"{cloudy_humidity}%"</text>
+  for percent in [30, 60] {
+    x = humidity_x(percent)
+    <line class="rule" x1={x} x2={x} y1={top} y2={ground}/>
+    <text x={x} y={ground + 18.0}>"{percent}%"</text>
+  }
   <line class="rule" x1={calm_x} x2={calm_x} y1={top} y2={ground}/>
   for level in 0..level_count {
     y = y_of(level * level_spacing)
-    <line class="rule" x1={plot_left} x2={calm_x + 44.0} y1={y} y2={y}/>
-    <text class="height" x={plot_left - 4.0} y={y + 3.5}>{height_name(level)}</text>
+    <line class="rule" x1={plot_left} x2={chart_width} y1={y} y2={y}/>
+    <text class="height" x={plot_left - 4.0} y={y + 3.5}>"{kilometers_up(level)}"</text>
   }
   for tens in -9..=4 {
     foot = temperature_point(tens * 1000, 0)
@@ -82,7 +103,7 @@ view Paper() {
   }
 }
 
-fn height_name(level: Level) -> Text { "{level * level_spacing / 1000} km" }
+fn kilometers_up(level: Level) -> Int { level * level_spacing / 1000 }
 
 // The strongest bubble's temperature as it climbs, shaded by how it compares with the air.
 view BubblePath() {
@@ -132,22 +153,21 @@ view Handle(curve: Curve, level: Level) {
     state.nudge(curve, level, by: if curve == :wind { steps * wind_step } else { steps })
   }
 
-  is_wind = curve == :wind
-  name = if is_wind { "Wind" } else { "Temperature" }
+  (lowest, highest) = curve.range_at(level)
 
   <g
     class="handle {curve.name}"
     role="slider"
     tabindex="0"
-    aria-label="{name} at {height_name(level)}"
+    aria-label="{curve.label} at {kilometers_up(level)} km"
     aria-valuenow={@amount}
-    aria-valuemin={if is_wind { -strongest_wind } else { coldest(level) }}
-    aria-valuemax={if is_wind { strongest_wind } else { warmest(level) }}
+    aria-valuemin={lowest}
+    aria-valuemax={highest}
     transform="translate({@point.x} {@point.y})"
     on.keydown={press(event)}
   >
-    <circle class="halo" r="13"/>
-    if is_wind {
+    <circle class="halo" r={halo_radius}/>
+    if curve == :wind {
       <line x2={calm_x - @point.x}/>
       if @amount == 0 {
         <circle r="4"/>
@@ -156,6 +176,11 @@ view Handle(curve: Curve, level: Level) {
       }
       <text x={calm_x - @point.x - F64(if @amount < 0 { -16 } else { 16 })} y="-4">
         "{@amount.abs()}"
+      </text>
+    } else if curve == :humidity {
+      <circle r={dot_radius}/>
+      <text x={if @amount > 50 { -18 } else { 16 }} y={if level == 0 { -4 } else { 4 }}>
+        "{@amount}"
       </text>
     } else {
       label = temperature_label(@ordered, @flight.ending, level)

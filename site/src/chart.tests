@@ -1,6 +1,6 @@
 import random
 import test_tabs { BrowserTab, css }
-import ./helpers { open_page }
+import ./helpers { mackerel_sky, open_page, trade_winds, tropical_day }
 
 with test_tabs
 
@@ -12,10 +12,10 @@ fn temperatures(tab: BrowserTab) -> Text { tab.texts(css(".temperature text")).j
 
 // Takes hold of the point at 4 km, and pulls it to 15 degrees without letting go.
 fn pull_out_a_lid(tab: BrowserTab) {
-  tab.point_at(chart, 165.0, 266.0)
+  tab.point_at(chart, 118.0, 266.0)
   tab.pointer_down()
-  tab.point_at(chart, 190.0, 270.0)
-  tab.point_at(chart, 216.0, 262.0)
+  tab.point_at(chart, 138.0, 270.0)
+  tab.point_at(chart, 158.0, 262.0)
   expect temperatures(tab) == lidded
 }
 
@@ -24,12 +24,12 @@ test "the chart draws the air, the bubble and the condensation height" {
   expect temperatures(tab) == stormy
   expect tab.texts(css(".wind text")).join(" ") == "10 0 10 20 30 45 55 40 25"
   expect tab.attribute(css("polyline.air"), "points")
-    == "198.0,344.0 176.4,305.0 165.6,266.0 154.8,227.0 140.4,188.0 122.4,149.0 133.2,110.0 169.2,71.0 198.0,32.0"
+    == "144.0,344.0 127.2,305.0 118.8,266.0 110.4,227.0 99.2,188.0 85.2,149.0 93.6,110.0 121.6,71.0 144.0,32.0"
 
   // The bubble starts at 32.4 degrees, and the base is at 1,252 m.
-  expect tab.attribute(css("polyline.bubble"), "points")?.starts_with("206.6,344.0 ") == true
-  expect tab.attribute(css("polygon.warmer"), "points")?.starts_with("206.6,344.0 ") == true
-  expect tab.attribute(css("polygon.cooler"), "points")?.starts_with("198.0,344.0 ") == true
+  expect tab.attribute(css("polyline.bubble"), "points")?.starts_with("150.7,344.0 ") == true
+  expect tab.attribute(css("polygon.warmer"), "points")?.starts_with("150.7,344.0 ") == true
+  expect tab.attribute(css("polygon.cooler"), "points")?.starts_with("144.0,344.0 ") == true
   expect tab.attribute(css("line.base"), "y1") == "319.586"
 }
 
@@ -37,7 +37,7 @@ test "a whole drag is one step to undo and redo" {
   tab = open_page()
   pull_out_a_lid(tab)
   tab.pointer_up()
-  tab.point_at(chart, 100.0, 266.0)
+  tab.point_at(chart, 68.0, 266.0)
   expect temperatures(tab) == lidded
   tab.click("Undo")
   expect temperatures(tab) == stormy and tab.is_disabled("Undo")
@@ -49,16 +49,16 @@ test "Escape or Undo in the middle of a drag puts the point back, and lets go of
   tab = open_page()
   pull_out_a_lid(tab)
   tab.press(each("escape", "ctrl+z"))
-  tab.point_at(chart, 230.0, 266.0)
+  tab.point_at(chart, 169.0, 266.0)
   tab.pointer_up()
   expect temperatures(tab) == stormy and tab.is_disabled("Undo")
 }
 
 test "a second finger is ignored, and an interrupted touch changes nothing" {
   tab = open_page()
-  tab.finger_down(chart, 165.0, 266.0)
-  tab.finger_move(chart, 216.0, 266.0)
-  tab.finger_down(chart, 60.0, 110.0, finger: 2)
+  tab.finger_down(chart, 118.0, 266.0)
+  tab.finger_move(chart, 158.0, 266.0)
+  tab.finger_down(chart, 37.0, 110.0, finger: 2)
   tab.finger_up(finger: 2)
   expect temperatures(tab) == lidded
   tab.cancel_touch()
@@ -67,7 +67,7 @@ test "a second finger is ignored, and an interrupted touch changes nothing" {
 
 test "a click sets the wind, and the arrow keys move any point" {
   tab = open_page()
-  tab.point_at(chart, 283.0, 149.0)
+  tab.point_at(chart, 325.0, 149.0)
   tab.pointer_down()
   tab.pointer_up()
   expect tab.attribute("Wind at 10 km", "aria-valuenow") == "-80"
@@ -93,7 +93,7 @@ test "moister air lowers the condensation height, and Undo raises it again" {
 
 test "each arrow points the way that its wind blows, and is as long as the wind is strong" {
   tab = open_page()
-  (label, place, turn) = each(("Wind at 0 km", "307.5 344", "-1"), ("Wind at 6 km", "318 227", "1"))
+  (label, place, turn) = each(("Wind at 0 km", "342.5 344", "-1"), ("Wind at 6 km", "350 227", "1"))
   expect tab.attribute(label, "transform")?.replace(".0", "") == "translate({place})"
   expect tab.attribute(css("[aria-label='{label}'] path"), "transform") == "scale({turn} 1)"
 }
@@ -101,7 +101,7 @@ test "each arrow points the way that its wind blows, and is as long as the wind 
 test "a point that has been dragged stays put when the drag goes on into a sweep" {
   tab = open_page()
   pull_out_a_lid(tab)
-  tab.point_at(chart, 216.0, 220.0)
+  tab.point_at(chart, 158.0, 220.0)
   tab.pointer_up()
   expect temperatures(tab) == "30° 14° 15° 5° -26° -41° -48° -48° -50°"
 }
@@ -114,7 +114,7 @@ test "Alt and the left arrow, which is the browser's Back, doesn't change the wi
 
 test "a point takes its keys only when Alt, Control and Meta are up" {
   tab = open_page()
-  point = each("Wind at 4 km", "Temperature at 4 km")
+  point = each("Wind at 4 km", "Humidity at 4 km", "Temperature at 4 km")
   for key in ["left", "right", "up", "down", "pageup", "pagedown"] {
     before = tab.attribute(point, "aria-valuenow")
     for held in ["alt", "ctrl", "meta"] { tab.press_in(point, "{held}+{key}") }
@@ -153,7 +153,7 @@ test "in any air, the word Condensation is by its line, inside the chart and unc
   for _ in 0..60 {
     // A base is always under 5 km, so it's the lowest points that come near the word.
     for y in [344.0, 305.0, 266.0, 227.0] {
-      tab.point_at(chart, F64(dice.between(36, 252)), y)
+      tab.point_at(chart, F64(dice.between(18, 186)), y)
       if y == 344.0 { tab.pointer_down() }
     }
 
@@ -163,5 +163,54 @@ test "in any air, the word Condensation is by its line, inside the chart and unc
     (word, line) = (tab.bounding_box(css("text.base")), tab.bounding_box(css("line.base")))
     expect (word.y + word.height - line.y).abs() < 4.0
     expect line.x < word.x and word.x + word.width < line.x + line.width
+  }
+}
+
+fn humidities(tab: BrowserTab) -> Text { tab.texts(css(".humidity text")).join(" ") }
+
+test "the chart joins the nine humidities, and marks 90%" {
+  tab = open_page(address: "/?sky={mackerel_sky}")
+  expect humidities(tab) == "35 40 60 96 36 93 63 20 20"
+  expect tab.attribute(css("polyline.humidity"), "points")
+    == "224.0,344.0 230.0,305.0 254.0,266.0 297.2,227.0 225.2,188.0 293.6,149.0 257.6,110.0 206.0,71.0 206.0,32.0"
+  expect tab.attribute(css("line.cloudy"), "x1")?.to_float() == 290.0
+  expect tab.texts(css("text.cloudy")) == ["90%"]
+  tab.visit("/?sky={tropical_day}")
+  expect humidities(tab) == "75 75 75 75 75 75 75 75 75"
+}
+
+test "in the trade winds, the dashed curve ends at 5.1 km" {
+  tab = open_page(address: "/?sky={trade_winds}")
+  expect tab.attribute(css("polyline.bubble"), "points")?.ends_with(",{y_of(5100).to_fixed(1)}")
+    == true
+}
+
+test "the keys move a humidity to the end of its range, and Escape cancels a drag of one" {
+  tab = open_page()
+  for label in ["Humidity at 0 km", "Humidity at 16 km"] {
+    for _ in 0..10 { tab.press_in(label, "pageup") }
+    expect tab.attribute(label, "aria-valuenow") == tab.attribute(label, "aria-valuemax")
+  }
+
+  tab.press_in("Humidity at 2 km", "left")
+  expect tab.value("Humidity") == "90"
+  tab.point_at(chart, 248.0, 266.0)
+  tab.pointer_down()
+  tab.point_at(chart, 100.0, 266.0)
+  expect humidities(tab) == "90 54 10 55 55 55 55 55 100"
+  tab.press("escape")
+  tab.pointer_up()
+  expect humidities(tab) == "90 54 55 55 55 55 55 55 100"
+}
+
+test "on a phone the whole chart shows, with a pixel or more for each percent" {
+  tab = open_page(address: "/?sky={mackerel_sky}")
+  tab.resize(360, 1200)
+  frame = tab.bounding_box(chart)
+  expect 0.0 < frame.x and frame.x + frame.width < 360.0
+  expect tab.bounding_box(css("rect.cloudy")).width >= 10.0
+  words = tab.bounding_boxes(css(".chart text"))
+  for i, word in words {
+    expect word.height >= 10.0 and not words[..i].any(other => other.overlaps(word))
   }
 }

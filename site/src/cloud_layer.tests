@@ -111,9 +111,9 @@ test "while a point is dragged, the floor is in its place from the draft to the 
   var dragged = Preset.thunderhead.air()
   dragged.set_temperature(0, 35)
   probes = probes_of_floor(tab, grow(dragged, 1), 1.0)
-  tab.point_at(css(".chart"), 198.0, 344.0)
+  tab.point_at(css(".chart"), 144.0, 344.0)
   tab.pointer_down()
-  tab.point_at(css(".chart"), 216.0, 344.0)
+  tab.point_at(css(".chart"), 158.0, 344.0)
 
   // The draft has just replaced the old sky's picture.
   wait(150ms)

@@ -10,18 +10,31 @@ const letter_width = 6.5
 const ascent = 12.0
 const descent = 3.0
 
+// How far from its dot a temperature can end.
+const label_reach = 36.0
+
+const plot_middle = (plot_left + plot_right) / 2.0
+
 // `at` is the middle of the words' baseline.
 pub data Label { words: Text, at: Point }
 
 data Area { left: F64, right: F64, top: F64, bottom: F64 }
 
-// A temperature is written on the side away from the bubble's curve, if there's room there.
+// A temperature is written on the side away from the bubble's curve, if there's room there. One
+// that's level with the word Condensation keeps to its dot's half of the plot, to leave it the
+// other.
 pub fn temperature_label(sample: Air, ending: Ending, level: Level) -> Label {
   dot = Curve.temperature.point_at(sample, level)
   is_bubble_cooler = ending is :stalled(height) and dot.y < y_of(height)
-  is_on_right = dot.x < plot_left + 36.0 or (is_bubble_cooler and dot.x < plot_right - 36.0)
-  x = if is_on_right { dot.x + 22.0 } else { dot.x - 22.0 }
   y = if level == 0 { dot.y - 4.0 } else { dot.y + 4.0 }
+  is_level_with_word = (y - condensation_baseline(sample)).abs() < ascent + descent + 0.5
+  is_on_right = if is_level_with_word and (dot.x - plot_middle).abs() < label_reach {
+    dot.x > plot_middle
+  } else {
+    dot.x < plot_left + label_reach or (is_bubble_cooler and dot.x < plot_right - label_reach)
+  }
+
+  x = if is_on_right { dot.x + 22.0 } else { dot.x - 22.0 }
   Label { words: "{sample.temperatures[level]}°", at: Point { x, y } }
 }
 
@@ -30,11 +43,13 @@ pub fn temperature_label(sample: Air, ending: Ending, level: Level) -> Label {
 pub fn condensation_label(sample: Air, ending: Ending) -> Label {
   tested claim not result.touches_a_temperature(sample, ending)
 
-  y = y_of(sample.condensation_height()) - 4.0
-  var label = Label { words: "Condensation", at: Point { x: plot_left + 40.0, y } }
-  if label.touches_a_temperature(sample, ending) { label.at.x = plot_right - 40.0 }
+  y = condensation_baseline(sample)
+  var label = Label { words: "Condensation", at: Point { x: plot_left + 39.25, y } }
+  if label.touches_a_temperature(sample, ending) { label.at.x = plot_right - 39.25 }
   label
 }
+
+fn condensation_baseline(sample: Air) -> F64 { y_of(sample.condensation_height()) - 4.0 }
 
 fn Label.touches_a_temperature(self, sample: Air, ending: Ending) -> Bool {
   for level in 0..level_count {

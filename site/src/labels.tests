@@ -3,7 +3,7 @@ import ./thermals { strongest_flight }
 
 test "in the ready-made skies, Condensation is at the left end of its line" {
   sample = each(Preset.all).air()
-  expect condensation_label(sample, strongest_flight(sample).ending).at.x == 76.0
+  expect condensation_label(sample, strongest_flight(sample).ending).at.x == 57.25
 }
 
 test "there's room for Condensation at every base, though the air zigzags from end to end" {

@@ -2,20 +2,32 @@
 import ./air { Air, Level, Temperature, level_count, level_spacing }
 import ./thermals { whole }
 
-pub const chart_width = 360.0
+pub const chart_width = 380.0
 pub const chart_height = 366.0
-pub const plot_left = 36.0
-pub const plot_right = 252.0
-pub const calm_x = 311.0
+pub const plot_left = 18.0
+pub const plot_right = 186.0
+pub const humidity_left = 194.0
+pub const humidity_right = humidity_x(100)
+pub const calm_x = 345.0
+pub const wind_left = calm_x - 35.0
 pub const wind_step = 5
+
+// A point lights up when the pointer is this close to it.
+pub const halo_radius = 13.0
 
 const ground_y = 344.0
 const units_in_a_meter = 0.0195
-const units_in_a_degree = 3.6
-const units_in_a_wind = 0.35
+const units_in_a_degree = 2.8
+const units_in_a_percent = 1.2
+const units_in_a_wind = 0.25
 
 pub data Point { x: F64, y: F64 }
-pub type Curve = temperature | wind
+
+pub table Curve | label: Str {
+  temperature   | "Temperature"
+  humidity      | "Humidity"
+  wind          | "Wind"
+}
 
 pub fn y_of(height: Int) -> F64 { ground_y - F64(height) * units_in_a_meter }
 
@@ -26,9 +38,23 @@ pub fn temperature_point(temperature: Temperature, height: Int) -> Point {
   Point { x: plot_left + (skewed - F64(air.coldest(0))) * units_in_a_degree, y: y_of(height) }
 }
 
+pub fn humidity_x(percent: Int) -> F64 {
+  humidity_left + F64(percent - air.driest) * units_in_a_percent
+}
+
+// The lowest and highest values that a point can have.
+pub fn Curve.range_at(self, level: Level) -> (Int, Int) {
+  match self {
+    :temperature => (air.coldest(level), air.warmest(level))
+    :humidity => (air.driest, air.wettest(level))
+    :wind => (-air.strongest_wind, air.strongest_wind)
+  }
+}
+
 pub fn Curve.value_at(self, sample: Air, level: Level) -> Int {
   match self {
     :temperature => sample.temperatures[level]
+    :humidity => sample.humidity_of(level)
     :wind => sample.winds[level]
   }
 }
@@ -36,6 +62,7 @@ pub fn Curve.value_at(self, sample: Air, level: Level) -> Int {
 pub fn Curve.set(self, edit sample: Air, level: Level, value: Int) {
   match self {
     :temperature => sample.set_temperature(level, value)
+    :humidity => sample.set_humidity(level, value)
     :wind => sample.set_wind(level, value)
   }
 }
@@ -44,6 +71,7 @@ pub fn Curve.point_at(self, sample: Air, level: Level) -> Point {
   (value, height) = (@value_at(sample, level), level * level_spacing)
   match self {
     :temperature => temperature_point(value * 100, height)
+    :humidity => Point { x: humidity_x(value), y: y_of(height) }
     :wind => Point { x: calm_x + F64(value) * units_in_a_wind, y: y_of(height) }
   }
 }
@@ -51,6 +79,7 @@ pub fn Curve.point_at(self, sample: Air, level: Level) -> Point {
 fn Curve.move_to(self, edit sample: Air, level: Level, x: F64) {
   value = match self {
     :temperature => air.coldest(level) + whole((x - plot_left) / units_in_a_degree)
+    :humidity => air.driest + whole((x - humidity_left) / units_in_a_percent)
     :wind => whole((x - calm_x) / units_in_a_wind / F64(wind_step)) * wind_step
   }
 
@@ -74,13 +103,22 @@ pub type Stroke {
   is_sweep: Bool = false,
 }
 
-pub fn Stroke.new(start: Point) -> Stroke {
-  Stroke {
-    curve: if start.x > plot_right + 8.0 { :wind } else { :temperature },
-    start,
-    last: start,
-    anchor_x: start.x,
-  }
+pub fn Stroke.new(start: Point, sample: Air) -> Stroke {
+  Stroke { curve: curve_under(start, sample), start, last: start, anchor_x: start.x }
+}
+
+// A point at the edge of its column can be picked up by the part that hangs over the next one.
+fn curve_under(pointer: Point, sample: Air) -> Curve {
+  nearest =
+    Curve.all.min_by(curve => distance_to(curve, pointer, sample)) else panic("there are three")
+  if distance_to(nearest, pointer, sample) <= halo_radius { return nearest }
+  if pointer.x < (plot_right + humidity_left) / 2.0 { return :temperature }
+  if pointer.x < (humidity_right + wind_left) / 2.0 { :humidity } else { :wind }
+}
+
+fn distance_to(curve: Curve, pointer: Point, sample: Air) -> F64 {
+  point = curve.point_at(sample, nearest_level(pointer.y))
+  (point.x - pointer.x).hypot(point.y - pointer.y)
 }
 
 pub fn Stroke.extend(edit self, to: Point, edit sample: Air) {
@@ -102,7 +140,7 @@ pub fn Stroke.extend(edit self, to: Point, edit sample: Air) {
 }
 
 fn is_sideways(from: Point, to: Point) -> Bool {
-  (to.x - from.x).abs() >= 4.0 * (to.y - from.y).abs()
+  (to.x - from.x).abs() >= 2.8 * (to.y - from.y).abs()
 }
 
 // Where a move crosses a level line, if it does.

@@ -8,7 +8,7 @@ pub table Preset | label: Str {
   thunderhead    | "Thunderhead"
   gale           | "Gale aloft"
   desert         | "Desert storm"
-  trades | "Trade winds"
+  trades         | "Trade winds"
 }
 
 pub fn Preset.air(self) -> Air {

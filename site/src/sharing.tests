@@ -35,9 +35,9 @@ fn make(change: Change, tab: BrowserTab) {
     :undo => tab.click("Undo")
     :redo => tab.click("Redo")
     :drag => {
-      tab.point_at(css(".chart"), 165.0, 266.0)
+      tab.point_at(css(".chart"), 118.0, 266.0)
       tab.pointer_down()
-      tab.point_at(css(".chart"), 216.0, 266.0)
+      tab.point_at(css(".chart"), 158.0, 266.0)
     }
     :cancel => tab.press("escape")
   }

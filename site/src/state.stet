@@ -67,7 +67,7 @@ pub fn slide_humidity(humidity: Humidity) { try_out(Air { ..@scene.weather.air, 
 pub fn begin_drag(pointer: Int, at: Point) {
   if @drag is some(drag) and drag.pointer != pointer { return }
   settle()
-  @drag = Drag { pointer, stroke: Stroke(at) }
+  @drag = Drag { pointer, stroke: Stroke(at, @scene.weather.air) }
 }
 
 pub fn continue_drag(pointer: Int, to: Point) {
