@@ -6,9 +6,13 @@ import ./link { read_code }
 // Old links' codes, to which a test can add the eight humidities aloft.
 pub const tropical_day = "900_1_75_26_14_8_-4_-18_-33_-49_-64_-75_-25_-25_-10_0_10_20_30_30_10"
 pub const stable_evening = "1140_1_35_18_10_0_-13_-27_-42_-54_-56_-56_5_15_25_40_55_70_70_50_30"
+pub const cold_noon = "720_1_90_2_3_-8_-21_-35_-50_-58_-58_-58_5_5_5_5_5_5_5_5_5"
+pub const desert_day = "1065_1_22_41_21_3_-11_-25_-40_-52_-52_-54_5_5_0_0_-5_-5_-10_-5_0"
 
 pub const trade_winds = "{tropical_day}_40_15_15_15_15_15_15_15"
 pub const mackerel_sky = "{stable_evening}_40_60_96_36_93_63_20_20"
+pub const gray_day = "{cold_noon}_100_40_30_30_30_30_30_30"
+pub const rainy_day = "{cold_noon}_100_91_100_30_30_30_30_30"
 
 // Opens the page without its animations.
 pub fn open_page(address: Str = "/") -> BrowserTab {

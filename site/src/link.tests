@@ -1,6 +1,7 @@
 import random
 import ./cloud { grow }
 import ./helpers { air_of, mackerel_sky, stable_evening, tropical_day }
+import ./layers { layers_in }
 
 test "any sky on the chart reads back from its code" (given: Weather, time: TimeOfDay) {
   var weather = given
@@ -36,11 +37,12 @@ fn old_code(edit dice: random.Rng) -> Text {
   numbers.map(number => "{number}").join("_")
 }
 
-test "old links keep exactly their billows" {
+test "old links keep exactly their billows, and have no layer" {
   set_time_limit(2m)
   var dice = random.new(1), sum = 0
   for _ in 0..100 {
     (weather, _) = read_code(old_code(edit dice)) else panic("it's a good link")
+    expect layers_in(weather.air).is_empty()
     for it in grow(weather.air, weather.seed).billows() {
       for number in [Int(it.shape), it.x, it.height, it.z, it.radius, it.rise, it.time] {
         sum = (sum * 31 + number).floor_mod(1_000_000_007)
