@@ -74,9 +74,12 @@ h1 { font-size: 1.35rem }
 .desk {
   display: flex;
   flex-direction: column;
-  gap: 0.8rem;
-  padding: 1rem 1.25rem 0;
-  overflow-y: auto;
+  gap: 0.5rem;
+  padding: 0.7rem 1.25rem 0;
+
+  /* A new layer lengthens the caption, which mustn't resize the chart in the middle of a drag. */
+  overflow-y: scroll;
+  scrollbar-width: thin;
 
   /* A control that gets the focus is scrolled clear of the row of buttons. */
   scroll-padding-block: 1.5rem 5rem;
@@ -93,10 +96,12 @@ h1 { font-size: 1.35rem }
   text-align: end;
 }
 
-.caption { padding-top: 0.7rem; border-top: 1px solid var(--border) }
+.caption { padding-top: 0.5rem; border-top: 1px solid var(--border) }
 .caption h2 { font-size: 1.15rem; font-style: italic }
 .caption p { min-height: 2.8em; margin: 0.15rem 0 0.5rem; font-size: 0.82rem; line-height: 1.4 }
 .caption p, .caption dt { color: var(--muted-foreground) }
+.caption ul { display: flex; flex-wrap: wrap; gap: 0 1rem; margin: 0 0 0.3rem; padding: 0 }
+.caption li { display: block; margin: 0; font: 0.95rem var(--font-heading) }
 .caption dl { display: grid; grid-template-columns: repeat(4, 1fr); gap: 0.25rem; margin: 0 }
 .caption dl div { display: block }
 .caption dt { font-size: 0.72rem }
@@ -108,7 +113,7 @@ h1 { font-size: 1.35rem }
   display: flex;
   flex-wrap: wrap;
   margin-top: auto;
-  padding: 0.5rem 0 1rem;
+  padding: 0.4rem 0 0.7rem;
   background: var(--wall);
 }
 

@@ -7,7 +7,7 @@ import ./cloud
 import ./daylight { clock_text, name_of_light }
 import ./picture { Picture }
 import ./presets { Preset }
-import ./report { kilometers }
+import ./report { kilometers, layer_label }
 import ./sharing
 import ./state
 import ./tools { Tools }
@@ -128,8 +128,13 @@ view Caption() {
   survey = state.survey
 
   <section class="caption">
-    <h2 aria-live="polite">{survey.kind.title}</h2>
-    <p>{survey.kind.story}</p>
+    <h2 aria-live="polite">{state.headline.title()}</h2>
+    <p>{state.headline.story()}</p>
+    if not state.scene.layers.is_empty() {
+      <ul aria-label="Layers">
+        for i, layer in state.scene.layers key i { <li>{layer_label(layer)}</li> }
+      </ul>
+    }
     <dl>
       <div><dt>"Condenses"</dt><dd>{kilometers(survey.base)}</dd></div>
       <div><dt>"Top"</dt><dd>{survey.top.map(kilometers) else "None"}</dd></div>

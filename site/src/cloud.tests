@@ -2,13 +2,14 @@ import ./helpers { evenly_humid }
 import ./presets { Preset }
 
 const stormy = Preset.thunderhead.air()
+const heaped_skies = Preset.all.filter(preset => preset != :mackerel)
 
 fn sheets_of(air: Air) -> List<Billow> {
   grow(air, 1).billows().filter(billow => billow.shape == :sheet)
 }
 
 test "a cloud begins within a stride of the condensation height" {
-  sample = each(Preset.all).air()
+  sample = each(heaped_skies).air()
   lowest = grow(sample, 1).billows().map(billow => billow.height).min() else panic("it's clear")
   expect 0 <= lowest - sample.condensation_height() < 100
 }
@@ -51,7 +52,7 @@ test "any air releases 310 bubbles, each large enough to leave heaps" (sample: A
 }
 
 test "growth runs evenly from an empty sky until the last billow has swollen" {
-  grown = grow(each(Preset.all).air(), 1)
+  grown = grow(each(heaped_skies).air(), 1)
   dates = grown.billows().map(billow => billow.time)
   expect grown.age_at(0.0) == 0 and dates.all(date => date > 0)
   expect dates.max() == grown.age_at(1.0) - swelling_time

@@ -1,9 +1,11 @@
 import ./presets { Preset }
 import ./thermals { strongest_flight }
 
-test "in the ready-made skies, Condensation is at the left end of its line" {
-  sample = each(Preset.all).air()
-  expect condensation_label(sample, strongest_flight(sample).ending).at.x == 57.25
+test "in the ready-made skies, Condensation is on the left, but for the cold one" {
+  preset = each(Preset.all)
+  sample = preset.air()
+  expect condensation_label(sample, strongest_flight(sample).ending).at.x
+    == if preset == :gray { 146.75 } else { 57.25 }
 }
 
 test "there's room for Condensation at every base, though the air zigzags from end to end" {

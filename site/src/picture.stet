@@ -14,7 +14,7 @@ import ./paint/workings { draw_bubbles, draw_heights, draw_trails }
 import ./state
 
 live sun = Sun.at(state.scene.time)
-live description = "{state.survey.kind.title} over a plain, at {clock_text(state.scene.time)}"
+live description = "{state.headline.title()} over a plain, at {clock_text(state.scene.time)}"
 
 pub view Picture() {
   <div class="picture" aria-busy={cloud_layer.is_busy} on.mount={canvases.follow_size_of(element)}>

@@ -9,6 +9,8 @@ pub table Preset | label: Str {
   gale           | "Gale aloft"
   desert         | "Desert storm"
   trades         | "Trade winds"
+  mackerel | "Mackerel sky"
+  gray | "Gray day"
 }
 
 pub fn Preset.air(self) -> Air {
@@ -54,6 +56,18 @@ pub fn Preset.air(self) -> Air {
       winds: [-25, -25, -10, 0, 10, 20, 30, 30, 10],
       humidity: 75,
       humidities_aloft: [40, 15, 15, 15, 15, 15, 15, 15],
+    }
+    :mackerel => Air {
+      temperatures: [18, 10, 0, -13, -27, -42, -54, -56, -56],
+      winds: [5, 15, 25, 40, 55, 70, 70, 50, 30],
+      humidity: 35,
+      humidities_aloft: [40, 60, 96, 36, 93, 63, 20, 20],
+    }
+    :gray => Air {
+      temperatures: [2, 3, -8, -21, -35, -50, -58, -58, -58],
+      winds: [5, 5, 5, 5, 5, 5, 5, 5, 5],
+      humidity: 90,
+      humidities_aloft: [100, 40, 30, 30, 30, 30, 30, 30],
     }
   }
 }

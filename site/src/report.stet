@@ -1,5 +1,6 @@
 // Measures a cloud, and names it as a cloud watcher would.
 import ./cloud { Billow, Cloud }
+import ./layers { Layer }
 
 // A cloud whose top is colder than this turns to ice there, and becomes a storm.
 const freezing_top = -3000
@@ -20,7 +21,8 @@ pub table Kind | title: Str                    | story: Str {
 // A cloud is flat if it has spread wider than nine tenths of its depth. Any less is slight.
 pub type Spread = absent | slight | flat(width: Int)
 
-// Lengths are in meters, and the updraft is in kilometers an hour. A clear sky has no `top`.
+// Lengths are in meters, and the updraft is in kilometers an hour. With no billows there's no
+// `top`.
 pub data Report { kind: Kind, base: Int, top: Int?, spread: Spread, updraft: Int }
 
 pub fn Report.of(cloud: Cloud) -> Report {
@@ -110,4 +112,10 @@ pub fn Spread.label(self) -> Text {
   }
 }
 
-pub fn kilometers(meters: Int) -> Text { "{(F64(meters) / 1000.0).to_fixed(1)} km" }
+pub fn layer_label(layer: Layer) -> Text {
+  "{layer.genus.title}, {thousands(layer.base)} to {kilometers(layer.top)}"
+}
+
+pub fn kilometers(meters: Int) -> Text { "{thousands(meters)} km" }
+
+fn thousands(number: Int) -> Text { (F64(number) / 1000.0).to_fixed(1) }

@@ -98,8 +98,10 @@ test "only a cumulonimbus is a storm" {
 
 test "each preset grows what its label says, whichever bubbles rise" {
   seed = each(1..=12)
-  expect Preset.all.map(preset => kind_in(preset.air(), seed: seed))
-    == [:puffs, :towers, :middle_shelf, :anvil_storm, :anvil_storm, :anvil_storm, :towers]
+  expect Preset.all.map(preset => kind_in(preset.air(), seed: seed)) == [
+    :puffs, :towers, :middle_shelf, :anvil_storm, :anvil_storm, :anvil_storm, :towers, :clear,
+    :puffs,
+  ]
 }
 
 test "the advice for a clear sky and for puffs works" {

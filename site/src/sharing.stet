@@ -58,5 +58,5 @@ pub action save_picture() {
   pen.draw_image(document.element("canvas#foreground"), 0, 0)
   pen.draw_image(document.element("canvas#workings"), 0, 0)
   picture = await pen.canvas.convert_to_blob(type: "image/png")
-  Files.download(File([picture], "{state.survey.kind.title}.png", type: "image/png"))
+  Files.download(File([picture], "{state.headline.title()}.png", type: "image/png"))
 }

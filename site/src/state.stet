@@ -3,6 +3,7 @@ import extra/undo { History }
 import ./air { Air, Humidity, Level }
 import ./daylight { TimeOfDay }
 import ./growth
+import ./heading { Heading }
 import ./plot { Curve, Point, Stroke }
 import ./presets { Preset }
 import ./report { Report }
@@ -24,6 +25,7 @@ var drag: Drag? = none
 var settled = first_weather
 
 pub live survey = Report.of(@scene.cloud)
+pub live headline = Heading.of(@survey, @scene.layers)
 pub live can_undo = @history.can_undo()
 pub live can_redo = @history.can_redo()
 

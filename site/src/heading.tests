@@ -1,0 +1,68 @@
+import test_tabs { BrowserTab, css }
+import ./helpers {
+  cold_noon, desert_day, gray_day, mackerel_sky, open_page, rainy_day, stable_evening, trade_winds,
+}
+
+with test_tabs
+
+// The title, and then the layers.
+fn names_on(tab: BrowserTab) -> Text { tab.texts(css(".caption h2, .caption li")).join(" | ") }
+
+test "the caption gives each sky its title, and lists its layers" {
+  set_time_limit(2m)
+  tab = open_page()
+  skies: List<(Text, Text)> = [
+    (trade_winds, "Cumulus congestus"),
+    (mackerel_sky, "Altocumulus | Altocumulus, 5.7 to 6.2 km | Cirrus, 9.9 to 10.2 km"),
+    (
+      "{stable_evening}_40_60_100_36_100_63_20_20",
+      "Altostratus | Altostratus, 5.5 to 6.3 km | Cirrostratus, 9.7 to 10.5 km",
+    ),
+    ("{stable_evening}_40_60_90_36_90_63_20_20", "A clear sky"),
+    (gray_day, "Stratus | Stratus, 0.2 to 2.3 km"),
+    (rainy_day, "Nimbostratus | Nimbostratus, 0.2 to 6.3 km"),
+    (
+      "{cold_noon}_100_90_100_30_30_30_30_30",
+      "Nimbostratus | Nimbostratus, 0.2 to 4.0 km | Altostratus, 4.0 to 6.3 km",
+    ),
+    ("{desert_day}_100_22_22_22_22_22_22_22", "Cumulonimbus incus"),
+    ("{desert_day}_100_90_22_22_22_22_22_22", "Cumulonimbus incus | Altostratus, 3.2 to 4.0 km"),
+    (cold_noon, "Cumulus humilis"),
+    ("{cold_noon}_99_40_30_30_30_30_30_30", "Cumulus humilis | Stratocumulus, 0.2 to 2.3 km"),
+  ]
+  for (code, names) in skies {
+    tab.visit("/?sky={code}")
+    expect names_on(tab) == names
+  }
+}
+
+test "under a layer's title, the sentence is the layer's and the figures are the bubbles'" {
+  tab = open_page(address: "/?sky={mackerel_sky}")
+  expect tab.texts(css(".presets [aria-pressed=true]")) == ["Mackerel sky"]
+  expect tab.has_text(css(".caption p"), "dapples")
+    and tab.texts(css("dd"))[1..3] == ["None", "None"]
+  expect tab.name_of(css("#backdrop")) == "Altocumulus over a plain, at 7:00 pm"
+  tab.visit("/?sky={gray_day}")
+  expect tab.texts(css(".presets [aria-pressed=true]")) == ["Gray day"]
+  expect tab.has_text(css(".caption p"), "gray sheet") and tab.texts(css("dd"))[1] == "0.8 km"
+}
+
+test "a layer that's dragged into the storm outlasts the slider and a reload, but not two Undos" {
+  set_time_limit(2m)
+  tab = open_page()
+  tab.point_at(css(".chart"), 248.0, 227.0)
+  tab.pointer_down()
+  tab.point_at(css(".chart"), 297.2, 227.0)
+  tab.pointer_up()
+  (names, address) = (names_on(tab), tab.address())
+  expect names == "Cumulonimbus incus | Altocumulus, 5.7 to 6.3 km"
+  expect tab.texts(css("dd"))[0] == "1.3 km"
+  tab.type("Humidity", "70")
+  expect tab.texts(css(".humidity text")).join(" ") == "70 55 55 96 55 55 55 55 55"
+  tab.click("Undo")
+  tab.click("Undo")
+  expect tab.texts(css(".presets [aria-pressed=true]")) == ["Thunderhead"]
+  expect names_on(tab) == "Cumulonimbus incus" and tab.address() == address.replace("_96_", "_55_")
+  tab.visit(address)
+  expect names_on(tab) == names
+}
