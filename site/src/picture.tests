@@ -1,7 +1,7 @@
 import test_tabs { BrowserTab, TestColor, becomes_true, css, open_tab, wait }
 import ./cloud { Cloud, grow }
 import ./daylight { Sun }
-import ./helpers { even, open_page, open_still, wait_for_paint }
+import ./helpers { cloud_at, cold_noon, even, open_page, open_still, wait_for_paint }
 import ./link { read_code }
 import ./paint/camera { Camera }
 import ./presets { Preset }
@@ -159,4 +159,15 @@ test "under a narrow storm, no rain falls from the clear sky on either side" {
   })
 
   expect wetness[0] == 0 and wetness[1] > 100 and wetness[2] == 0
+}
+
+test "heaps that are 0.6 km deep keep to the lowest quarter of the sky" {
+  set_time_limit(2m)
+  tab = open_still(address: "/?sky={cold_noon}")
+  expect tab.texts(css("dd"))[..2] == ["0.2 km", "0.8 km"]
+  cloudy_columns = [0.1, 0.25, 0.35, 0.5].map(up => {
+    List.filled_by(50, i => cloud_at(tab, F64(i) / 50.0, 0.79 * (1.0 - up))).count(it => it > 0)
+  })
+
+  expect cloudy_columns[0] > 25 and cloudy_columns[1..] == [0, 0, 0]
 }

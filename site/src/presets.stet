@@ -9,8 +9,8 @@ pub table Preset | label: Str {
   gale           | "Gale aloft"
   desert         | "Desert storm"
   trades         | "Trade winds"
-  mackerel | "Mackerel sky"
-  gray | "Gray day"
+  mackerel       | "Mackerel sky"
+  gray           | "Gray day"
 }
 
 pub fn Preset.air(self) -> Air {

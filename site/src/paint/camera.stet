@@ -11,7 +11,7 @@ pub data Camera { width: Int, height: Int, x: F64, distance: F64, scale: F64 }
 
 // Stands back far enough to take in the whole cloud, and a little downwind.
 pub fn Camera.framing(cloud: Cloud, width: Int, height: Int) -> Camera {
-  meters_of_sky = 2400.0 + 1.02 * F64(cloud.stature)
+  meters_of_sky = 2400.0 + 1.02 * F64(height_to_fit(cloud))
   var left = -0.6 * meters_of_sky, right = 0.6 * meters_of_sky
   for sheet in cloud.billows().filter(billow => billow.shape == :sheet) {
     left = min(left, F64(sheet.x - sheet.radius))
@@ -25,6 +25,19 @@ pub fn Camera.framing(cloud: Cloud, width: Int, height: Int) -> Camera {
     distance: 2.4 * meters_of_sky,
     scale: min(horizon_of(height) / meters_of_sky, 0.94 * F64(width) / (right - left)),
   }
+}
+
+// Low, shallow heaps come almost overhead, and would loom like towers if the view closed in on
+// them. So the shallower they are, the further it steps back.
+fn height_to_fit(cloud: Cloud) -> Int {
+  // The view of a deeper cloud is left alone.
+  claim if cloud.stature - cloud.base >= 1500 { result == cloud.stature }
+
+  depth = cloud.stature - cloud.base
+  if depth <= 0 { return cloud.stature }
+
+  // The second limit eases the step in, so that the view doesn't jump during a drag.
+  max(cloud.stature, min(4000 - depth, cloud.stature + 6 * (1500 - depth)))
 }
 
 // The same view, in a picture that has about this many pixels at most.
