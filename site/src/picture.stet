@@ -6,7 +6,7 @@ import ./daylight { Sun, clock_text }
 import ./paint/brush { Brush }
 import ./paint/foreground { paint_foreground }
 import ./paint/plain { paint_plain }
-import ./paint/palette { Palette }
+import ./paint/palette { Palette, gloom_under }
 import ./paint/sky { paint_sky }
 import ./paint/storm { paint_lightning, paint_rain }
 import ./growth
@@ -14,6 +14,7 @@ import ./paint/workings { draw_bubbles, draw_heights, draw_trails }
 import ./state
 
 live sun = Sun.at(state.scene.time)
+live colors = Palette.at(@sun.elevation).dulled(gloom_under(state.scene.layers))
 live description = "{state.headline.title()} over a plain, at {clock_text(state.scene.time)}"
 
 pub view Picture() {
@@ -29,12 +30,14 @@ pub view Picture() {
 
 task repaint_landscape {
   run while canvases.size is not none
-  restart on canvases.size, @sun
+  restart on canvases.size, @sun, @colors
 
   backdrop = canvases.wiped(document.element("canvas#backdrop")) else return
-  paint_sky(backdrop, @sun)
-  paint_plain(Brush(backdrop, @sun))
-  paint_foreground(Brush(canvases.wiped(document.element("canvas#foreground")) else return, @sun))
+  paint_sky(backdrop, @sun, @colors)
+  paint_plain(Brush(backdrop, @sun, @colors))
+  paint_foreground(
+    Brush(canvases.wiped(document.element("canvas#foreground")) else return, @sun, @colors)
+  )
 }
 
 task repaint_rain {
@@ -46,7 +49,7 @@ task repaint_rain {
 
   // It sets in once the tower has reached its height.
   pen.global_alpha = ((growth.stage - 0.55) * 3.0).clamp(0.0, 1.0)
-  paint_rain(pen, camera, state.scene.cloud, state.scene.weather.air, Palette.at(@sun.elevation))
+  paint_rain(pen, camera, state.scene.cloud, state.scene.weather.air, @colors)
 }
 
 task strike_now_and_then {

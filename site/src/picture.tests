@@ -1,7 +1,7 @@
 import test_tabs { BrowserTab, TestColor, becomes_true, css, open_tab, wait }
 import ./cloud { Cloud, grow }
 import ./daylight { Sun }
-import ./helpers { cloud_at, cold_noon, even, open_page, open_still, wait_for_paint }
+import ./helpers { cloud_at, cold_noon, even, gray_day, open_page, open_still, wait_for_paint }
 import ./link { read_code }
 import ./paint/camera { Camera }
 import ./presets { Preset }
@@ -170,4 +170,24 @@ test "heaps that are 0.6 km deep keep to the lowest quarter of the sky" {
   })
 
   expect cloudy_columns[0] > 25 and cloudy_columns[1..] == [0, 0, 0]
+}
+
+test "on a gray day no blue shows, the land is dull, and the sheet is there as the growth begins" {
+  set_time_limit(2m)
+  tab = open_tab("/?sky={cold_noon}")
+  wait(100ms)
+  places = [("#backdrop", 250.0, 640.0), ("#foreground", 20.0, 720.0)]
+  sunny = places.map(((canvas, x, y)) => tab.color_at(css(canvas), x, y))
+  tab.visit("/?sky={gray_day}")
+  wait(300ms)
+  for i, (canvas, x, y) in places {
+    dull = tab.color_at(css(canvas), x, y)
+    expect dull.g - dull.b < (sunny[i].g - sunny[i].b) * 7 / 10
+  }
+
+  // The backdrop shows through the haze at the horizon.
+  for y in 0..=570 by 30 {
+    color = tab.color_at(css(if y < 550 { "#cloud" } else { "#backdrop" }), 500.0, F64(y))
+    expect color.a == 255 and (color.b - color.r).abs() < 22
+  }
 }

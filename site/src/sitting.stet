@@ -1,4 +1,4 @@
-// Carries a scene's cloud to the renderer.
+// Carries a scene's cloud and layers to the renderer.
 import ./scene { Scene }
 import ./vapor/studio { Subject }
 
@@ -12,6 +12,7 @@ pub fn Sitting.new(scene: Scene, stage: F64) -> Sitting {
   claim result.subject.billows == scene.cloud.billows()
   claim result.subject.stature == scene.cloud.stature
   claim result.subject.age == scene.cloud.age_at(stage)
+  claim result.subject.layers == scene.layers
 
   // The rules are about plumes, so the list mustn't gain or lose a billow on its way out of them.
   claim every billow in result.subject.billows {
@@ -24,6 +25,13 @@ pub fn Sitting.new(scene: Scene, stage: F64) -> Sitting {
 
   cloud = scene.cloud
   age = cloud.age_at(stage)
-  subject = Subject { billows: cloud.billows(), base: cloud.base, stature: cloud.stature, age }
+  subject = Subject {
+    billows: cloud.billows(),
+    base: cloud.base,
+    stature: cloud.stature,
+    age,
+    layers: scene.layers,
+  }
+
   Sitting { subject }
 }

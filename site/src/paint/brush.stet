@@ -1,7 +1,7 @@
 // A brush for the land, which knows the light. Its unit is a hundredth of the picture's height.
 import browser
 import math { tau }
-import shading { Rgb, smoothstep }
+import shading { Rgb, mix, smoothstep }
 import ../daylight { Sun }
 import ./camera { horizon_of }
 import ./palette { Palette, css_color, paint }
@@ -11,15 +11,18 @@ pub const horizon = horizon_of(100)
 
 pub data Brush { pen: CanvasRenderingContext2D, sun: Sun, colors: Palette, width: F64 }
 
-pub fn Brush.new(pen: CanvasRenderingContext2D, sun: Sun) -> Brush {
+pub fn Brush.new(pen: CanvasRenderingContext2D, sun: Sun, colors: Palette) -> Brush {
   unit = F64(pen.canvas.height) / bottom
   pen.set_transform(unit, 0, 0, unit, 0, 0)
-  Brush { pen, sun, colors: Palette.at(sun.elevation), width: F64(pen.canvas.width) / unit }
+  Brush { pen, sun, colors, width: F64(pen.canvas.width) / unit }
 }
 
 // How a color looks in this light, through some haze.
 pub fn Brush.lit(self, hex: u32, haze: F64 = 0.0) -> Rgb {
-  (paint(hex) * @colors.land).mix(@colors.horizon.mix(@colors.hollow, 0.4), F32(haze))
+  (paint(hex) * @colors.land).mix(
+    @colors.horizon.mix(@colors.hollow, 0.4),
+    mix(@colors.mist, 1, F32(haze)),
+  )
 }
 
 pub fn Brush.load(self, color: Rgb, alpha: F64 = 1.0) {

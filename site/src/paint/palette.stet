@@ -1,5 +1,6 @@
 // The paints for each height of the sun. They're kept as sRGB values, and mixed as paints are.
-import shading { Rgb, rgb, saturate, srgb }
+import shading { Rgb, gray, rgb, saturate, srgb }
+import ../layers { Genus, Layer }
 
 pub data Palette {
   // The sky overhead, at the horizon, and toward the sun.
@@ -13,8 +14,9 @@ pub data Palette {
   shade: Rgb,
   hollow: Rgb,
 
-  // The light that falls on the land.
+  // The light that falls on the land, and the haze that's over even the nearest of it.
   land: Rgb,
+  mist: F32 = 0,
 }
 
 data Swatch { elevation: F32, paints: [u32; 8] }
@@ -41,6 +43,43 @@ pub fn Palette.at(elevation: F32) -> Palette {
   mixed = List.filled_by(8, i => paint(lower.paints[i]).mix(paint(upper.paints[i]), along))
   [zenith, horizon, glow, lit, grazed, shade, hollow, land] = mixed else panic("there are eight")
   Palette { zenith, horizon, glow, lit, grazed, shade, hollow, land }
+}
+
+// The share of the daylight that's lost beneath a sky's gray sheets. It's 0 if there are none.
+pub fn gloom_under(layers: [Layer]) -> F32 {
+  var gloom: F32 = 0
+  for layer in layers { gloom = max(gloom, gloom_of(layer.genus)) }
+
+  gloom
+}
+
+table gloom_of(genus: Genus) -> F32 {
+  :altostratus  => 0.12
+  :stratus      => 0.16
+  :nimbostratus => 0.45
+  else          => 0.0
+}
+
+// Under a gray sheet there's no blue and no sunshine, and just a tinge of the hour's color.
+pub fn Palette.dulled(self, gloom: F32) -> Palette {
+  if gloom == 0.0 { return self }
+  warm = grayed(@grazed.mix(@horizon, 0.4), 0.62) * (1.0 - gloom)
+  cool = grayed(@shade, 0.75) * (1.0 - gloom)
+  Palette {
+    zenith: cool.mix(warm, 0.5),
+    horizon: warm,
+    glow: warm,
+    lit: warm * 1.04,
+    grazed: cool.mix(warm, 0.45),
+    shade: cool * 0.95,
+    hollow: cool * 0.66,
+    land: grayed(@land, 0.7) * (0.85 - 0.6 * gloom),
+    mist: 0.22 + 0.2 * gloom,
+  }
+}
+
+fn grayed(color: Rgb, share: F32) -> Rgb {
+  color.mix(gray(0.3 * color.r + 0.59 * color.g + 0.11 * color.b), share)
 }
 
 // A color as CSS writes it, 0xrrggbb.

@@ -10,8 +10,7 @@ import ./palette { Palette, css_color }
 const brush_marks = 700
 const star_count = 420
 
-pub fn paint_sky(pen: CanvasRenderingContext2D, sun: Sun) {
-  colors = Palette.at(sun.elevation)
+pub fn paint_sky(pen: CanvasRenderingContext2D, sun: Sun, colors: Palette) {
   (width, horizon) = (F64(pen.canvas.width), horizon_of(pen.canvas.height))
   wash = pen.create_linear_gradient(0, 0, 0, horizon)
   for step in 0..=8 {

@@ -26,8 +26,9 @@ pub type Lighting {
   palettes: List<Palette>,
 }
 
-pub fn Lighting.new(vapor: Vapor, sun: Sun) -> Lighting {
-  toward_light = sun.toward_light()
+pub fn Lighting.new(vapor: Vapor, sun: Sun, gloom: F32) -> Lighting {
+  // Under a gray sheet, the light comes from the sheet itself.
+  toward_light = if gloom > 0.0 { vec3(0, 0.98, -0.2) } else { sun.toward_light() }
   blocks = vapor.volume.clearance
   Lighting {
     toward_light,
@@ -37,7 +38,10 @@ pub fn Lighting.new(vapor: Vapor, sun: Sun) -> Lighting {
     openness: blocks.mapped((place, clearance) => {
       if clearance > 0.0 { 1.0 } else { openness_at(vapor, place * block) }
     }),
-    palettes: List.filled_by(band_count, band => palette_at(F32(band) * band_height, sun)),
+    palettes: List.filled_by(
+      band_count,
+      band => palette_at(F32(band) * band_height, sun).dulled(gloom),
+    ),
   }
 }
 
@@ -51,10 +55,14 @@ fn palette_at(height: F32, sun: Sun) -> Palette {
   Palette.at(sun.elevation + dip)
 }
 
+pub inline fn Lighting.paints_at(self, height: F32) -> read Palette {
+  @palettes[(height / band_height).to_int_clamped(0, band_count - 1)]
+}
+
 pub fn Lighting.color_at(self, vapor: Vapor, place: Vec3, distance: F32) -> Rgb {
   softness = vapor.softness_at(place)
   height = vapor.volume.meters_of(place).y
-  colors = @palettes[(height / band_height).to_int_clamped(0, band_count - 1)]
+  colors = @paints_at(height)
   shadow = colors.hollow.mix(colors.shade, @skylight_at(vapor, place, softness))
   light = @sunlight_at(vapor, place, softness)
   color =

@@ -1,13 +1,20 @@
 // Follows a line of sight into the cloud.
 import shading { Rgba, Vec3, black, mix, transparent }
+import ./decks { Passage, seen_through }
 import ./lighting { Lighting, fade }
 import ./vapor { Vapor }
 
 // Working out a color is slow, so it's done once for each share of a ray that the cloud stops.
 const share_for_a_color: F32 = 0.5
 
-// What's seen from a place, in a direction.
-pub fn look(vapor: Vapor, lighting: Lighting, from: Vec3, direction: Vec3) -> Rgba {
+// The billows that are seen from a place in a direction, through the layers on that line.
+pub fn look(
+  vapor: Vapor,
+  lighting: Lighting,
+  passages: [Passage],
+  from: Vec3,
+  direction: Vec3,
+) -> Rgba {
   (entry, exit) = vapor.volume.depth.crossing(from, direction) else return transparent
   var along = entry, unblocked: F32 = 1, color = black
 
@@ -23,7 +30,9 @@ pub fn look(vapor: Vapor, lighting: Lighting, from: Vec3, direction: Vec3) -> Rg
     is_over = opacity == 0.0 or unblocked == 0.0 or along >= exit
     if share > share_for_a_color or (is_over and share > 0.0) {
       distance = moment / share
-      color += lighting.color_at(vapor, from + direction * distance, distance) * share
+      place = from + direction * distance
+      height = vapor.volume.meters_of(place).y
+      color += seen_through(passages, lighting.color_at(vapor, place, distance), height) * share
       (share, moment) = (0.0, 0.0)
     }
   }
@@ -33,6 +42,20 @@ pub fn look(vapor: Vapor, lighting: Lighting, from: Vec3, direction: Vec3) -> Rg
   } else {
     (color / (1.0 - unblocked)).with_alpha(1.0 - unblocked)
   }
+}
+
+// Fills in the layers wherever the billows leave room, as faintly as `clearness` says.
+pub fn backed_by(passages: [Passage], billows: Rgba, clearness: F32) -> Rgba {
+  var color = black, unblocked = 1.0 - billows.a
+  for passage in passages {
+    color += passage.color.rgb() * (passage.color.a * unblocked)
+    unblocked *= 1.0 - passage.color.a
+  }
+
+  added = (1.0 - billows.a - unblocked) * clearness
+  if added == 0.0 { return billows }
+  opacity = billows.a + added
+  ((billows.rgb() * billows.a + color * clearness) / opacity).with_alpha(opacity)
 }
 
 // How far a ray can go next, and the share of its light that's stopped on the way.
