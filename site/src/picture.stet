@@ -8,7 +8,7 @@ import ./paint/foreground { paint_foreground }
 import ./paint/plain { paint_plain }
 import ./paint/palette { Palette, gloom_under }
 import ./paint/sky { paint_sky }
-import ./paint/storm { paint_lightning, paint_rain }
+import ./paint/storm { paint_lightning, paint_rain, paint_steady_rain }
 import ./growth
 import ./paint/workings { draw_bubbles, draw_heights, draw_trails }
 import ./state
@@ -45,6 +45,10 @@ task repaint_rain {
 
   camera = canvases.framing else return
   pen = canvases.wiped(document.element("canvas#rain")) else return
+  if state.scene.layers.any(layer => layer.genus == :nimbostratus) {
+    paint_steady_rain(pen, camera, state.scene.weather.air, @colors)
+  }
+
   if not state.survey.is_storm() { return }
 
   // It sets in once the tower has reached its height.

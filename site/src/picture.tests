@@ -1,7 +1,9 @@
 import test_tabs { BrowserTab, TestColor, becomes_true, css, open_tab, wait }
 import ./cloud { Cloud, grow }
 import ./daylight { Sun }
-import ./helpers { cloud_at, cold_noon, even, gray_day, open_page, open_still, wait_for_paint }
+import ./helpers {
+  cloud_at, cold_noon, even, gray_day, open_page, open_still, rainy_day, wait_for_paint,
+}
 import ./link { read_code }
 import ./paint/camera { Camera }
 import ./presets { Preset }
@@ -190,4 +192,16 @@ test "on a gray day no blue shows, the land is dull, and the sheet is there as t
     color = tab.color_at(css(if y < 550 { "#cloud" } else { "#backdrop" }), 500.0, F64(y))
     expect color.a == 255 and (color.b - color.r).abs() < 22
   }
+}
+
+test "nimbostratus rains all across the plain and never flashes, and stratus does neither" {
+  set_time_limit(2m)
+  (sky, is_wet) = each((rainy_day, true), (gray_day, false))
+  tab = open_still(address: "/?sky={sky.replace("720_", "0_")}")
+  for x in 20..880 by 60 {
+    expect (tab.color_at(css("#rain"), F64(x), 570.0).a > 0) == is_wet
+  }
+
+  tab.set_reduced_motion(false)
+  expect not becomes_true(10s, () => tab.count(css(".striking")) == 1)
 }

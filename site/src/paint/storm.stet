@@ -1,4 +1,4 @@
-// Paints a storm's rain and lightning.
+// Paints a storm's rain and lightning, and the steady rain of nimbostratus.
 import browser
 import random { Rng }
 import ../air { Air }
@@ -13,6 +13,9 @@ const rain_strokes_for_a_billow = 40
 
 // Rain that has further than this to fall dries up on the way.
 const longest_fall = 2500
+
+const curtains_of_rain = 90
+const drops_in_a_square_picture = 2200.0
 
 pub fn paint_rain(
   pen: CanvasRenderingContext2D,
@@ -44,6 +47,38 @@ pub fn paint_rain(
     pen.quadratic_curve_to(x, (top + bottom) / 2.0, x + slant, bottom)
     pen.stroke()
   }
+}
+
+// Curtains of rain all along the horizon, and the streaks of nearer drops over the whole picture.
+pub fn paint_steady_rain(pen: CanvasRenderingContext2D, camera: Camera, air: Air, colors: Palette) {
+  (width, height) = (F64(camera.width), F64(camera.height))
+  lean = F64(air.wind_at(0) + air.wind_at(1000)) / 240.0
+  wash = pen.create_linear_gradient(0, height * 0.3, 0, height * 0.92)
+  wash.add_color_stop(0, css_color(colors.shade, alpha: 0.0))
+  wash.add_color_stop(0.75, css_color(colors.grazed, alpha: 0.2))
+  wash.add_color_stop(1, css_color(colors.grazed, alpha: 0.0))
+  pen.stroke_style = wash
+
+  var dice = random.new(6)
+  for _ in 0..curtains_of_rain {
+    pen.line_width = width * within(edit dice, 0.01, 0.11)
+    paint_streak(pen, (within(edit dice, -0.2, 1.2) * width, camera.horizon()), height, lean)
+  }
+
+  for _ in 0..whole(drops_in_a_square_picture * width / height) {
+    nearness = dice.float().pow(3.0)
+    pen.stroke_style = css_color(colors.lit * 1.7, alpha: 0.13 + 0.2 * nearness)
+    pen.line_width = height * (0.001 + 0.001 * nearness)
+    middle = (dice.float() * width, dice.float() * height)
+    paint_streak(pen, middle, height * (0.01 + 0.028 * nearness), lean)
+  }
+}
+
+fn paint_streak(pen: CanvasRenderingContext2D, middle: (F64, F64), reach: F64, lean: F64) {
+  pen.begin_path()
+  pen.move_to(middle.0 - reach * lean, middle.1 - reach)
+  pen.line_to(middle.0 + reach * lean, middle.1 + reach)
+  pen.stroke()
 }
 
 // A flash that glows inside the painted cloud, and a bolt beneath it.
