@@ -1,5 +1,5 @@
 // The paints for each height of the sun. They're kept as sRGB values, and mixed as paints are.
-import shading { Rgb, gray, rgb, saturate, srgb }
+import shading { Rgb, gray, rgb, saturate, srgb, white }
 import ../layers { Genus, Layer }
 
 pub data Palette {
@@ -44,6 +44,15 @@ pub fn Palette.at(elevation: F32) -> Palette {
   [zenith, horizon, glow, lit, grazed, shade, hollow, land] = mixed else panic("there are eight")
   Palette { zenith, horizon, glow, lit, grazed, shade, hollow, land }
 }
+
+// The color of cloud that gets these shares of the sky's light and the sun's.
+pub inline fn Palette.on_cloud(self, skylight: F32, sunlight: F32) -> Rgb {
+  shadow = @hollow.mix(@shade, skylight)
+  shadow.mix(@grazed, saturate(sunlight * 1.8)).mix(@lit, saturate(sunlight * 2.0 - 0.7))
+}
+
+// The color of cloud that's so thin that the light shines right through it.
+pub fn Palette.shining(self) -> Rgb { (@lit.mix(@glow, 0.12) * 1.14).min(white) }
 
 // The share of the daylight that's lost beneath a sky's gray sheets. It's 0 if there are none.
 pub fn gloom_under(layers: [Layer]) -> F32 {

@@ -1,28 +1,70 @@
 // A sky's layers as the renderer sees them, and what they put in the way of a line of sight.
-import shading { Rgb, Rgba, Vec3, smoothstep }
+import shading { Rgb, Rgba, Vec3, smoothstep, vec3 }
+import ../air { level_spacing }
 import ../layers { Layer }
+import ../paint/palette { Palette }
+import ./cover { Cover }
+import ./creases { Creases }
+import ./fleece { Fleece }
 import ./lighting { Lighting }
 import ./overcast { sheet_color }
 import ./tile { Tile }
 
-// A tower fades out over this many meters as it climbs into a gray sheet.
-const sight_into_a_sheet = 700
+// A tower fades out over this many meters as it climbs into a layer.
+const sight_into_a_layer = 700
+
+// Anything less opaque than this counts as a gap.
+const faintest_cloud: F32 = 0.22
 
 // The part of a layer that can be seen from beneath it lies between `floor` and `roof`.
-pub type Deck { pub readonly layer: Layer, floor: Int, roof: Int }
+pub type Deck { pub readonly layer: Layer, floor: Int, roof: Int, cover: Cover }
   claim @layer.base <= @floor and @roof <= @layer.top
 
 // `color` is all that a line of sight meets between two heights.
 pub data Passage { floor: F32, roof: F32, color: Rgba }
 
-pub type Patterns { blotches: Tile }
+pub type Patterns { blotches: Tile, dapples: Fleece, rolls: Fleece }
 
-pub fn Patterns.new() -> Patterns { Patterns { blotches: Tile.blotched() } }
+pub fn Patterns.new(creases: Creases) -> Patterns {
+  blotches = Tile.blotched()
+  Patterns {
+    dapples: Fleece.dappled(blotches, creases),
+    rolls: Fleece.rolled(blotches, creases),
+    blotches,
+  }
+}
 
-pub fn Deck.new(layer: Layer) -> Deck {
+fn Patterns.look(
+  self,
+  layer: Layer,
+  ray: Vec3,
+  threshold: F32,
+  colors: Palette,
+  toward_light: Vec3,
+) -> Rgba {
+  // No two layers have their tops between the same two levels, so no two look alike.
+  strand = F32((layer.top - 1) / level_spacing)
+  match layer.genus {
+    :altostratus | :stratus | :nimbostratus =>
+      sheet_color(layer.genus, @blotches, colors, ray).opaque()
+    :altocumulus => @dapples.look(ray, strand, threshold, colors, toward_light)
+    :stratocumulus => @rolls.look(ray, strand, threshold, colors, toward_light)
+    else => shading.transparent
+  }
+}
+
+pub fn Deck.new(layer: Layer, patterns: Patterns) -> Deck {
   claim result.layer == layer
 
-  Deck { layer, floor: layer.base, roof: min(layer.top, layer.base + sight_into_a_sheet) }
+  // Where the cloud is doesn't depend on the light, so any light will do.
+  colors = Palette.at(90)
+  cover = Cover(
+    layer.cover,
+    (ray, threshold) => patterns.look(layer, ray, threshold, colors, vec3(0, 1, 0)).a
+      > faintest_cloud,
+  )
+
+  Deck { layer, floor: layer.base, roof: min(layer.top, layer.base + sight_into_a_layer), cover }
 }
 
 // `ray` points up from the painter's eye.
@@ -30,12 +72,7 @@ pub fn Deck.passage(self, patterns: Patterns, lighting: Lighting, ray: Vec3) -> 
   claim result.floor == F32(@floor) and result.roof == F32(@roof)
 
   colors = lighting.paints_at(F32(@floor))
-  color = match @layer.genus {
-    :altostratus | :stratus | :nimbostratus =>
-      sheet_color(@layer.genus, patterns.blotches, colors, ray).opaque()
-    else => shading.transparent
-  }
-
+  color = patterns.look(@layer, ray, @cover.threshold_on(ray), colors, lighting.toward_light)
   hazy = color.rgb().mix(lighting.paints_at(0).horizon, smoothstep(0.13, 0.01, ray.y))
   Passage { floor: F32(@floor), roof: F32(@roof), color: hazy.with_alpha(color.a) }
 }

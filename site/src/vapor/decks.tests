@@ -36,9 +36,13 @@ const tower = List.filled_by(11, i => Billow {
   time: 0,
 })
 
-// The pixels that show the middle of the tower, for a kilometer up from a height.
+// The pixels that show the middle of the tower, for a kilometer up from a height. They're even
+// ones, which each have a ray of their own.
 fn on_tower(picture: [Pixel], height: Int) -> List<Pixel> {
-  List.filled_by(100, i => picture[(78 - height / 100 - i / 10) * framed.width + 55 + i % 10])
+  List.filled_by(
+    30,
+    i => picture[(78 - 2 * (height / 200 + i / 6)) * framed.width + 54 + 2 * (i % 6)],
+  )
 }
 
 test "a gray sheet covers the sky, hides a tower's top and dulls its foot" {
@@ -60,4 +64,45 @@ test "a sheet takes the hour's light, and nimbostratus is the darkest" {
   expect day.g > dusk.g + 20 and dusk.g > night.g + 40
   expect day.r < day.b and dusk.r > dusk.b
   expect painted([layer_at(1000, :nimbostratus)])[6060].g < day.g - 40
+}
+
+// The sky above the haze.
+fn open_sky(picture: [Pixel]) -> [Pixel] { picture[..70 * framed.width] }
+
+test "a layer with gaps covers about its tenths of the sky" {
+  set_time_limit(2m)
+  (genus, base) =
+    each((Genus.stratocumulus, 1700), (Genus.altocumulus, 3700), (Genus.altocumulus, 5700))
+  tenths = each(1, 3, 6, 9)
+  picture = painted([layer_at(base, genus, cover: tenths)])
+  percent = open_sky(picture).count(it => it.a > 50) * 100 / open_sky(picture).size
+  expect (percent - 10 * tenths).abs() <= 5
+}
+
+test "a tower's foot is in front of the far dapples, and its top shows only between the near ones" {
+  set_time_limit(2m)
+  layer = layer_at(4000, each(Genus.altocumulus, Genus.stratocumulus), cover: 6)
+  (alone, bare) = (painted([], billows: tower), painted([layer]))
+  both = painted([layer], billows: tower)
+  expect on_tower(bare, 2500).any(it => it.a > 100)
+    and on_tower(both, 2500) == on_tower(alone, 2500)
+
+  (near, behind, seen) = (on_tower(bare, 5500), on_tower(alone, 5500), on_tower(both, 5500))
+  expect near.any(it => it.a > 150) and near.any(it => it.a == 0)
+  for i, pixel in seen {
+    expect (pixel.r - (near[i].r * near[i].a + behind[i].r * (255 - near[i].a)) / 255).abs() <= 2
+  }
+}
+
+test "the same dapples are white at noon, and glow in the low sun" {
+  set_time_limit(2m)
+  layer = layer_at(5700, :altocumulus, cover: 6)
+  (by_day, at_dusk) = (painted([layer]), painted([layer], time: 19 * 60))
+
+  places = List.filled_by(1200, i => 2 * (i / 60) * framed.width + 2 * (i % 60))
+  expect places.all(at => by_day[at].a == at_dusk[at].a)
+  solid = places.filter(at => by_day[at].a > 150)
+  expect solid.size > 300
+  expect solid.sum(at => min(by_day[at].r, by_day[at].b)) / solid.size > 225
+  expect solid.sum(at => at_dusk[at].r - at_dusk[at].b) / solid.size > 70
 }

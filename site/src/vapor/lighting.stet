@@ -63,10 +63,8 @@ pub fn Lighting.color_at(self, vapor: Vapor, place: Vec3, distance: F32) -> Rgb 
   softness = vapor.softness_at(place)
   height = vapor.volume.meters_of(place).y
   colors = @paints_at(height)
-  shadow = colors.hollow.mix(colors.shade, @skylight_at(vapor, place, softness))
-  light = @sunlight_at(vapor, place, softness)
   color =
-    shadow.mix(colors.grazed, saturate(light * 1.8)).mix(colors.lit, saturate(light * 2.0 - 0.7))
+    colors.on_cloud(@skylight_at(vapor, place, softness), @sunlight_at(vapor, place, softness))
 
   // Haze lies low, so it veils what's far away and near the ground.
   veil = 1.0 - fade(distance * vapor.volume.cell / 45_000.0 * fade(height / 2200.0))

@@ -47,8 +47,8 @@ export fn Studio.pose(edit self, subject: Subject) {
 
   @vapor.volume = Volume(subject.billows, subject.base, subject.age)
   @vapor.lump = (120.0 + 0.075 * F32(max(subject.stature - subject.base, 0))) / @vapor.volume.cell
-  if @patterns is none and not subject.layers.is_empty() { @patterns = Patterns() }
-  @decks = subject.layers.map(layer => Deck(layer))
+  if @patterns is none and not subject.layers.is_empty() { @patterns = Patterns(@vapor.creases) }
+  @decks = subject.layers.map(layer => Deck(layer, @patterns else panic("they've been made")))
   @lighting = none
 }
 

@@ -24,12 +24,23 @@ pub fn Tile.change_around(edit self, center: Vec2, reach: F32, change: fn(Vec2, 
   }
 }
 
+// Gives a new value to every cell, from its point and its old value.
+pub fn Tile.change_all(edit self, change: fn(Vec2, F32) -> F32) {
+  for at in 0..@cells.size {
+    point = vec2(F32(at % tile_side), F32(at / tile_side)) / F32(tile_side)
+    @cells[at] = change(point, @cells[at])
+  }
+}
+
 // The tile repeats each time that the point moves by 1.
 pub inline fn Tile.at(self, point: Vec2) -> F32 {
   place = point.map(fract) * F32(tile_side)
   corner = place.map(floor)
   past = place - corner
-  (x, y) = (corner.x.to_int_clamped(0, tile_side), corner.y.to_int_clamped(0, tile_side))
+
+  // Turning a float into an Int is slow in Wasm, so this does both axes at once.
+  both = (corner.y * F32(2 * tile_side) + corner.x).to_int_clamped(0, 4 * tile_side * tile_side)
+  (x, y) = (both % (2 * tile_side), both / (2 * tile_side))
   mix(
     mix(@cells[position(x, y)], @cells[position(x + 1, y)], past.x),
     mix(@cells[position(x, y + 1)], @cells[position(x + 1, y + 1)], past.x),
