@@ -6,6 +6,7 @@ import ../paint/palette { Palette }
 import ./cover { Cover }
 import ./creases { Creases }
 import ./fleece { Fleece }
+import ./ice { Ice }
 import ./lighting { Lighting }
 import ./overcast { sheet_color }
 import ./tile { Tile }
@@ -23,13 +24,14 @@ pub type Deck { pub readonly layer: Layer, floor: Int, roof: Int, cover: Cover }
 // `color` is all that a line of sight meets between two heights.
 pub data Passage { floor: F32, roof: F32, color: Rgba }
 
-pub type Patterns { blotches: Tile, dapples: Fleece, rolls: Fleece }
+pub type Patterns { blotches: Tile, dapples: Fleece, rolls: Fleece, ice: Ice }
 
 pub fn Patterns.new(creases: Creases) -> Patterns {
   blotches = Tile.blotched()
   Patterns {
     dapples: Fleece.dappled(blotches, creases),
     rolls: Fleece.rolled(blotches, creases),
+    ice: Ice(blotches),
     blotches,
   }
 }
@@ -49,7 +51,8 @@ fn Patterns.look(
       sheet_color(layer.genus, @blotches, colors, ray).opaque()
     :altocumulus => @dapples.look(ray, strand, threshold, colors, toward_light)
     :stratocumulus => @rolls.look(ray, strand, threshold, colors, toward_light)
-    else => shading.transparent
+    :cirrus => @ice.streaks(ray, strand, layer.wind, threshold, colors)
+    :cirrostratus => @ice.veil(ray, strand, layer.wind, colors)
   }
 }
 

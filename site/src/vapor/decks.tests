@@ -71,8 +71,12 @@ fn open_sky(picture: [Pixel]) -> [Pixel] { picture[..70 * framed.width] }
 
 test "a layer with gaps covers about its tenths of the sky" {
   set_time_limit(2m)
-  (genus, base) =
-    each((Genus.stratocumulus, 1700), (Genus.altocumulus, 3700), (Genus.altocumulus, 5700))
+  (genus, base) = each(
+    (Genus.stratocumulus, 1700),
+    (Genus.altocumulus, 3700),
+    (Genus.altocumulus, 5700),
+    (Genus.cirrus, 9700),
+  )
   tenths = each(1, 3, 6, 9)
   picture = painted([layer_at(base, genus, cover: tenths)])
   percent = open_sky(picture).count(it => it.a > 50) * 100 / open_sky(picture).size
@@ -105,4 +109,39 @@ test "the same dapples are white at noon, and glow in the low sun" {
   expect solid.size > 300
   expect solid.sum(at => min(by_day[at].r, by_day[at].b)) / solid.size > 225
   expect solid.sum(at => at_dusk[at].r - at_dusk[at].b) / solid.size > 70
+}
+
+// How much the opacity changes from each pixel to the one that's this much further on. A hair is
+// finer than these pixels, so a streak that's twice as long is more than half as rough.
+fn roughness(picture: [Pixel], step: Int) -> Int {
+  List.filled_by(60 * framed.width, at => (picture[at].a - picture[at + step].a).abs()).sum()
+}
+
+test "cirrus streams along its wind, and further in a stronger one" {
+  set_time_limit(2m)
+  [calm, rightward, leftward] = [0, 100, -100].map(wind => painted([
+    Layer { ..layer_at(9700, :cirrus, cover: 4), wind },
+  ])) else panic("there are three")
+  expect roughness(rightward, 2) * 3 < roughness(rightward, 2 * framed.width)
+  expect roughness(rightward, 2) * 4 < roughness(calm, 2) * 3
+
+  // The opposite wind turns each tail around.
+  mirrored = leftward.chunks(framed.width).list().flat_map(row => row.reversed())
+  expect difference(rightward, mirrored) * 3 < difference(rightward, leftward)
+}
+
+fn difference(a: [Pixel], b: [Pixel]) -> Int {
+  List.filled_by(a.size, at => (a[at].a - b[at].a).abs()).sum()
+}
+
+test "cirrostratus veils the whole sky, and a tower shows through it" {
+  set_time_limit(2m)
+  veil = layer_at(4000, :cirrostratus)
+  (bare, both) = (painted([veil]), painted([veil], billows: tower))
+  alone = painted([], billows: tower)
+  expect open_sky(bare).all(it => 40 < it.a < 200)
+  expect on_tower(both, 2000) == on_tower(alone, 2000)
+    and on_tower(both, 5500) != on_tower(alone, 5500)
+  reds = on_tower(both, 5500).map(it => it.r).sorted()
+  expect reds[reds.size - 1] - reds[0] > 20
 }

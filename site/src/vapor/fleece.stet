@@ -38,7 +38,7 @@ const dapples = Style {
   along: vec2(0.77, -0.64),
   order: 0.14,
   length: 1.15,
-  patchiness: 0.8,
+  patchiness: 2.1,
   fraying: 0.5,
   carving: 0,
   stride: 0.22,
@@ -50,14 +50,14 @@ const rolls = Style {
   altitude: 3.2,
   rise: 0.28,
   along: vec2(0.82, 0.57),
-  order: 0.62,
+  order: 0.53,
   length: 1,
-  patchiness: 0.35,
+  patchiness: 0.5,
   fraying: 0.2,
   carving: 0.55,
   stride: 0.04,
   density: 3,
-  heaviness: 1.1,
+  heaviness: 1.25,
 }
 
 pub type Fleece { style: Style, lumps: Tile, blotches: Tile, creases: Creases }
@@ -105,8 +105,16 @@ fn Fleece.crease_at(self, place: Vec3) -> F32 {
     * (@creases.at(place * 4.0) + 0.45 * @creases.at(vec3(place.z, place.x, place.y) * 11.0))
 }
 
-// What a ray sees, if only what's thicker than `threshold` is cloud. Each strand is another part of the pattern.
-pub fn Fleece.look(self, ray: Vec3, strand: F32, threshold: F32, colors: Palette, toward_light: Vec3) -> Rgba {
+// What a ray sees, if only what's thicker than `threshold` is cloud. Each strand is another part of
+// the pattern.
+pub fn Fleece.look(
+  self,
+  ray: Vec3,
+  strand: F32,
+  threshold: F32,
+  colors: Palette,
+  toward_light: Vec3,
+) -> Rgba {
   // The fleece curves down a little with the earth, so a level ray doesn't stay in it for ever.
   heading = vec3(ray.x, ray.y + 0.05, ray.z)
   middle = vec3(ray.x, 0, ray.z) * (@style.altitude / heading.y) + vec3(112, 0, 173) * strand / 3.0
@@ -138,7 +146,10 @@ pub fn Fleece.look(self, ray: Vec3, strand: F32, threshold: F32, colors: Palette
 fn Fleece.unevenness_at(self, middle: Vec3, heading: Vec3) -> F32 {
   patch = @blotches.at(middle.xz() / @style.altitude * vec2(0.17, 0.11) + 0.2)
   fray = @blotches.at(middle.xz() * vec2(0.3, 0.16))
-  @style.patchiness * patch + @style.fraying * fray * smoothstep(0.08, 0.3, heading.y)
+
+  // It opens into wide gaps, but never thickens so much that its lumps run together.
+  @style.patchiness * min(patch, 0.2 * patch)
+    + @style.fraying * fray * smoothstep(0.08, 0.3, heading.y)
 }
 
 fn Fleece.color_at(self, place: Vec3, edge: F32, colors: Palette, toward_light: Vec3) -> Rgb {
