@@ -78,7 +78,8 @@ h1 { font-size: 1.35rem }
   padding: 0.7rem 1.25rem 0;
 
   /* A new layer lengthens the caption, which mustn't resize the chart in the middle of a drag. */
-  overflow-y: scroll;
+  overflow-y: auto;
+  scrollbar-gutter: stable;
   scrollbar-width: thin;
 
   /* A control that gets the focus is scrolled clear of the row of buttons. */
