@@ -2,7 +2,7 @@ import test_tabs { BrowserTab, TestColor, becomes_true, css, open_tab, wait }
 import ./cloud { Cloud, grow }
 import ./daylight { Sun }
 import ./helpers {
-  cloud_at, cold_noon, even, gray_day, open_page, open_still, rainy_day, wait_for_paint,
+  cloud_at, cold_noon, desert_day, even, gray_day, open_page, open_still, rainy_day, wait_for_paint,
 }
 import ./link { read_code }
 import ./paint/camera { Camera }
@@ -204,4 +204,13 @@ test "nimbostratus rains all across the plain and never flashes, and stratus doe
 
   tab.set_reduced_motion(false)
   expect not becomes_true(10s, () => tab.count(css(".striking")) == 1)
+}
+
+test "wet air is painted only if some of it is above the condensation height" {
+  set_time_limit(2m)
+  (at_4_km, opacity) = each((22, 0), (90, 255))
+  tab = open_still(address: "/?sky={desert_day}_100_{at_4_km}_22_22_22_22_22_22")
+  for step in 0..20 {
+    for down in [0.01, 0.73] { expect cloud_at(tab, F64(step) / 20.0, down) == opacity }
+  }
 }

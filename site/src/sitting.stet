@@ -13,6 +13,7 @@ pub fn Sitting.new(scene: Scene, stage: F64) -> Sitting {
   claim result.subject.stature == scene.cloud.stature
   claim result.subject.age == scene.cloud.age_at(stage)
   claim result.subject.layers == scene.layers
+  claim every layer in result.subject.layers { layer.base >= result.subject.base }
 
   // The rules are about plumes, so the list mustn't gain or lose a billow on its way out of them.
   claim every billow in result.subject.billows {

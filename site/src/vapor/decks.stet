@@ -17,9 +17,9 @@ const sight_into_a_layer = 700
 // Anything less opaque than this counts as a gap.
 const faintest_cloud: F32 = 0.22
 
-// The part of a layer that can be seen from beneath it lies between `floor` and `roof`.
-pub type Deck { pub readonly layer: Layer, floor: Int, roof: Int, cover: Cover }
-  claim @layer.base <= @floor and @roof <= @layer.top
+// The part of a layer that can be seen from beneath it runs from its base up to `roof`.
+pub type Deck { pub readonly layer: Layer, roof: Int, cover: Cover }
+  claim @roof <= @layer.top
 
 // `color` is all that a line of sight meets between two heights.
 pub data Passage { floor: F32, roof: F32, color: Rgba }
@@ -61,23 +61,22 @@ pub fn Deck.new(layer: Layer, patterns: Patterns) -> Deck {
 
   // Where the cloud is doesn't depend on the light, so any light will do.
   colors = Palette.at(90)
-  cover = Cover(
-    layer.cover,
-    (ray, threshold) => patterns.look(layer, ray, threshold, colors, vec3(0, 1, 0)).a
-      > faintest_cloud,
-  )
+  cover = Cover(layer.cover, (ray, threshold) => {
+    patterns.look(layer, ray, threshold, colors, vec3(0, 1, 0)).a > faintest_cloud
+  })
 
-  Deck { layer, floor: layer.base, roof: min(layer.top, layer.base + sight_into_a_layer), cover }
+  Deck { layer, roof: min(layer.top, layer.base + sight_into_a_layer), cover }
 }
 
 // `ray` points up from the painter's eye.
 pub fn Deck.passage(self, patterns: Patterns, lighting: Lighting, ray: Vec3) -> Passage {
-  claim result.floor == F32(@floor) and result.roof == F32(@roof)
+  // A layer is painted from its own base up, and hides nothing that's lower.
+  claim result.floor == F32(@layer.base) and result.roof == F32(@roof)
 
-  colors = lighting.paints_at(F32(@floor))
+  colors = lighting.paints_at(F32(@layer.base))
   color = patterns.look(@layer, ray, @cover.threshold_on(ray), colors, lighting.toward_light)
   hazy = color.rgb().mix(lighting.paints_at(0).horizon, smoothstep(0.13, 0.01, ray.y))
-  Passage { floor: F32(@floor), roof: F32(@roof), color: hazy.with_alpha(color.a) }
+  Passage { floor: F32(@layer.base), roof: F32(@roof), color: hazy.with_alpha(color.a) }
 }
 
 // How much it hides of something at this height.

@@ -145,3 +145,15 @@ test "cirrostratus veils the whole sky, and a tower shows through it" {
   reds = on_tower(both, 5500).map(it => it.r).sorted()
   expect reds[reds.size - 1] - reds[0] > 20
 }
+
+test "no layer is painted in front of what's under its base" {
+  set_time_limit(2m)
+  genus = each(Genus.all)
+
+  // A layer that's above the whole tower gives it the same light, and is all behind it.
+  [low, high] = [4000, 10_000].map(
+    base => painted([layer_at(base, genus, cover: 9)], billows: tower)
+  ) else panic("there are two")
+  expect on_tower(low, 3000) == on_tower(high, 3000)
+  expect on_tower(low, 3600) != on_tower(high, 3600)
+}

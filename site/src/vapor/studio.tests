@@ -104,11 +104,18 @@ test "air that's scribbled at random can be painted, at any hour and any age" {
   for level in 0..9 {
     scribbled.set_temperature(level, scribbled.temperatures[level] + dice.between(-25, 25))
     scribbled.set_wind(level, dice.between(-150, 150))
+    if level > 0 { scribbled.set_humidity(level, dice.between(10, 160)) }
   }
 
   grown = grow(scribbled, dice.below(100))
   age = grown.age_at(dice.float())
-  subject = Subject { billows: grown.billows(), base: grown.base, stature: grown.stature, age }
+  subject = Subject {
+    billows: grown.billows(),
+    base: grown.base,
+    stature: grown.stature,
+    age,
+    layers: layers.layers_in(scribbled),
+  }
 
   // With an odd width, the middle rays run exactly along the grid.
   camera = Camera.framing(grown, 31, 25)
