@@ -21,9 +21,12 @@ const frames_in_a_dissolve = 6
 // All that a picture of the cloud depends on.
 data Order { weather: Weather, stage: F64, time: TimeOfDay, camera: Camera }
 
+// With no billows nothing grows, so the layers needn't wait as a draft.
+live painted_stage = if state.survey.kind == :clear { 1.0 } else { growth.stage }
+
 live wanted = canvases.framing.map(camera => Order {
   weather: state.scene.weather,
-  stage: growth.stage,
+  stage: @painted_stage,
   time: state.scene.time,
   camera,
 })

@@ -53,3 +53,27 @@ test "new bubbles grow another cloud in the same air, and Undo brings back the f
   wait_for_paint(tab)
   expect outline(tab) == first
 }
+
+test "dapples are there from the start of a storm's growth to its end" {
+  set_time_limit(2m)
+  tab = open_playing()
+  tab.press_in("Humidity at 6 km", "right")
+  for _ in 0..8 { tab.press("pageup") }
+
+  tab.click("Watch it grow")
+  for _ in 0..4 {
+    wait(1500ms)
+    expect 20
+      <= List.filled_by(50, i => cloud_at(tab, F64(i) / 50.0, 0.05)).count(it => it > 50)
+      <= 42
+  }
+}
+
+test "a sky of layers alone is sharp long before its bubbles have finished" {
+  set_time_limit(2m)
+  tab = open_still(address: "/?sky={helpers.mackerel_sky}")
+  finished = outline(tab)
+  tab.click("Watch it grow")
+  wait(1s)
+  expect outline(tab) == finished and finished.any(opacity => opacity > 200)
+}

@@ -123,3 +123,17 @@ test "a saved picture has the cloud in it, since it changes when only the cloud 
   expect (sizes[0] - sizes[1]).abs() > 1000
   expect sizes[0] == sizes[2]
 }
+
+test "a saved picture has its layers, and is named for the sky's title" {
+  set_time_limit(2m)
+  tab = open_page(address: "/?sky={helpers.stable_evening}")
+  for saves in 0..2 {
+    if saves == 1 { tab.click("Mackerel sky") }
+    tab.click("Save the picture")
+    expect becomes_true(10s, () => tab.downloads().size > saves)
+  }
+
+  [clear, dappled] = tab.downloads() else panic("there should be two files")
+  expect clear.name == "A clear sky.png" and dappled.name == "Altocumulus.png"
+  expect dappled.body.size > clear.body.size + 100_000
+}
