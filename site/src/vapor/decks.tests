@@ -91,7 +91,9 @@ test "a tower's foot is in front of the far dapples, and its top shows only betw
   expect on_tower(bare, 2500).any(it => it.a > 100)
     and on_tower(both, 2500) == on_tower(alone, 2500)
 
-  (near, behind, seen) = (on_tower(bare, 5500), on_tower(alone, 5500), on_tower(both, 5500))
+  [near, behind, seen] = [bare, alone, both].map(it => on_tower(it, 4800) + on_tower(it, 5500))
+    else panic("there are three")
+  expect behind.all(it => it.a == 255)
   expect near.any(it => it.a > 150) and near.any(it => it.a == 0)
   for i, pixel in seen {
     expect (pixel.r - (near[i].r * near[i].a + behind[i].r * (255 - near[i].a)) / 255).abs() <= 2

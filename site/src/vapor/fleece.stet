@@ -21,8 +21,11 @@ data Style {
   order: F32,
   length: F32,
 
-  // How much it gathers into patches, how frayed its edges are, and how deeply it's creased.
-  patchiness: F32,
+  // It gathers into rafts. These say how much it thins between them, and thickens within them.
+  thinning: F32,
+  thickening: F32,
+
+  // How frayed its edges are, and how deeply it's creased.
   fraying: F32,
   carving: F32,
 
@@ -38,7 +41,8 @@ const dapples = Style {
   along: vec2(0.77, -0.64),
   order: 0.14,
   length: 1.15,
-  patchiness: 2.1,
+  thinning: 2.1,
+  thickening: 0.42,
   fraying: 0.5,
   carving: 0,
   stride: 0.22,
@@ -50,13 +54,14 @@ const rolls = Style {
   altitude: 3.2,
   rise: 0.28,
   along: vec2(0.82, 0.57),
-  order: 0.53,
-  length: 1,
-  patchiness: 0.5,
-  fraying: 0.2,
+  order: 0.56,
+  length: 1.8,
+  thinning: 1.1,
+  thickening: 1.6,
+  fraying: 0.32,
   carving: 0.55,
   stride: 0.04,
-  density: 3,
+  density: 2.3,
   heaviness: 1.25,
 }
 
@@ -117,7 +122,8 @@ pub fn Fleece.look(
 ) -> Rgba {
   // The fleece curves down a little with the earth, so a level ray doesn't stay in it for ever.
   heading = vec3(ray.x, ray.y + 0.05, ray.z)
-  middle = vec3(ray.x, 0, ray.z) * (@style.altitude / heading.y) + vec3(112, 0, 173) * strand / 3.0
+  middle =
+    vec3(ray.x, 0, ray.z) * (@style.altitude / heading.y) + vec3(56, 0, 86.5) * (strand - 1.0)
   edge = threshold - @unevenness_at(middle, heading)
   exit = @style.rise / heading.y
   var along = -exit, unblocked: F32 = 1, color = black
@@ -146,10 +152,8 @@ pub fn Fleece.look(
 fn Fleece.unevenness_at(self, middle: Vec3, heading: Vec3) -> F32 {
   patch = @blotches.at(middle.xz() / @style.altitude * vec2(0.17, 0.11) + 0.2)
   fray = @blotches.at(middle.xz() * vec2(0.3, 0.16))
-
-  // It opens into wide gaps, but never thickens so much that its lumps run together.
-  @style.patchiness * min(patch, 0.2 * patch)
-    + @style.fraying * fray * smoothstep(0.08, 0.3, heading.y)
+  gathering = if patch < 0.0 { @style.thinning } else { @style.thickening }
+  gathering * patch + @style.fraying * fray * smoothstep(0.08, 0.3, heading.y)
 }
 
 fn Fleece.color_at(self, place: Vec3, edge: F32, colors: Palette, toward_light: Vec3) -> Rgb {
