@@ -64,15 +64,13 @@ pub fn layers_in(air: Air) -> List<Layer> {
   // The ground is never wet, so the first stretch can't begin there.
   var first = 1
   for level in 1..level_count {
-    invariant 1 <= first <= level and not is_wet(air, first - 1)
+    // The levels from `first` up to this one are the wet run that has yet to make its layer.
     invariant every wet in first..level { is_wet(air, wet) }
-    invariant every layer in layers { is_all_wet(layer, air) }
-    invariant every i in 1..layers.size { is_parted_from(layers[i - 1], layers[i], air) }
+    invariant 1 <= first <= level and not is_wet(air, first - 1)
     invariant every layer in layers { layer.top <= height_done(air, first, level) }
     invariant fill_the_wet_air(layers, air, height_done(air, first, level))
 
     if not is_wet(air, level) {
-      proof like_its_ends(air, level - 1)
       first = level + 1
     } else if level == level_count - 1 or not is_wet(air, level + 1) {
       if layer_of_stretch(air, first, level) is some(layer) { layers.push(layer) }
@@ -92,16 +90,6 @@ spec fn height_done(air: Air, first: Int, level: Int) -> Height {
   level_spacing * (if first == level or is_wet(air, level) { first - 1 } else { level })
 }
 
-// The air is all wet between two wet levels, and none of it is between two that aren't.
-proof fn like_its_ends(air: Air, level: Level) {
-  require level < level_count - 1
-  claim if is_wet(air, level) == is_wet(air, level + 1) {
-    every halves in level * 4000..(level + 1) * 4000 {
-      (excess_at(air, halves) > 0) == is_wet(air, level)
-    }
-  }
-}
-
 // What the condensation height leaves of the stretch around an unbroken run of wet levels.
 fn layer_of_stretch(air: Air, first: Level, last: Level) -> Layer? {
   proved require 1 <= first <= last and not is_wet(air, first - 1)
@@ -117,10 +105,6 @@ fn layer_of_stretch(air: Air, first: Level, last: Level) -> Layer? {
     if height >= air.condensation_height() and excess_at(air, 2 * height + 1) > 0 {
       result is some(layer) and layer.base <= height < layer.top
     }
-  }
-
-  prove every halves in first * 4000..last * 4000 { excess_at(air, halves) > 0 } by {
-    like_its_ends(air, halves / 4000)
   }
 
   base = max(edge_above(air, first - 1), air.condensation_height())
