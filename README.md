@@ -3,6 +3,7 @@
 Order a sky, and watch it grow. The page releases 310 bubbles of warm air over a plain. They cool
 as they rise, turn to cloud at the condensation height, and spread out when they can climb no more.
 Their trails are painted as billows that shade one another, from small puffs to an anvil storm.
+Wet air adds layers around them, from mares' tails to a gray sheet.
 
 It's written in Stet, whose pages are experimental. It has been tried only in Chromium.
 
@@ -19,7 +20,7 @@ It's written in Stet, whose pages are experimental. It has been tried only in Ch
 - The dashed curve is the tower's strongest bubble. It gains energy where the gap is red, and loses
   it where it's blue. As on a forecaster's chart, the lines of equal temperature lean to the right.
 - The word "Condensation" is at the left end of its line, or at the right if a temperature's dot or
-  label is in the way.
+  label is in the way. A label that's level with it keeps to its own half of the plot.
 - Dry air aloft starves a tower, since the humidity at a bubble's own height decides how much
   evaporation chills it. Air that's over 90% makes a layer of cloud. Humidity runs from 10 to 100
   aloft, and from 10 to 90 at the ground.
@@ -64,18 +65,28 @@ and spreads like any other. One that's as warm as the air there, or warmer, does
 
 **3. Changing the light leaves the billows and the layers exactly as they were.**
 
-- *Proved:* the page's handler for the hour leaves the cloud and the weather as they were, a scene's
-  cloud is always the one that its weather grows, and lighting it in the renderer leaves its shape
-  alone. The compiler checks that, once the page has started, nothing can grow a cloud but opening
-  a link, the presets, the chart, the humidity, the row of buttons and the shortcuts.
-- *Only tested:* that the painted outline stays the same.
+- *Proved:* the page's handler for the hour leaves the cloud, the layers and the weather as they
+  were, a scene's cloud and layers are always those of its weather, and lighting them in the renderer
+  leaves their shapes alone. The compiler checks that, once the page has started, nothing can grow a
+  cloud but opening a link, the presets, the chart, the humidity, the row of buttons and the shortcuts.
+- *Only tested:* that the painted outline of a storm, and of each dapple, stays the same.
 
 **4. Layers lie at just those heights, from the condensation height up, where humidity is over 90%.**
 
 Each unbroken stretch is one layer, with its ends to the nearest meter, and a dot at exactly 90 parts
 two. None is painted below the condensation height.
 
+- *Proved:* every meter of a layer is wet and at or above that height, and every such meter is in a
+  layer. The layers come lowest first, and touch only at a dot that isn't over 90. The page hands the
+  renderer just those layers, and a layer hides none of a billow at or under the layer's own base.
+- *Only tested:* the rest of the way to the canvas: that a layer is painted at all, that a tower's foot
+  is in front of it, and that what's above shows only through gaps or a veil.
+
 **5. Every old link and ready-made sky keeps exactly its billows, and has no layer.**
+
+- *Proved:* air with the ground's humidity at every dot has just that at every height, and no layer.
+- *Only tested:* that an old link is read as such air, and that its billows are the same. The six old
+  ready-made skies and 100 random old links are compared with checksums from before humidity aloft.
 
 These are proved too.
 
@@ -87,10 +98,13 @@ These are proved too.
   radius is at least 2 m. One spreads just when it mixes little enough, and stalls and settles at
   or above the condensation height. So one from the core spreads if it was ever as warm as the air
   after it condensed, and ends its climb cooler. That any bubble gets that far is only tested.
-- The caption's base and top are the cloud's. It says that the sky is clear just when there are no
-  billows, and names a flat top only if the cloud is flat. A name is only given at the depths below.
-  No stratocumulus has its top above 4 km, and an altocumulus has it above that but not above 7 km.
-  Choosing among the names that those allow is only tested, on both sides of each edge.
+- The caption's base and top are the bubbles' cloud's, and it names a flat top only if that cloud is
+  flat. The bubbles' names are only given at the depths below. No stratocumulus cumulogenitus has its
+  top above 4 km, and an altocumulus cumulogenitus has it above that but not above 7 km. Choosing
+  among the names that those allow is only tested, on both sides of each edge.
+- The title goes to the bubbles or to the lowest layer by the rule below. It says that the sky is clear
+  just when there are no billows and no layers, and never hides a cumulonimbus. A layer's own name and
+  cover are only tested, the name on both sides of each edge.
 - Spread gives a figure just when the cloud is flat, whatever its name, and so never for a storm that
   "has no anvil". It's "Slight" if a bubble has spread but the cloud isn't flat, and "None" if none
   has. Measuring the width, from the leftmost sheet to the rightmost, is only tested.
@@ -126,10 +140,11 @@ layer gets the title if there are no billows, or if it's stratus or nimbostratus
 no cumulonimbus. Stratus, altostratus and nimbostratus hide what's above them, and dull what's beneath.
 Only cumulonimbus and nimbostratus rain, and only cumulonimbus flashes.
 
-The rest is only tested: the formulas for the dew point, cooling and the sun; that clouds drift
-downwind; the caption's updraft, and the text that it shows; the chart, and that "Condensation" stays
-clear of its temperatures; Undo and links; the keyboard; rain and lightning; a renderer that fails to
-download; and the canvases, at sample pixels. How it looks was judged by eye.
+The rest is only tested: the formulas for the dew point, cooling and the sun; that dry air starves a
+tower; that clouds drift downwind, and cirrus streams along its wind; the framing of shallow heaps;
+the dulling under a gray sheet; the caption's updraft, and the text that it shows; the chart, and that
+"Condensation" stays clear of its temperatures; Undo and links; the keyboard; rain and lightning; a
+renderer that fails to download; and the canvases, at sample pixels. How it looks was judged by eye.
 
 ## Where it takes liberties
 
@@ -142,7 +157,14 @@ mixing and how far they spread were chosen to look right.
   tops too.
 - A bubble that only turns cooler just under 16 km has little room to spread in, so its anvil is wispy.
 - The view steps back to fit a taller cloud. The scale of heights is true at the main tower, so
-  farther clouds look lower than they are.
+  farther clouds look lower than they are, and a layer sinks into haze at the horizon.
+- It also steps back from low heaps that are under 1.5 km deep, and further for shallower ones.
+- A layer's heights decide what it hides and how it's lit, but not the size or thickness of its dapples
+  or rolls. Those are the same at any height, and New bubbles leaves them alone.
+- A tower fades out over a layer's lowest 700 m. So if a gray sheet starts at the condensation height,
+  only the feet of the heaps show, even of a storm.
+- Only a gray sheet changes the light. Other layers cast no shadows.
+- The bubbles' rings and trails are drawn over everything, a gray sheet too.
 - The view makes room for an anvil, but doesn't follow a leaning tower. So a gale can carry a corner
   of a storm out of the picture.
 - The rain and lightning are decoration. Rain isn't cloud, and falls below the base.
@@ -154,10 +176,10 @@ It's all in site/src.
 
 | Where | What |
 |-|-|
-| air, bubble, thermals, cloud, scene | The weather and its rules, with no vars or views |
-| daylight, report, plot, labels, link, presets | The sun, the caption, the chart's geometry, links and ready-made skies |
-| sitting | Carries a scene's cloud to the renderer, unchanged |
-| vapor/ | Turns billows into pixels by following rays. It runs as Wasm, in a worker |
+| air, bubble, thermals, cloud, layers, scene | The weather and its rules, with no vars or views |
+| daylight, report, heading, plot, labels, link, presets | The sun, the caption, the chart's geometry, links and ready-made skies |
+| sitting | Carries a scene's cloud and layers to the renderer, unchanged |
+| vapor/ | Turns billows and layers into pixels by following rays. It runs as Wasm, in a worker |
 | paint/ | The camera, the palette, and what's brushed straight onto the 2D canvases |
 | state, growth, sharing, canvases | What the page knows |
 | app, chart, tools, picture, cloud_layer | The views |
