@@ -3,7 +3,7 @@
 Order a sky, and watch it grow. The page releases 310 bubbles of warm air over a plain. They cool
 as they rise, turn to cloud at the condensation height, and spread out when they can climb no more.
 Their trails are painted as billows that shade one another, from small puffs to an anvil storm.
-Wet air adds layers around them, from mares' tails to a gray sheet.
+Wet air adds layers around them, from mares' tails to a gray sheet with scud under its rain.
 
 It's written in Stet, whose pages are experimental. It has been tried only in Chromium.
 
@@ -11,6 +11,14 @@ It's written in Stet, whose pages are experimental. It has been tried only in Ch
     stet prove          # proves the claims
     stet test --scripts # runs the tests, many of which need Chromium
     stet release        # writes the site to site/dist
+
+## An open question
+
+Should scud ever hang under the condensation height? It was asked for down to 600 m beneath
+nimbostratus, but rule 1 allows no cloud under that height, and so far rule 1 wins. The scud stops
+there, and a sheet that starts right at that height has none. That's common when the air is wet from
+the ground up, as in Gray day with 100 at 4 km. Lowering the ground's humidity lifts the condensation
+height too, so it's drier air at 2 km that makes room.
 
 ## Using it
 
@@ -88,6 +96,13 @@ two. None is painted below the condensation height.
 - *Only tested:* that an old link is read as such air, and that its billows are the same. The six old
   ready-made skies and 100 random old links are compared with checksums from before humidity aloft.
 
+**6. There's scud only under nimbostratus, and never more than 600 m beneath its base.**
+
+It hangs from that base down 600 m, or to the condensation height if that comes first. With no room
+between the two, there's none. Scud isn't a layer, so its air needn't be wet.
+
+**7. Scud changes no sky's billows, layers, title or four figures.**
+
 These are proved too.
 
 - A bubble cools all the way up, and stalls just when it ends its climb cooler than the air, at 16 km
@@ -139,6 +154,11 @@ The caption lists the layers, lowest first, and its four figures describe only t
 layer gets the title if there are no billows, or if it's stratus or nimbostratus and the bubbles make
 no cumulonimbus. Stratus, altostratus and nimbostratus hide what's above them, and dull what's beneath.
 Only cumulonimbus and nimbostratus rain, and only cumulonimbus flashes.
+
+Scud is dark, separate scraps over about two tenths of the sky. The wind halfway up them tears them out
+along its direction, and neither the hour nor New bubbles moves them. Whatever part of a heap is lower
+stands in front of them, and the rain falls in front of both. The caption lists them as "Pannus", just
+before the nimbostratus.
 
 The rest is only tested: the formulas for the dew point, cooling and the sun; that dry air starves a
 tower; that clouds drift downwind, and cirrus streams along its wind; the framing of shallow heaps;
