@@ -17,8 +17,7 @@ It's written in Stet, whose pages are experimental. It has been tried only in Ch
 Should scud ever hang under the condensation height? It was asked for down to 600 m beneath
 nimbostratus, but rule 1 allows no cloud under that height, and so far rule 1 wins. The scud stops
 there, and a sheet that starts right at that height has none. That's common when the air is wet from
-the ground up, as in Gray day with 100 at 4 km. Lowering the ground's humidity lifts the condensation
-height too, so it's drier air at 2 km that makes room.
+the ground up, as in Gray day with 100 at 4 km.
 
 ## Using it
 

@@ -7,7 +7,7 @@ import ./cloud
 import ./daylight { clock_text, name_of_light }
 import ./picture { Picture }
 import ./presets { Preset }
-import ./report { kilometers, layer_label }
+import ./report { kilometers, layer_label, scud_label }
 import ./sharing
 import ./state
 import ./tools { Tools }
@@ -132,6 +132,7 @@ view Caption() {
     <p>{state.headline.story()}</p>
     if not state.scene.layers.is_empty() {
       <ul aria-label="Layers">
+        if state.scene.scud is some(scud) { <li>{scud_label(scud)}</li> }
         for i, layer in state.scene.layers key i { <li>{layer_label(layer)}</li> }
       </ul>
     }

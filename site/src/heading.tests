@@ -1,7 +1,9 @@
 import test_tabs { BrowserTab, css }
 import ./helpers {
-  cold_noon, desert_day, gray_day, mackerel_sky, open_page, rainy_day, stable_evening, trade_winds,
+  cold_noon, desert_day, gray_day, hidden_storm, mackerel_sky, open_page, rainy_day, stable_evening,
+  trade_winds, wet_day, wet_day_with,
 }
+import ./presets { Preset }
 
 with test_tabs
 
@@ -65,4 +67,44 @@ test "a layer that's dragged into the storm outlasts the slider and a reload, bu
   expect names_on(tab) == "Cumulonimbus incus" and tab.address() == address.replace("_96_", "_55_")
   tab.visit(address)
   expect names_on(tab) == names
+}
+
+const wet_names = "Nimbostratus | Pannus, 2.9 to 3.5 km | Nimbostratus, 3.5 to 8.3 km"
+
+test "pannus is listed just before its nimbostratus, and leaves the title and the figures alone" {
+  set_time_limit(2m)
+  tab = open_page(address: "/?sky={wet_day}")
+  expect names_on(tab) == wet_names
+  expect tab.texts(css("dd")) == ["0.7 km", "0.8 km", "None", "36 km/h"]
+  for winds in ["-20_-35_-50_-60_-70_-80_-70_-50_-30", "0_0_0_0_0_0_0_0_0"] {
+    tab.visit("/?sky={wet_day_with(winds)}")
+    expect names_on(tab) == wet_names
+  }
+
+  tab.visit("/?sky={wet_day.replace("_60_100_", "_94_100_")}")
+  expect names_on(tab) == "Nimbostratus | Pannus, 1.1 to 1.7 km | Nimbostratus, 1.7 to 8.3 km"
+  tab.visit("/?sky={hidden_storm}")
+  expect names_on(tab) == "Cumulonimbus incus | Pannus, 3.1 to 3.7 km | Nimbostratus, 3.7 to 8.3 km"
+  expect tab.texts(css("dd")) == ["1.3 km", "12.7 km", "19.5 km", "129 km/h"]
+}
+
+test "pannus leaves the list when its sheet is under 3 km deep, and Undo brings it back" {
+  set_time_limit(2m)
+  tab = open_page(address: "/?sky={wet_day.replace("_100_40_", "_60_40_")}")
+  names = "Nimbostratus | Pannus, 2.9 to 3.5 km | Nimbostratus, 3.5 to 6.5 km"
+  expect names_on(tab) == names
+  tab.press_in("Humidity at 8 km", "left")
+  expect tab.texts(css(".caption li")) == ["Altostratus, 3.5 to 6.5 km"]
+  tab.click("Undo")
+  expect names_on(tab) == names
+}
+
+test "no ready-made sky lists pannus" {
+  set_time_limit(2m)
+  tab = open_page(address: "/?sky={wet_day}")
+  expect names_on(tab).contains("Pannus")
+  for preset in Preset.all {
+    tab.click(preset.label)
+    expect not names_on(tab).contains("Pannus")
+  }
 }

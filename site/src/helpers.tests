@@ -14,6 +14,15 @@ pub const mackerel_sky = "{stable_evening}_40_60_96_36_93_63_20_20"
 pub const gray_day = "{cold_noon}_100_40_30_30_30_30_30_30"
 pub const rainy_day = "{cold_noon}_100_91_100_30_30_30_30_30"
 
+// Two skies with scud. The second has a storm's tower going up through it.
+pub const wet_day = wet_day_with("20_35_50_60_70_80_70_50_30")
+pub const hidden_storm =
+  "1065_1_55_30_14_1_-12_-26_-41_-48_-48_-50_-10_0_10_20_30_45_55_40_25_55_96_96_96_55_55_55_55"
+
+pub fn wet_day_with(winds: Str) -> Text {
+  "720_1_70_12_12_2_-10_-24_-40_-54_-56_-56_{winds}_60_100_100_100_40_30_30_30"
+}
+
 // Opens the page without its animations.
 pub fn open_page(address: Str = "/") -> BrowserTab {
   tab = open_blank_tab()

@@ -56,6 +56,9 @@ pub fn layers_in(air: Air) -> List<Layer> {
   // They come lowest first, and two can only touch at a dot that isn't wet.
   claim every i in 1..result.size { is_parted_from(result[i - 1], result[i], air) }
 
+  // Nothing fits under nimbostratus, so a sky has one at most.
+  claim every i in 1..result.size { result[i].genus != :nimbostratus }
+
   // The fifth rule: an old link has no layer.
   claim if air.is_evenly_humid() { result.is_empty() }
 

@@ -1,6 +1,7 @@
 // Measures a cloud, and names it as a cloud watcher would.
 import ./cloud { Billow, Cloud }
 import ./layers { Layer }
+import ./scud { Scud }
 
 // A cloud whose top is colder than this turns to ice there, and becomes a storm.
 const freezing_top = -3000
@@ -112,8 +113,11 @@ pub fn Spread.label(self) -> Text {
   }
 }
 
-pub fn layer_label(layer: Layer) -> Text {
-  "{layer.genus.title}, {thousands(layer.base)} to {kilometers(layer.top)}"
+pub fn layer_label(layer: Layer) -> Text { span_label(layer.genus.title, layer.base, layer.top) }
+pub fn scud_label(scud: Scud) -> Text { span_label("Pannus", scud.base, scud.top) }
+
+fn span_label(name: Str, base: Int, top: Int) -> Text {
+  "{name}, {thousands(base)} to {kilometers(top)}"
 }
 
 pub fn kilometers(meters: Int) -> Text { "{thousands(meters)} km" }

@@ -41,6 +41,7 @@ pub fn set_time(time: TimeOfDay) {
   // The third rule, for the scene that's on the page.
   claim identical(@scene.cloud, old @scene.cloud)
   claim identical(@scene.layers, old @scene.layers)
+  claim @scene.scud == old @scene.scud
   claim @scene.time == time and @scene.weather == old @scene.weather
 
   @scene.set_time(time)
