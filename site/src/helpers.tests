@@ -16,6 +16,7 @@ pub const rainy_day = "{cold_noon}_100_91_100_30_30_30_30_30"
 
 // Two skies with scud. The second has a storm's tower going up through it.
 pub const wet_day = wet_day_with("20_35_50_60_70_80_70_50_30")
+
 pub const hidden_storm =
   "1065_1_55_30_14_1_-12_-26_-41_-48_-48_-50_-10_0_10_20_30_45_55_40_25_55_96_96_96_55_55_55_55"
 

@@ -2,11 +2,14 @@ import test_tabs { BrowserTab, TestColor, becomes_true, css, open_tab, wait }
 import ./cloud { Cloud, grow }
 import ./daylight { Sun }
 import ./helpers {
-  cloud_at, cold_noon, desert_day, even, gray_day, open_page, open_still, rainy_day, wait_for_paint,
+  cloud_at, cold_noon, desert_day, even, gray_day, hidden_storm, open_page, open_still, rainy_day,
+  wait_for_paint, wet_day,
 }
 import ./link { read_code }
 import ./paint/camera { Camera }
 import ./presets { Preset }
+import ./scene { Scene, Weather }
+import ./sitting { Sitting }
 import ./vapor/studio { Subject, open_studio }
 
 with test_tabs
@@ -213,4 +216,113 @@ test "wet air is painted only if some of it is above the condensation height" {
   for step in 0..20 {
     for down in [0.01, 0.73] { expect cloud_at(tab, F64(step) / 20.0, down) == opacity }
   }
+}
+
+// The cloud's canvas at 60 points in the upper half of the sky.
+fn high_colors(tab: BrowserTab) -> List<TestColor> {
+  frame = tab.bounding_box(css(".picture"))
+  List.filled_by(60, i => {
+    (across, down) = ((F64(i) * 0.618).floor_mod(1.0), F64(i) / 150.0)
+    tab.color_at(css("#cloud"), even(across * frame.width), even(down * frame.height))
+  })
+}
+
+// Which of those points are darker than this share of the usual gray.
+fn darker_than(percent: Int, shown: [TestColor]) -> List<Int> {
+  usual = shown.map(color => color.g).sorted()[shown.size / 2]
+  List.filled_by(shown.size, i => i).filter(i => shown[i].g * 100 < usual * percent)
+}
+
+// The points in the thick of a scrap. No smudge of a sheet is nearly so dark.
+fn scraps_in(shown: [TestColor]) -> List<Int> { darker_than(60, shown) }
+
+// A scrap's thin edge takes some color from the sheet behind it, so only its thick is compared.
+fn has_same_scraps(a: [TestColor], b: [TestColor]) -> Bool {
+  scraps_in(a).size >= 6
+    and scraps_in(a).all(at => darker_than(68, b).has(at))
+    and scraps_in(b).all(at => darker_than(68, a).has(at))
+}
+
+test "scud is plain to see, on a phone too, and all through the growth" {
+  set_time_limit(3m)
+  (width, height) = each((1280, 800), (390, 800))
+  tab = open_page(address: "/?sky={wet_day}")
+  tab.resize(width, height)
+  wait_for_paint(tab)
+  scraps = scraps_in(high_colors(tab))
+  expect 6 <= scraps.size <= 16
+
+  // A draft blurs their edges.
+  tab.click("Watch it grow")
+  for pause in [300ms, 2500ms, 2500ms] {
+    wait(pause)
+    expect tab.attribute(css(".picture"), "aria-busy") == "true"
+    expect darker_than(68, high_colors(tab)).count(at => scraps.has(at)) >= scraps.size - 2
+  }
+}
+
+test "scud is painted just while its sheet is nimbostratus, and Undo brings back the same scraps" {
+  set_time_limit(2m)
+  tab = open_still(address: "/?sky={wet_day.replace("_100_40_", "_60_40_")}")
+  shown = high_colors(tab)
+  expect scraps_in(shown).size >= 6
+  tab.press_in("Humidity at 8 km", "left")
+  wait_for_paint(tab)
+  expect scraps_in(high_colors(tab)) == []
+  tab.click("Undo")
+  wait_for_paint(tab)
+  expect high_colors(tab) == shown
+}
+
+test "a gray day has no scud painted, and nor has rain from the condensation height" {
+  set_time_limit(2m)
+  expect scraps_in(high_colors(open_still(address: "/?sky={each(gray_day, rainy_day)}"))) == []
+}
+
+test "the same scraps are in the same places at dusk, at midnight and after New bubbles" {
+  set_time_limit(3m)
+  tab = open_still(address: "/?sky={wet_day}")
+  shown = high_colors(tab)
+  tab.click("New bubbles")
+  wait_for_paint(tab)
+  expect high_colors(tab) == shown
+  for time in ["1140", "0"] {
+    tab.type("Hour", time)
+    wait_for_paint(tab)
+    expect high_colors(tab) != shown and has_same_scraps(high_colors(tab), shown)
+  }
+}
+
+test "the scraps stay put when New bubbles widens the view to fit a hidden anvil" {
+  set_time_limit(3m)
+  tab = open_still(address: "/?sky={hidden_storm}")
+  shown = high_colors(tab)
+  [first, second] = [1, 2].map(seed => camera_on(tab, grow(helpers.air_of(hidden_storm), seed)))
+    else panic("there are two")
+  expect (first.scale / second.scale - 1.0).abs() > 0.02
+  tab.click("New bubbles")
+  wait_for_paint(tab)
+  expect has_same_scraps(high_colors(tab), shown)
+}
+
+test "no scrap covers the storm's tower under 3,107 m" {
+  set_time_limit(3m)
+  tab = open_still(address: "/?sky={hidden_storm}")
+  air = helpers.air_of(hidden_storm)
+  grown = grow(air, 1)
+  camera = camera_on(tab, grown)
+
+  // The same sky with no scud.
+  var studio = open_studio()
+  studio.pose(Subject { ..Sitting(Scene(Weather { air, seed: 1 }, 0), 1.0).subject, scud: none })
+  studio.light(Sun.at(1065))
+  covered = [1800, 2300, 2700, 3000, 4500].map(height => {
+    row = even(camera.project(0, height, 0).1)
+    pixels = studio.paint(camera, row.to_int_clamped(), 1)
+    List.filled_by(20, i => even(camera.project(150 * i - 1500, height, 0).0)).count(column => {
+      tab.color_at(css("#cloud"), column, row).g != pixels[column.to_int_clamped() * 4 + 1]
+    })
+  })
+
+  expect covered[..4] == [0, 0, 0, 0] and covered[4] > 0
 }

@@ -1,4 +1,4 @@
-// Carries a scene's cloud and layers to the renderer.
+// Carries a scene's cloud, layers and scud to the renderer.
 import ./scene { Scene }
 import ./vapor/studio { Subject }
 
@@ -14,6 +14,8 @@ pub fn Sitting.new(scene: Scene, stage: F64) -> Sitting {
   claim result.subject.age == scene.cloud.age_at(stage)
   claim result.subject.layers == scene.layers
   claim every layer in result.subject.layers { layer.base >= result.subject.base }
+  claim result.subject.scud == scene.scud
+  claim if result.subject.scud is some(scud) { scud.base >= result.subject.base }
 
   // The rules are about plumes, so the list mustn't gain or lose a billow on its way out of them.
   claim every billow in result.subject.billows {
@@ -32,6 +34,7 @@ pub fn Sitting.new(scene: Scene, stage: F64) -> Sitting {
     stature: cloud.stature,
     age,
     layers: scene.layers,
+    scud: scene.scud,
   }
 
   Sitting { subject }

@@ -5,6 +5,9 @@ import ../cloud { Cloud }
 // The share of the picture's height that's sky.
 const sky_share = 0.79
 
+// The painter stands back by this many times the height of the sky that has to fit.
+const skies_away = 2.4
+
 // The painter stands on the ground at `x`, `distance` meters in front of the main tower. A meter at
 // the tower covers `scale` pixels. The picture is upright, so that heights are evenly spaced on it.
 pub data Camera { width: Int, height: Int, x: F64, distance: F64, scale: F64 }
@@ -22,7 +25,7 @@ pub fn Camera.framing(cloud: Cloud, width: Int, height: Int) -> Camera {
     width,
     height,
     x: (left + right) / 2.0,
-    distance: 2.4 * meters_of_sky,
+    distance: skies_away * meters_of_sky,
     scale: min(horizon_of(height) / meters_of_sky, 0.94 * F64(width) / (right - left)),
   }
 }
@@ -70,6 +73,12 @@ pub fn Camera.eye(self) -> Vec3 { vec3(F32(@x), 0.0, F32(-@distance)) }
 pub fn Camera.ray(self, x: F64, y: F64) -> Vec3 {
   ray = vec3(F32(x - F64(@width) / 2.0), F32(@horizon() - y), F32(@scale * @distance))
   ray / ray.length()
+}
+
+// The same, if the view had never been widened to fit an anvil. Other bubbles make an anvil of
+// another width, which moves what's found by `ray`, but not by this.
+pub fn Camera.steady_ray(self, x: F64, y: F64) -> Vec3 {
+  Camera { ..self, distance: skies_away, scale: @horizon() }.ray(x, y)
 }
 
 // The place on the plain that a point below the horizon shows. The plain is tipped toward the

@@ -1,14 +1,17 @@
-// A sky's layers as the renderer sees them, and what they put in the way of a line of sight.
+// A sky's layers and scud as the renderer sees them, and what they put in the way of a line of
+// sight.
 import shading { Rgb, Rgba, Vec3, smoothstep, vec3 }
 import ../air { level_spacing }
 import ../layers { Layer }
 import ../paint/palette { Palette }
+import ../scud { Scud }
 import ./cover { Cover }
 import ./creases { Creases }
 import ./fleece { Fleece }
 import ./ice { Ice }
 import ./lighting { Lighting }
 import ./overcast { sheet_color }
+import ./scraps { scraps_on }
 import ./tile { Tile }
 
 // A tower fades out over this many meters as it climbs into a layer.
@@ -75,8 +78,22 @@ pub fn Deck.passage(self, patterns: Patterns, lighting: Lighting, ray: Vec3) -> 
 
   colors = lighting.paints_at(F32(@layer.base))
   color = patterns.look(@layer, ray, @cover.threshold_on(ray), colors, lighting.toward_light)
-  hazy = color.rgb().mix(lighting.paints_at(0).horizon, smoothstep(0.13, 0.01, ray.y))
-  Passage { floor: F32(@layer.base), roof: F32(@roof), color: hazy.with_alpha(color.a) }
+  Passage { floor: F32(@layer.base), roof: F32(@roof), color: hazed(color, lighting, ray.y) }
+}
+
+pub fn passage_through(scud: Scud, patterns: Patterns, lighting: Lighting, ray: Vec3) -> Passage {
+  // Scud hides nothing that's lower either.
+  claim result.floor == F32(scud.base) and result.roof == F32(scud.top)
+
+  color = scraps_on(ray, patterns.blotches, lighting.paints_at(F32(scud.base)))
+
+  // It's nearer than its sheet, so it shows further down into the haze.
+  hazy = hazed(color, lighting, ray.y + 0.025)
+  Passage { floor: F32(scud.base), roof: F32(scud.top), color: hazy }
+}
+
+inline fn hazed(color: Rgba, lighting: Lighting, up: F32) -> Rgba {
+  color.rgb().mix(lighting.paints_at(0).horizon, smoothstep(0.13, 0.01, up)).with_alpha(color.a)
 }
 
 // How much it hides of something at this height.

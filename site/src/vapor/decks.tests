@@ -15,9 +15,14 @@ fn layer_at(base: Int, genus: Genus, cover: Int = 10) -> Layer {
   Layer { genus, base, top: base + 600, cover, wind: 60 }
 }
 
-fn painted(layers: [Layer], time: Int = noon, billows: [Billow] = []) -> List<Pixel> {
+fn painted(
+  layers: [Layer],
+  time: Int = noon,
+  billows: [Billow] = [],
+  scud: Scud? = none,
+) -> List<Pixel> {
   var studio = open_studio()
-  studio.pose(Subject { billows, base: 1000, stature: 7000, age: 999, layers })
+  studio.pose(Subject { billows, base: 1000, stature: 7000, age: 999, layers, scud })
   studio.light(Sun.at(time))
   studio.paint(framed, 0, 79)
     .chunks(4)
@@ -158,4 +163,48 @@ test "no layer is painted in front of what's under its base" {
   ) else panic("there are two")
   expect on_tower(low, 3000) == on_tower(high, 3000)
   expect on_tower(low, 3600) != on_tower(high, 3600)
+}
+
+const rain_sheet = Layer { genus: :nimbostratus, base: 4600, top: 9000, cover: 10, wind: 60 }
+const rags = Scud { base: 4000, top: 4600, wind: 40 }
+
+// The pixels above the haze that have a ray of their own.
+const high_places = List.filled_by(1200, i => 2 * (i / 60) * framed.width + 2 * (i % 60))
+
+test "scud is darker and sharper than its sheet's smudges, at any hour" {
+  set_time_limit(2m)
+  time = each(noon, 19 * 60, 0)
+  (bare, ragged) =
+    (painted([rain_sheet], time: time), painted([rain_sheet], time: time, scud: rags))
+  darkest = high_places.map(at => bare[at].g).min() else panic("there are places")
+  expect high_places.count(at => ragged[at].g * 5 < darkest * 4) > high_places.size / 10
+  expect high_places.all(at => ragged[at].g <= bare[at].g and ragged[at].a == 255)
+  expect sharpest_edge(ragged) > 2 * sharpest_edge(bare)
+}
+
+fn sharpest_edge(picture: [Pixel]) -> Int {
+  high_places.map(at => (picture[at].g - picture[at + 1].g).abs()).max() else 0
+}
+
+test "scud takes the hour's light, dulled by its sheet" {
+  set_time_limit(2m)
+  [day, dusk, night] = [noon, 19 * 60, 0].map(time => painted([rain_sheet], time: time, scud: rags))
+    else panic("there are three")
+  at = high_places.min_by(it => day[it].g) else panic("there are places")
+  expect day[at].g > dusk[at].g + 4 and dusk[at].g > night[at].g + 10
+  expect 0 < day[at].b - day[at].r < 12 and dusk[at].r > dusk[at].g
+}
+
+test "a tower is in front of the scud up to the scud's base, and behind it from there" {
+  set_time_limit(2m)
+  (bare, ragged) = (painted([rain_sheet]), painted([rain_sheet], scud: rags))
+  (alone, both) =
+    (painted([rain_sheet], billows: tower), painted([rain_sheet], billows: tower, scud: rags))
+  for height in [2000, 3000] {
+    expect on_tower(ragged, height) != on_tower(bare, height)
+    expect on_tower(both, height) == on_tower(alone, height)
+  }
+
+  expect on_tower(both, 4000) != on_tower(alone, 4000)
+  expect on_tower(both, 5600) == on_tower(ragged, 5600)
 }

@@ -5,7 +5,7 @@ import ../paint/palette { Palette }
 import ./tile { Tile }
 
 pub fn sheet_color(genus: Genus, blotches: Tile, colors: Palette, ray: Vec3) -> Rgb {
-  // Altostratus is drawn out into smooth bands. The lower sheets sag, and trail ragged scud.
+  // Altostratus is drawn out into smooth bands. The lower sheets sag, and are smudged.
   (stretch, raggedness): (F32, F32) = match genus {
     :altostratus => (0.4, 0.05)
     :nimbostratus => (1.0, 0.5)
@@ -20,6 +20,6 @@ pub fn sheet_color(genus: Genus, blotches: Tile, colors: Palette, ray: Vec3) -> 
   relief = thickness - blotches.at(swirled + vec2(0, 0.022))
   light = 0.55 - 0.3 * thickness + (0.15 + 0.5 * raggedness) * relief - 0.5 * ray.y
   color = colors.shade.mix(colors.lit, saturate(light + 0.15))
-  scud = blotches.at(swirled * 1.7 + 0.5) + 0.2 * blotches.at(point * 7.0)
-  color.mix(colors.hollow, raggedness * smoothstep(0.05, 0.8, scud))
+  smudge = blotches.at(swirled * 1.7 + 0.5) + 0.2 * blotches.at(point * 7.0)
+  color.mix(colors.hollow, raggedness * smoothstep(0.05, 0.8, smudge))
 }

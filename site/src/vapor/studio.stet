@@ -1,12 +1,13 @@
-// Turns billows and layers into pixels. The page runs this as Wasm, in a worker.
+// Turns billows, layers and scud into pixels. The page runs this as Wasm, in a worker.
 import shading { smoothstep, transparent }
 import ../cloud { Billow }
 import ../daylight { Sun }
 import ../layers { Layer }
 import ../paint/camera { Camera }
 import ../paint/palette { byte, gloom_under }
+import ../scud { Scud }
 import ./creases { Creases }
-import ./decks { Deck, Patterns }
+import ./decks { Deck, Patterns, passage_through }
 import ./lighting { Lighting }
 import ./raster { fill_in }
 import ./rays { backed_by, look }
@@ -14,18 +15,20 @@ import ./shadows { shadow_at }
 import ./vapor { Vapor }
 import ./volume { Volume }
 
-// A cloud at one moment of its growth, and the layers around it.
+// A cloud at one moment of its growth, and the layers and scud around it.
 pub data Subject {
   billows: List<Billow>,
   base: Int,
   stature: Int,
   age: Int,
   layers: List<Layer> = [],
+  scud: Scud? = none,
 }
 
 pub unique type Studio {
   vapor: Vapor,
   decks: List<Deck> = [],
+  scud: Scud? = none,
   lighting: Lighting? = none,
 
   // These take a while to make, so they wait for the first sky that has a layer.
@@ -39,6 +42,7 @@ export fn open_studio() -> Studio {
 export fn Studio.pose(edit self, subject: Subject) {
   claim @vapor.volume.corner.y == F32(subject.base)
   claim @decks.map(deck => deck.layer) == subject.layers
+  claim @scud == subject.scud
 
   // No billow is painted before its date, which for a sheet is after its bubble has stalled.
   claim before Volume.add(_, billow, _) {
@@ -49,12 +53,14 @@ export fn Studio.pose(edit self, subject: Subject) {
   @vapor.lump = (120.0 + 0.075 * F32(max(subject.stature - subject.base, 0))) / @vapor.volume.cell
   if @patterns is none and not subject.layers.is_empty() { @patterns = Patterns(@vapor.creases) }
   @decks = subject.layers.map(layer => Deck(layer, @patterns else panic("they've been made")))
+  @scud = subject.scud
   @lighting = none
 }
 
 export fn Studio.light(edit self, sun: Sun) {
   // The third rule, in the renderer: light doesn't change any cloud's shape.
   claim identical(@vapor, old @vapor) and identical(@decks, old @decks)
+  claim @scud == old @scud
 
   @lighting = Lighting(@vapor, sun, gloom_under(@decks.map(deck => deck.layer)))
 }
@@ -68,9 +74,14 @@ export fn Studio.paint(self, camera: Camera, first_row: Int, rows: Int) -> List<
     (x, y) = (F64(column) + 0.5, F64(first_row + row) + 0.5)
     if y < camera.horizon() {
       ray = camera.ray(x, y)
-      passages = @decks.map(deck => {
+      var passages = @decks.map(deck => {
         deck.passage(@patterns else panic("they're made with the decks"), lighting, ray)
       })
+
+      if @scud is some(scud) {
+        patterns = @patterns else panic("scud hangs under a deck")
+        passages.insert(0, passage_through(scud, patterns, lighting, camera.steady_ray(x, y)))
+      }
 
       backed_by(passages, look(@vapor, lighting, passages, eye, ray), clearness_at(camera, y))
     } else if is_overcast {

@@ -2,6 +2,7 @@ import random
 import shading
 import ../cloud { Shape, grow }
 import ../presets { Preset }
+import ../scud { scud_in }
 
 const noon = 12 * 60
 const evening = 18 * 60
@@ -115,6 +116,7 @@ test "air that's scribbled at random can be painted, at any hour and any age" {
     stature: grown.stature,
     age,
     layers: layers.layers_in(scribbled),
+    scud: scud_in(scribbled),
   }
 
   // With an odd width, the middle rays run exactly along the grid.
