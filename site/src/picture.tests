@@ -3,14 +3,16 @@ import ./cloud { Cloud, grow }
 import ./daylight { Sun }
 import ./helpers {
   cloud_at, cold_noon, desert_day, even, gray_day, hidden_storm, open_page, open_still, rainy_day,
-  wait_for_paint, wet_day,
+  wait_for_paint, wet_day, wet_day_with,
 }
 import ./link { read_code }
 import ./paint/camera { Camera }
 import ./presets { Preset }
 import ./scene { Scene, Weather }
 import ./sitting { Sitting }
+import ./vapor/scraps { scraps_on }
 import ./vapor/studio { Subject, open_studio }
+import ./vapor/tile { Tile }
 
 with test_tabs
 
@@ -218,13 +220,17 @@ test "wet air is painted only if some of it is above the condensation height" {
   }
 }
 
-// The cloud's canvas at 60 points in the upper half of the sky.
-fn high_colors(tab: BrowserTab) -> List<TestColor> {
+// 150 points in the upper half of the sky.
+fn high_points(tab: BrowserTab) -> List<(F64, F64)> {
   frame = tab.bounding_box(css(".picture"))
-  List.filled_by(60, i => {
-    (across, down) = ((F64(i) * 0.618).floor_mod(1.0), F64(i) / 150.0)
-    tab.color_at(css("#cloud"), even(across * frame.width), even(down * frame.height))
+  List.filled_by(150, i => {
+    (across, down) = ((F64(i) * 0.618).floor_mod(1.0), F64(i) / 375.0)
+    (even(across * frame.width), even(down * frame.height))
   })
+}
+
+fn high_colors(tab: BrowserTab) -> List<TestColor> {
+  high_points(tab).map(((x, y)) => tab.color_at(css("#cloud"), x, y))
 }
 
 // Which of those points are darker than this share of the usual gray.
@@ -238,7 +244,7 @@ fn scraps_in(shown: [TestColor]) -> List<Int> { darker_than(60, shown) }
 
 // A scrap's thin edge takes some color from the sheet behind it, so only its thick is compared.
 fn has_same_scraps(a: [TestColor], b: [TestColor]) -> Bool {
-  scraps_in(a).size >= 6
+  scraps_in(a).size >= 12
     and scraps_in(a).all(at => darker_than(68, b).has(at))
     and scraps_in(b).all(at => darker_than(68, a).has(at))
 }
@@ -250,7 +256,7 @@ test "scud is plain to see, on a phone too, and all through the growth" {
   tab.resize(width, height)
   wait_for_paint(tab)
   scraps = scraps_in(high_colors(tab))
-  expect 6 <= scraps.size <= 16
+  expect 12 <= scraps.size <= 36
 
   // A draft blurs their edges.
   tab.click("Watch it grow")
@@ -265,7 +271,7 @@ test "scud is painted just while its sheet is nimbostratus, and Undo brings back
   set_time_limit(2m)
   tab = open_still(address: "/?sky={wet_day.replace("_100_40_", "_60_40_")}")
   shown = high_colors(tab)
-  expect scraps_in(shown).size >= 6
+  expect scraps_in(shown).size >= 12
   tab.press_in("Humidity at 8 km", "left")
   wait_for_paint(tab)
   expect scraps_in(high_colors(tab)) == []
@@ -325,4 +331,27 @@ test "no scrap covers the storm's tower under 3,107 m" {
   })
 
   expect covered[..4] == [0, 0, 0, 0] and covered[4] > 0
+}
+
+test "the scraps on the canvas are torn by the wind halfway up them, and by no other" {
+  set_time_limit(3m)
+  (winds, halfway) = each(
+    ("20_35_50_60_70_80_70_50_30", 44),
+    ("-20_-35_-50_-60_-70_-80_-70_-50_-30", -44),
+    ("0_0_0_0_0_0_0_0_0", 0),
+  )
+  tab = open_still(address: "/?sky={wet_day_with(winds)}")
+  camera = camera_on(tab, grow(helpers.air_of(wet_day_with(winds)), 1))
+  (dark, blotches) = (darker_than(68, high_colors(tab)), Tile.blotched())
+  for wind in [-44, 0, 44] {
+    opacities = high_points(tab).map(((x, y)) => {
+      scraps_on(camera.steady_ray(x + 0.5, y + 0.5), wind, blotches, Palette.at(60)).a
+    })
+
+    fits = List.filled_by(opacities.size, at => {
+      if dark.has(at) { opacities[at] > 0.0 } else { opacities[at] < 0.8 }
+    })
+
+    expect fits.all(it => it) == (wind == halfway)
+  }
 }

@@ -137,3 +137,20 @@ test "a saved picture has its layers, and is named for the sky's title" {
   expect clear.name == "A clear sky.png" and dappled.name == "Altocumulus.png"
   expect dappled.body.size > clear.body.size + 100_000
 }
+
+test "a saved picture has the scud, since it changes with a wind that nothing else feels" {
+  set_time_limit(3m)
+
+  // The wind at 4 km is above the heaps and the rain. Under altostratus, it changes nothing.
+  (at_8_km, has_scud) = each((60, true), (59, false))
+  tab = open_page()
+  for saves, wind in [50, -120] {
+    sky = helpers.wet_day_with("20_35_{wind}_60_70_80_70_50_30")
+    tab.visit("/?sky={sky.replace("_100_40_", "_{at_8_km}_40_")}")
+    tab.click("Save the picture")
+    expect becomes_true(10s, () => tab.downloads().size > saves)
+  }
+
+  [steady, turned] = tab.downloads() else panic("there should be two files")
+  expect (steady.body != turned.body) == has_scud
+}

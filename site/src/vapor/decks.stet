@@ -85,7 +85,7 @@ pub fn passage_through(scud: Scud, patterns: Patterns, lighting: Lighting, ray: 
   // Scud hides nothing that's lower either.
   claim result.floor == F32(scud.base) and result.roof == F32(scud.top)
 
-  color = scraps_on(ray, patterns.blotches, lighting.paints_at(F32(scud.base)))
+  color = scraps_on(ray, scud.wind, patterns.blotches, lighting.paints_at(F32(scud.base)))
 
   // It's nearer than its sheet, so it shows further down into the haze.
   hazy = hazed(color, lighting, ray.y + 0.025)
