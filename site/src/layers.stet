@@ -73,6 +73,10 @@ pub fn layers_in(air: Air) -> List<Layer> {
     invariant every layer in layers { layer.top <= height_done(air, first, level) }
     invariant fill_the_wet_air(layers, air, height_done(air, first, level))
 
+    // Even the lowest run ends at a dry dot at 4 km or more, so the next is too high to rain.
+    invariant layers.is_empty() or height_done(air, first, level) >= 4000
+    invariant every i in 1..layers.size { layers[i].genus != :nimbostratus }
+
     if not is_wet(air, level) {
       first = level + 1
     } else if level == level_count - 1 or not is_wet(air, level + 1) {
@@ -103,6 +107,8 @@ fn layer_of_stretch(air: Air, first: Level, last: Level) -> Layer? {
   claim if result is some(layer) {
     is_all_wet(layer, air) and from <= layer.base and layer.top <= to
   }
+
+  claim if result is some(layer) and layer.genus == :nimbostratus { layer.base < 4000 }
 
   claim every height in from..to {
     if height >= air.condensation_height() and excess_at(air, 2 * height + 1) > 0 {
