@@ -51,7 +51,7 @@ a change, the last sky's picture stays until a draft of the new one has dissolve
 
 - *Proved:* every billow is centered at or above it. The page hands the renderer a scene's billows
   and that height, and the renderer puts its floor there. No step of a ray finds cloud under the
-  floor, which is what cuts the lowest billows off flat.
+  floor, which is what cuts the lowest billows off flat. The scud's base is at or above it too.
 - *Only tested:* the height's own formula, which is compared with Bolton's for every temperature and
   humidity that can be ordered, and the way from the rays to the canvas. For that, the floor on the
   canvas has to be within one of a draft's pixels of the renderer's, in some 40 columns: as a cloud
@@ -70,13 +70,13 @@ and spreads like any other. One that's as warm as the air there, or warmer, does
 - *Only tested:* that a bubble settles just where it was last as warm as the air, how far a flat top
   reaches, how a billow swells, and that the page paints that stage as the growth plays.
 
-**3. Changing the light leaves the billows and the layers exactly as they were.**
+**3. Changing the light leaves the billows, the layers and the scud exactly as they were.**
 
-- *Proved:* the page's handler for the hour leaves the cloud, the layers and the weather as they
-  were, a scene's cloud and layers are always those of its weather, and lighting them in the renderer
-  leaves their shapes alone. The compiler checks that, once the page has started, nothing can grow a
+- *Proved:* the page's handler for the hour leaves the cloud, the layers, the scud and the weather as
+  they were, a scene's cloud, layers and scud are always those of its weather, and lighting them in the
+  renderer leaves them alone. The compiler checks that, once the page has started, nothing can grow a
   cloud but opening a link, the presets, the chart, the humidity, the row of buttons and the shortcuts.
-- *Only tested:* that the painted outline of a storm, and of each dapple, stays the same.
+- *Only tested:* that the painted outline of a storm, and of each dapple and scrap, stays the same.
 
 **4. Layers lie at just those heights, from the condensation height up, where humidity is over 90%.**
 
@@ -100,7 +100,19 @@ two. None is painted below the condensation height.
 It hangs from that base down 600 m, or to the condensation height if that comes first. With no room
 between the two, there's none. Scud isn't a layer, so its air needn't be wet.
 
+- *Proved:* a sky has scud just when it has nimbostratus with room beneath it. The scud spans just
+  those heights, is under every layer, and has the wind halfway up it. The page hands the renderer
+  just that scud, and it hides none of a billow at or under the scud's own base.
+- *Only tested:* which layers are nimbostratus, the caption's line, and the rest of the way to the
+  canvas: that scraps are painted, how much they cover, how dark they are, which way and how far they
+  stream, that a tower's foot is in front of them, and that they're in the growth and a saved picture.
+
 **7. Scud changes no sky's billows, layers, title or four figures.**
+
+- *Proved:* a scene's billows and layers are those that its weather alone gives, and the title names
+  only the bubbles or the lowest layer.
+- *Only tested:* that all of these are what they were before there was scud. 100 random wet skies, 40
+  of them with scud, are compared with a checksum from then.
 
 These are proved too.
 
@@ -180,6 +192,8 @@ mixing and how far they spread were chosen to look right.
 - It also steps back from low heaps that are under 1.5 km deep, and further for shallower ones.
 - A layer's heights decide what it hides and how it's lit, but not the size or thickness of its dapples
   or rolls. Those are the same at any height, and New bubbles leaves them alone.
+- Scud's heights don't size or place its scraps either, so even a few meters of it cover two tenths of
+  the sky. The scraps keep their places in the picture when the view steps back.
 - A tower fades out over a layer's lowest 700 m. So if a gray sheet starts at the condensation height,
   only the feet of the heaps show, even of a storm.
 - Only a gray sheet changes the light. Other layers cast no shadows.
@@ -195,10 +209,10 @@ It's all in site/src.
 
 | Where | What |
 |-|-|
-| air, bubble, thermals, cloud, layers, scene | The weather and its rules, with no vars or views |
+| air, bubble, thermals, cloud, layers, scud, scene | The weather and its rules, with no vars or views |
 | daylight, report, heading, plot, labels, link, presets | The sun, the caption, the chart's geometry, links and ready-made skies |
-| sitting | Carries a scene's cloud and layers to the renderer, unchanged |
-| vapor/ | Turns billows and layers into pixels by following rays. It runs as Wasm, in a worker |
+| sitting | Carries a scene's cloud, layers and scud to the renderer, unchanged |
+| vapor/ | Turns billows, layers and scud into pixels by following rays. It runs as Wasm, in a worker |
 | paint/ | The camera, the palette, and what's brushed straight onto the 2D canvases |
 | state, growth, sharing, canvases | What the page knows |
 | app, chart, tools, picture, cloud_layer | The views |
