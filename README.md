@@ -103,9 +103,10 @@ between the two, there's none. Scud isn't a layer, so its air needn't be wet.
 - *Proved:* a sky has scud just when it has nimbostratus with room beneath it. The scud spans just
   those heights, is under every layer, and has the wind halfway up it. The page hands the renderer
   just that scud, and it hides none of a billow at or under the scud's own base.
-- *Only tested:* which layers are nimbostratus, the caption's line, and the rest of the way to the
-  canvas: that scraps are painted, how much they cover, how dark they are, which way and how far they
-  stream, that a tower's foot is in front of them, and that they're in the growth and a saved picture.
+- *Only tested:* which layers are nimbostratus, the wind between two arrows, the caption's line, and the
+  rest of the way to the canvas: that scraps are painted, how much they cover, how dark they are, which
+  way and how far they stream, that a tower's foot is in front of them, and that they're in the growth
+  and a saved picture.
 
 **7. Scud changes no sky's billows, layers, title or four figures.**
 
