@@ -41,41 +41,43 @@ the ground up, as in Gray day with 100 at 4 km.
 
 ## The rules
 
-The proofs hold for any air and any set of bubbles, for calls that return. Those about the page's
-handlers also rest on Stet's experimental model of a page. No rule relies on a check at run time.
+The proofs hold for any air and any set of bubbles, and no rule relies on a check at run time. They
+don't rule out a crash or a hang, and those about the page rest on Stet's experimental model of one.
+
+They're about the clouds that are worked out, and not the finished picture. It's proved that a sky
+reaches the renderer, which paints it, with just its own billows, layers, scud and condensation height.
+It's only tested that the page sends the new sky after each change, that the renderer's pixels are
+right and reach the screen, and that the caption prints what was worked out.
 
 **1. No cloud forms below the computed condensation height.**
 
 None is shown there either, growing or finished, beyond the blur of a rough draft's own pixels. After
 a change, the last sky's picture stays until a draft of the new one has dissolved over it.
 
-- *Proved:* every billow is centered at or above it. The page hands the renderer a scene's billows
-  and that height, and the renderer puts its floor there. No step of a ray finds cloud under the
-  floor, which is what cuts the lowest billows off flat. The scud's base is at or above it too.
+- *Proved:* every billow's center, every layer and the scud are at or above it. The renderer puts its
+  floor there and finds no billow under the floor, which is what cuts the lowest ones off flat.
 - *Only tested:* the height's own formula, which is compared with Bolton's for every temperature and
-  humidity that can be ordered, and the way from the rays to the canvas. For that, the floor on the
-  canvas has to be within one of a draft's pixels of the renderer's, in some 40 columns: as a cloud
-  grows in three sizes of window, during a drag, and partway through a dissolve.
+  humidity that can be ordered. Also that the floor on the screen is within one of a draft's pixels of
+  the renderer's: as a cloud grows in three sizes of window, during a drag, and during a dissolve.
 
 **2. A bubble spreads into a flat top only after it becomes cooler than the air around it.**
 
 The air ends at 16 km. A bubble that gets there strictly cooler than the air stalls there, and settles
 and spreads like any other. One that's as warm as the air there, or warmer, doesn't spread.
 
-- *Proved:* every billow of a flat top is dated after its bubble stalled, and the bubble was cooler
-  than the air there. That flight is the bubble's own, from the ground up, through air that follows
-  the points that were set. Every other billow is round, and is centered where its bubble was at its
-  date, give or take the bubble's radius to each side. The renderer adds no billow to its cloud until
-  its date has passed. The growth has 40 stages, and the one for a moment is never ahead of it.
+- *Proved:* every billow of a flat top forms after its own bubble has climbed through the air that was
+  set, and has stalled cooler than that air. Every other billow is round, and forms where its bubble
+  is at the time, give or take the bubble's radius to each side. The renderer adds no billow before
+  its time. The growth is shown in stages, which never run ahead of the bubbles.
 - *Only tested:* that a bubble settles just where it was last as warm as the air, how far a flat top
-  reaches, how a billow swells, and that the page paints that stage as the growth plays.
+  reaches, how a billow swells, and that the page paints the right stage as the growth plays.
 
 **3. Changing the light leaves the billows, the layers and the scud exactly as they were.**
 
-- *Proved:* the page's handler for the hour leaves the cloud, the layers, the scud and the weather as
-  they were, a scene's cloud, layers and scud are always those of its weather, and lighting them in the
-  renderer leaves them alone. The compiler checks that, once the page has started, nothing can grow a
-  cloud but opening a link, the presets, the chart, the humidity, the row of buttons and the shortcuts.
+- *Proved:* setting the hour changes none of them, and nor does lighting them in the renderer. They
+  depend only on the air and the set of bubbles. The compiler checks that, once the page has started,
+  nothing can grow a cloud but a link, the presets, the chart, the humidity, the row of buttons and
+  the shortcuts.
 - *Only tested:* that the painted outline of a storm, and of each dapple and scrap, stays the same.
 
 **4. Layers lie at just those heights, from the condensation height up, where humidity is over 90%.**
@@ -84,12 +86,11 @@ Each unbroken stretch is one layer, with its ends to the nearest meter, and a do
 two. None is painted below the condensation height.
 
 - *Proved:* every meter of a layer is wet and at or above that height, and every such meter is in a
-  layer. The layers come lowest first, and touch only at a dot that isn't over 90. The page hands the
-  renderer just those layers, and a layer hides none of a billow at or under the layer's own base.
-- *Only tested:* the rest of the way to the canvas: that a layer is painted at all, that a tower's foot
-  is in front of it, and that what's above shows only through gaps or a veil.
+  layer. The layers come lowest first, and touch only at a dot that isn't over 90.
+- *Only tested:* that a layer is painted at all, that it hides nothing under its own base, such as a
+  tower's foot, and that what's above shows only through gaps or a veil.
 
-**5. Every old link and ready-made sky keeps exactly its billows, and has no layer.**
+**5. Old links and the first six ready-made skies keep exactly their billows, and have no layer.**
 
 - *Proved:* air with the ground's humidity at every dot has just that at every height, and no layer.
 - *Only tested:* that an old link is read as such air, and that its billows are the same. The six old
@@ -101,19 +102,16 @@ It hangs from that base down 600 m, or to the condensation height if that comes 
 between the two, there's none. Scud isn't a layer, so its air needn't be wet.
 
 - *Proved:* a sky has scud just when it has nimbostratus with room beneath it. The scud spans just
-  those heights, is under every layer, and has the wind halfway up it. The page hands the renderer
-  just that scud, and it hides none of a billow at or under the scud's own base.
-- *Only tested:* which layers are nimbostratus, the wind between two arrows, the caption's line, and the
-  rest of the way to the canvas: that scraps are painted, how much they cover, how dark they are, which
-  way and how far they stream, that a tower's foot is in front of them, and that they're in the growth
-  and a saved picture.
+  those heights, is under every layer, and has the wind halfway up it.
+- *Only tested:* which layers are nimbostratus, and the wind between two arrows. Also that scraps are
+  painted, how much they cover, how dark they are, which way and how far they stream, that they hide
+  no part of a heap that's lower, and that they're in the growth and a saved picture.
 
 **7. Scud changes no sky's billows, layers, title or four figures.**
 
-- *Proved:* a scene's billows and layers are those that its weather alone gives, and the title names
-  only the bubbles or the lowest layer.
-- *Only tested:* that all of these are what they were before there was scud. 100 random wet skies, 40
-  of them with scud, are compared with a checksum from then.
+- *Proved:* scud never takes the title, which goes to the bubbles or the lowest layer.
+- *Only tested:* the rule itself. 100 random wet skies, 40 of them with scud, are compared with a
+  checksum from before there was scud.
 
 These are proved too.
 
@@ -128,10 +126,11 @@ These are proved too.
 - The caption's base and top are the bubbles' cloud's, and it names a flat top only if that cloud is
   flat. The bubbles' names are only given at the depths below. No stratocumulus cumulogenitus has its
   top above 4 km, and an altocumulus cumulogenitus has it above that but not above 7 km. Choosing
-  among the names that those allow is only tested, on both sides of each edge.
+  among the names that those allow, such as whether a cloud is icy enough to be a cumulonimbus, is
+  only tested, on both sides of each edge.
 - The title goes to the bubbles or to the lowest layer by the rule below. It says that the sky is clear
-  just when there are no billows and no layers, and never hides a cumulonimbus. A layer's own name and
-  cover are only tested, the name on both sides of each edge.
+  just when there are no billows and no layers, and a cumulonimbus always keeps it. A layer's own name
+  and cover are only tested, the name on both sides of each edge.
 - Spread gives a figure just when the cloud is flat, whatever its name, and so never for a storm that
   "has no anvil". It's "Slight" if a bubble has spread but the cloud isn't flat, and "None" if none
   has. Measuring the width, from the leftmost sheet to the rightmost, is only tested.
@@ -174,7 +173,7 @@ before the nimbostratus.
 
 The rest is only tested: the formulas for the dew point, cooling and the sun; that dry air starves a
 tower; that clouds drift downwind, and cirrus streams along its wind; the framing of shallow heaps;
-the dulling under a gray sheet; the caption's updraft, and the text that it shows; the chart, and that
+the dulling under a gray sheet; the caption's updraft; the chart, and that
 "Condensation" stays clear of its temperatures; Undo and links; the keyboard; rain and lightning; a
 renderer that fails to download; and the canvases, at sample pixels. How it looks was judged by eye.
 
