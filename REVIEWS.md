@@ -52,3 +52,60 @@ README.md names each of these gaps, and each was tried.
 - Rules 1 and 2 on the billows of random air, and a storm's painted area at five hours.
 - 260 Undos, the shortcuts with the focus in several places, letting go outside the chart, a second
   mouse button in a drag, Back, seven damaged links, and lightning in a window of 3840 by 2160.
+
+## 2027-01-08, of e813147
+
+A second review of the same code, in Chromium, of what the first left out. The two bugs above weren't
+tried again.
+
+### Bugs
+
+**1. Save the picture can save another sky than the one that it was pressed on.**
+
+- *Input:* at 1280 by 800, with motion allowed, press Desert storm. Three seconds into its growth,
+  press Save the picture. Half a second later, press Fair puffs.
+- *Right:* the file is "Cumulonimbus incus.png" and shows the desert storm, which was on the page when
+  Save was pressed. That's the file that comes if Fair puffs isn't pressed.
+- *Seen:* the only file is "Cumulus humilis.png", of the puffs, seven seconds after Save. The storm is
+  never saved, and nothing says so, or shows that a save is waiting.
+- With New bubbles in place of Fair puffs, the file has the right name and another cloud. With a click
+  on midnight, it shows the storm at night. Pressing Save again on the puffs still gives just one file.
+- It takes a change between Save and the end of the painting. That was 1.2 seconds here, and about 2 at
+  1440 by 900 on a screen of double density, where it also happened with reduced motion. Undo brings
+  back the weather, to be saved again.
+
+**2. The caption can hang the scud 0.7 km beneath its sheet.** This is minor.
+
+- *Input:* the scud ticket's case 1, with a humidity of 20 at 2 km.
+  `720_1_70_12_12_2_-10_-24_-40_-54_-56_-56_20_35_50_60_70_80_70_50_30_20_100_100_100_40_30_30_30`
+- *Right:* "Pannus, 3.2 to 3.8 km". It spans 3,150 to 3,750 m, and rule 6 allows only 600 m.
+- *Seen:* "Pannus, 3.1 to 3.8 km". One half is rounded down, and the other up.
+
+**3. On a phone 320 pixels wide, three of the ready-made skies are cut off.** This is minor.
+
+- *Input:* open the page at 320 by 568, with touch.
+- *Right:* the nine buttons fit, as the rest of the controls do.
+- *Seen:* Under a lid, Desert storm and Gray day run 24 pixels past the edge, with their names cut short,
+  and the controls scroll sideways. They fit at 360. The width may differ with other fonts.
+
+### For the owner to decide
+
+- **Scrolling a phone's controls can change the sky.** At 390 by 844, scroll to their foot, and swipe
+  straight down from near the left end of the Humidity slider. They scroll, but Humidity also goes from
+  55 to 16, and the storm becomes "A clear sky". Undo brings it back. A swipe over the chart changes nothing.
+- **Clicking a dot's number changes the dot.** In Thunderhead, a click on the "1°" at 4 km makes it -7°,
+  and one on the "55" at 6 km makes it 39. Someone who hopes to type a value would click there.
+- **In a light high-contrast theme** (forced colors), the hour's strip vanishes but for its knob, and the
+  chart's three titles are nearly white on white.
+
+### Tried, with no bug found
+
+- 6,000 random skies around the nine ready-made ones, in winds up to 120 km/h, without the page. No
+  bubble passed the chart's, drier air never raised it, and every storm had a foot to rain from. No
+  tower over 3 km deep had more than a quarter of its billows off the sides, on a laptop or a phone.
+- The painted cover of rolls, dapples and cirrus at 91, 93, 95 and 99%. It was within a tenth of
+  README.md's at 1280 by 800, 390 by 844 and 2560 by 720. At 700 by 690, cirrus was off by up to two tenths.
+- Pictures of eleven skies with gales, stacked layers or extreme air, and of seven shapes of window.
+- The site in a subfolder, a link with a tracker's parameter and a fragment, leaving and coming back,
+  a renderer that takes four seconds to download, and Redo's shortcut once Undo's button is disabled.
+- 25 growths in one tab, over which its memory went from 272 to 293 MB.
