@@ -12,13 +12,6 @@ It's written in Stet, whose pages are experimental. It has been tried only in Ch
     stet test --scripts # runs the tests, many of which need Chromium
     stet release        # writes the site to site/dist
 
-## An open question
-
-Should scud ever hang under the condensation height? It was asked for down to 600 m beneath
-nimbostratus, but rule 1 allows no cloud under that height, and so far rule 1 wins. The scud stops
-there, and a sheet that starts right at that height has none. That's common when the air is wet from
-the ground up, as in Gray day with 100 at 4 km.
-
 ## Using it
 
 - **Drag the dots** to set the temperature and humidity at each height, and **the arrows** to set the
@@ -98,8 +91,9 @@ two. None is painted below the condensation height.
 
 **6. There's scud only under nimbostratus, and never more than 600 m beneath its base.**
 
-It hangs from that base down 600 m, or to the condensation height if that comes first. With no room
-between the two, there's none. Scud isn't a layer, so its air needn't be wet.
+It hangs from that base down 600 m, or to the condensation height if that comes first. It never hangs
+under that height, so a sheet that starts right there has none, as in Gray day with 100 at 4 km. Scud
+isn't a layer, so its air needn't be wet.
 
 - *Proved:* a sky has scud just when it has nimbostratus with room beneath it. The scud spans just
   those heights, is under every layer, and has the wind halfway up it.
