@@ -1,4 +1,5 @@
 // How scrolling the controls gets on with using them.
+import random
 import test_tabs { BrowserTab, css, wait }
 import ./helpers { open_page, stormy_day }
 
@@ -55,4 +56,64 @@ test "so does a drag that drifts upward" {
   tab.resize(1280, 720)
   if each(false, true) { scroll_to_foot(tab) }
   expect after_drag(tab, "Humidity at 6 km", rise: 12.0) == "55 55 55 47 55 55 55 55 55"
+}
+
+// The values of all 27 dots and arrows but one.
+fn all_but(tab: BrowserTab, label: Str) -> List<Text> {
+  tab.texts(css(".handle:not([aria-label='{label}']) text"))
+}
+
+// Takes a dot to the far left, the far right and back, and gives the address at each stop.
+fn swing(tab: BrowserTab, label: Str) -> List<Text> {
+  others = all_but(tab, label)
+  (x, y) = take_hold(tab, label)
+  frame = tab.bounding_box(chart)
+  addresses = [-100.0, 25.0, -15.0].map(across => {
+    move_to(tab, x + across, y)
+    expect tab.bounding_box(chart) == frame and all_but(tab, label) == others
+    tab.address()
+  })
+
+  // If it jumped now, the second half of a double click would land on another dot.
+  tab.pointer_up()
+  expect tab.bounding_box(chart) == frame and addresses[0] != addresses[1]
+  addresses
+}
+
+test "in any window and any sky, a drag leaves the chart still, and does the same when scrolled" {
+  set_time_limit(3m)
+  (width, height) = each((1280, 720), (1000, 560), (1920, 900), (700, 1100), (390, 1000))
+  var dice = random.new(width)
+  tab = open_page()
+  tab.resize(width, height)
+  for curve in ["Humidity", "Humidity", "Temperature"] {
+    // Layers come and go with almost any of these dots.
+    wetness = List.filled_by(8, _ => "_{[40, 90, 96, 100][dice.below(4)]}").join("")
+    label = "{curve} at {2 * dice.below(5)} km"
+    tab.visit("/?sky={stormy_day}{wetness}")
+    unscrolled = swing(tab, label)
+    tab.visit("/?sky={stormy_day}{wetness}")
+    scroll_to_foot(tab)
+    expect swing(tab, label) == unscrolled
+  }
+}
+
+test "nothing scrolls the chart from under a dot that's held, until it's let go" {
+  set_time_limit(2m)
+  tab = open_page()
+  tab.resize(1280, 500)
+  (x, y) = take_hold(tab, "Humidity at 16 km")
+  frame = tab.bounding_box(chart)
+  others = all_but(tab, "Humidity at 16 km")
+  match each("wheel", "end", "space", "tab") {
+    "wheel" => tab.scroll_by(dot_of("Humidity at 16 km"), 0.0, 100.0)
+    key => tab.press(key)
+  }
+
+  wait(500ms)
+  move_to(tab, x - 15.0, y)
+  expect tab.bounding_box(chart) == frame and all_but(tab, "Humidity at 16 km") == others
+  tab.pointer_up()
+  scroll_to_foot(tab)
+  expect tab.bounding_box(chart).y < frame.y - 100.0
 }
