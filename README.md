@@ -17,6 +17,8 @@ It's written in Stet, whose pages are experimental. It has been tried only in Ch
 - **Drag the dots** to set the temperature and humidity at each height, and **the arrows** to set the
   wind. Sweep a mouse up or down to draw a whole curve. The arrow keys work too, and Escape cancels a
   drag. A finger's swipe up or down scrolls the controls, so to draw it has to set off sideways.
+- The chart stays still during a drag, and the wheel and the keys don't scroll until it's let go. If
+  the caption shortens while the controls are scrolled, it leaves a gap until they're scrolled back.
 - The dashed curve is the tower's strongest bubble. It gains energy where the gap is red, and loses
   it where it's blue. As on a forecaster's chart, the lines of equal temperature lean to the right.
 - The word "Condensation" is at the left end of its line, or at the right if a temperature's dot or
@@ -209,7 +211,7 @@ It's all in site/src.
 | vapor/ | Turns billows, layers and scud into pixels by following rays. It runs as Wasm, in a worker |
 | paint/ | The camera, the palette, and what's brushed straight onto the 2D canvases |
 | state, growth, sharing, canvases | What the page knows |
-| app, chart, tools, picture, cloud_layer | The views |
+| app, desk, chart, tools, picture, cloud_layer | The views |
 
 The page uses Stet's look, icons, tooltips, toasts, shortcuts and undo. It leaves out tabs and
 dialogs, since the controls fit one column and the picture should stay in view while they're used.

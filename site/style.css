@@ -72,11 +72,6 @@ h1 { font-size: 1.35rem }
 /* The controls. */
 
 .desk {
-  display: flex;
-  flex-direction: column;
-  gap: 0.5rem;
-  padding: 0.7rem 1.25rem 0;
-
   /* A new layer lengthens the caption, which mustn't resize the chart in the middle of a drag. */
   overflow-y: auto;
   scrollbar-gutter: stable;
@@ -86,6 +81,8 @@ h1 { font-size: 1.35rem }
   scroll-padding-block: 1.5rem 5rem;
 }
 
+.desk.held { overflow-y: hidden }
+.controls { display: flex; flex-direction: column; gap: 0.5rem; padding: 0.7rem 1.25rem 0 }
 .presets { display: grid; grid-template-columns: repeat(3, 1fr); gap: 0.35rem }
 .desk button[aria-pressed="true"] { border-color: var(--primary); color: var(--primary-text) }
 .desk hgroup p { margin-top: 0.25rem; font-size: 0.82rem; line-height: 1.4 }
@@ -126,6 +123,6 @@ h1 { font-size: 1.35rem }
 @media (max-aspect-ratio: 1), (max-width: 600px) {
   main { grid-template: min(48dvh, 100vw) minmax(0, 1fr) / minmax(0, 1fr) }
   .hour { padding: 0.3rem 1rem; border-bottom: 1px solid var(--border) }
-  .desk { padding: 0.75rem max(1rem, 50vw - 14rem) 0 }
+  .controls { padding: 0.75rem max(1rem, 50vw - 14rem) 0 }
   .tools { position: static }
 }

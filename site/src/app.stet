@@ -5,6 +5,7 @@ import widgets/tooltips { Tooltips }
 import ./chart { Chart }
 import ./cloud
 import ./daylight { clock_text, name_of_light }
+import ./desk { Desk }
 import ./picture { Picture }
 import ./presets { Preset }
 import ./report { kilometers, layer_label, scud_label }
@@ -53,7 +54,7 @@ view Page() {
       <Picture/>
       <Hour/>
     </section>
-    <aside class="desk">
+    <Desk>
       <hgroup>
         <h1>"An Afternoon Thunderhead"</h1>
         <p>
@@ -65,7 +66,7 @@ view Page() {
       <Moisture/>
       <Caption/>
       <Tools/>
-    </aside>
+    </Desk>
     <Tooltips/>
     <ToastList/>
   </main>

@@ -22,7 +22,7 @@ pub view Chart() {
     viewBox="0 0 {chart_width} {chart_height}"
     role="group"
     aria-label="Temperature, humidity and wind at each height"
-    on.pointerdown={if event.button == 0 { state.begin_drag(event.id, point_of(event)) }}
+    on.pointerdown={if event.button == 0 { take_hold(event) }}
     on.pointermove={state.continue_drag(event.id, point_of(event))}
     on.pointerup={state.end_drag(event.id, point_of(event))}
     on.pointercancel={state.cancel_drag()}
@@ -43,6 +43,10 @@ pub view Chart() {
     <li class="warmer">"Warmer: climbs"</li>
     <li class="cooler">"Cooler: slows"</li>
   </ul>
+}
+
+fn take_hold(event: PointerEvent) {
+  state.begin_drag(event.id, point_of(event), is_mouse: not event.touch and not event.pen)
 }
 
 fn point_of(event: PointerEvent) -> Point {

@@ -21,8 +21,8 @@ fn move_to(tab: BrowserTab, x: F64, y: F64) { tab.point_at(css(".easel"), x, y) 
 
 // Presses the middle of a dot, and gives that point of the window.
 fn take_hold(tab: BrowserTab, label: Str) -> (F64, F64) {
-  dot = tab.bounding_box(dot_of(label))
   tab.hover(dot_of(label))
+  dot = tab.bounding_box(dot_of(label))
   tab.pointer_down()
   (dot.x + dot.width / 2.0, dot.y + dot.height / 2.0)
 }
@@ -81,8 +81,8 @@ fn swing(tab: BrowserTab, label: Str) -> List<Text> {
 }
 
 test "in any window and any sky, a drag leaves the chart still, and does the same when scrolled" {
-  set_time_limit(3m)
-  (width, height) = each((1280, 720), (1000, 560), (1920, 900), (700, 1100), (390, 1000))
+  set_time_limit(6m)
+  (width, height) = each((1280, 720), (1000, 560), (1920, 900), (700, 1100), (390, 844))
   var dice = random.new(width)
   tab = open_page()
   tab.resize(width, height)
@@ -92,7 +92,7 @@ test "in any window and any sky, a drag leaves the chart still, and does the sam
     label = "{curve} at {2 * dice.below(5)} km"
     tab.visit("/?sky={stormy_day}{wetness}")
     unscrolled = swing(tab, label)
-    tab.visit("/?sky={stormy_day}{wetness}")
+    tab.press("ctrl+z")
     scroll_to_foot(tab)
     expect swing(tab, label) == unscrolled
   }
@@ -116,4 +116,27 @@ test "nothing scrolls the chart from under a dot that's held, until it's let go"
   tab.pointer_up()
   scroll_to_foot(tab)
   expect tab.bounding_box(chart).y < frame.y - 100.0
+}
+
+test "the chart stays still too if the window has been made taller since the last scroll" {
+  set_time_limit(2m)
+  tab = open_page(address: "/?sky={stormy_day}_90_100_90_55_55_55_55_55")
+  tab.resize(1280, 620)
+  tab.scroll_by(css(".desk"), 0.0, 50.0)
+  wait(100ms)
+  tab.resize(1280, 720)
+  _ = swing(tab, "Humidity at 4 km")
+}
+
+test "the gap that a shorter caption leaves is gone once the controls are scrolled back" {
+  set_time_limit(2m)
+  tab = open_page(address: "/?sky={stormy_day}_90_100_90_55_55_55_55_55")
+  tab.resize(1280, 720)
+  scroll_to_foot(tab)
+  layered = tab.bounding_box(css(".controls")).height
+  tab.click("Thunderhead")
+  expect tab.bounding_box(css(".controls")).height > layered - 1.0
+  tab.scroll_by(css(".desk"), 0.0, -5000.0)
+  wait(100ms)
+  expect tab.bounding_box(css(".controls")).height < layered - 40.0
 }

@@ -13,7 +13,7 @@ import ./thermals { seed_count }
 const first_weather = Weather { air: Preset.thunderhead.air(), seed: 1 }
 const first_time = 17 * 60 + 45
 
-data Drag { pointer: Int, stroke: Stroke }
+data Drag { pointer: Int, is_mouse: Bool, stroke: Stroke }
 
 pub var scene = first_scene()
 pub var shows_trails = false
@@ -28,6 +28,9 @@ pub live survey = Report.of(@scene.cloud)
 pub live headline = Heading.of(@survey, @scene.layers)
 pub live can_undo = @history.can_undo()
 pub live can_redo = @history.can_redo()
+
+// A finger or a pen on the chart may be about to scroll the controls, but a mouse never is.
+pub live is_held_by_mouse = @drag?.is_mouse == true
 
 fn first_scene() -> Scene { Scene(first_weather, first_time) }
 
@@ -68,10 +71,10 @@ pub fn nudge(curve: Curve, level: Level, by: Int) {
 // Call `settle` when the slider is let go.
 pub fn slide_humidity(humidity: Humidity) { try_out(Air { ..@scene.weather.air, humidity }) }
 
-pub fn begin_drag(pointer: Int, at: Point) {
+pub fn begin_drag(pointer: Int, at: Point, is_mouse: Bool) {
   if @drag is some(drag) and drag.pointer != pointer { return }
   settle()
-  @drag = Drag { pointer, stroke: Stroke(at, @scene.weather.air) }
+  @drag = Drag { pointer, is_mouse, stroke: Stroke(at, @scene.weather.air) }
 }
 
 pub fn continue_drag(pointer: Int, to: Point) {
