@@ -1,4 +1,4 @@
-import test_tabs { BrowserTab, becomes_true, css, wait }
+import test_tabs { BrowserTab, TestFile, becomes_true, css, wait }
 import ./helpers { open_page }
 
 with test_tabs
@@ -153,4 +153,71 @@ test "a saved picture has the scud, since it changes with a wind that nothing el
 
   [steady, turned] = tab.downloads() else panic("there should be two files")
   expect (steady.body != turned.body) == has_scud
+}
+
+fn wait_for_files(tab: BrowserTab, count: Int) -> List<TestFile> {
+  expect becomes_true(20s, () => tab.downloads().size >= count)
+  tab.downloads()
+}
+
+fn save_and_wait(tab: BrowserTab) -> TestFile {
+  count = tab.downloads().size
+  tab.click("Save the picture")
+  wait_for_files(tab, count + 1)[count]
+}
+
+fn save_growing_desert_storm(tab: BrowserTab) {
+  tab.set_reduced_motion(false)
+  tab.set_frame_rate(2)
+  tab.click("Desert storm")
+  wait(3s)
+  tab.click("Save the picture")
+}
+
+// Comparing the files themselves would print a megabyte on a failure.
+fn is_same_file(a: TestFile, b: TestFile) -> Bool { a.name == b.name and a.body == b.body }
+
+test "a storm that's saved as it grows is in the file, though the sky has changed since" {
+  set_time_limit(6m)
+  tab = open_page(address: "/?sky={helpers.desert_day}")
+  storm = save_and_wait(tab)
+  tab.click("Thunderhead")
+  save_growing_desert_storm(tab)
+  (next, title) = each(
+    ("Fair puffs", "Cumulus humilis"),
+    ("New bubbles", "Cumulonimbus incus"),
+    ("Undo", "Cumulonimbus incus"),
+    ("Hour", "Cumulonimbus incus"),
+  )
+  if next == "Hour" { tab.type("Hour", "0") } else { tab.click(next) }
+  saved = wait_for_files(tab, 2)[1]
+  expect saved.name == "Cumulonimbus incus.png"
+  expect is_same_file(saved, storm) and tab.texts(css("h2")) == [title]
+}
+
+test "saving the puffs while the storm is still being saved gives a file of each" {
+  set_time_limit(3m)
+  tab = open_page()
+  save_growing_desert_storm(tab)
+  tab.click("Fair puffs")
+  tab.click("Save the picture")
+  [storm, puffs] = wait_for_files(tab, 2) else panic("there are two")
+  expect storm.name == "Cumulonimbus incus.png" and puffs.name == "Cumulus humilis.png"
+  expect is_same_file(puffs, save_and_wait(tab))
+  tab.click("Undo")
+  expect is_same_file(storm, save_and_wait(tab))
+}
+
+test "the page says that it's saving until the last file has come, and no longer" {
+  set_time_limit(2m)
+  tab = open_page()
+  tab.resize(700, 500)
+  for preset in ["Towers", "Fair puffs"] {
+    tab.click(preset)
+    expect tab.is_visible("Saving the picture…") == (preset == "Fair puffs")
+    tab.click("Save the picture")
+  }
+
+  expect becomes_true(20s, () => not tab.is_visible("Saving the picture…"))
+  expect tab.downloads().size == 2
 }
