@@ -1,5 +1,5 @@
 import test_tabs { BrowserTab, TestFile, becomes_true, css, wait }
-import ./helpers { open_page }
+import ./helpers { open_page, outline, wait_for_paint }
 
 with test_tabs
 
@@ -220,4 +220,58 @@ test "the page says that it's saving until the last file has come, and no longer
 
   expect becomes_true(20s, () => not tab.is_visible("Saving the picture…"))
   expect tab.downloads().size == 2
+}
+
+type Meddling = change(Change) | trails | replay | resize
+
+// Everything that can be done to the picture.
+fn meddle(meddling: Meddling, tab: BrowserTab) {
+  match meddling {
+    :change(change) => make(change, tab)
+    :trails => tab.click("Show the trails")
+    :replay => tab.click("Watch it grow")
+    :resize => tab.resize(760, 820)
+  }
+}
+
+// A small picture, of a sky with something to undo and to redo, that has yet to be painted.
+fn open_unpainted() -> BrowserTab {
+  tab = open_page(address: "/?sky=600_{calm_storm}")
+  tab.resize(360, 1200)
+  for button in ["Gale aloft", "Gray day", "Undo"] { tab.click(button) }
+
+  tab
+}
+
+test "whatever is done after Save, and however soon, the file is the same and the change is kept" {
+  set_time_limit(10m)
+  undisturbed = save_and_wait(open_unpainted())
+  meddlings = Change.all.map(change => Meddling.change(change)) + [:trails, :replay, :resize]
+
+  // The tabs share one list of files.
+  for i, meddling in meddlings {
+    tab = open_unpainted()
+    tab.click("Save the picture")
+    wait(15ms * (i % 5))
+    expect tab.downloads().size == i + 1
+    meddle(meddling, tab)
+    expect is_same_file(wait_for_files(tab, i + 2)[i + 1], undisturbed)
+
+    // The page ends up just as it would have with no Save.
+    unsaved = open_unpainted()
+    meddle(meddling, unsaved)
+    for each_tab in [tab, unsaved] { wait_for_paint(each_tab) }
+    expect tab.address() == unsaved.address() and outline(tab) == outline(unsaved)
+    for each_tab in [tab, unsaved] { each_tab.close() }
+  }
+}
+
+test "a double click gives one file, even if the picture is ready at once" {
+  set_time_limit(2m)
+  tab = open_page()
+  tab.resize(700, 500)
+  wait_for_paint(tab)
+  tab.double_click("Save the picture")
+  wait(2s)
+  expect tab.downloads().size == 1
 }
