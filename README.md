@@ -31,6 +31,10 @@ It's written in Stet, whose pages are experimental. It has been tried only in Ch
 - **New bubbles** grows another cloud in the same air. The buttons beside it replay the growth, show
   the bubbles' trails, undo, redo, copy a link and save the picture. The address follows the
   sky, so a bookmark keeps it. Undo covers the weather, and not the hour.
+- **Save the picture** gives the finished picture of the air, bubbles, hour and trails that were on the
+  page at the press, under that sky's title. The page says "Saving the picture…" until the file comes,
+  and a change that's made meanwhile is painted after it. Saving another sky meanwhile gives a second
+  file. A double click gives one, and so does saving a picture that's already waiting.
 - A link ends with the eight humidities from 2 km up. An older link has none, and gets the ground's
   humidity at every height, as the first six ready-made skies do. Any other count is refused.
 
@@ -215,4 +219,5 @@ It's all in site/src.
 
 The page uses Stet's look, icons, tooltips, toasts, shortcuts and undo. It leaves out tabs and
 dialogs, since the controls fit one column and the picture should stay in view while they're used.
+"Saving the picture…" isn't a toast, since the page can't take a plain one down when the file comes.
 The chart is drawn by hand, as there's no part for one.

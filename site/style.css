@@ -23,10 +23,12 @@ h1 { font-size: 1.35rem }
 
 /* The painting, and the hour beneath it. */
 
-.easel { display: grid; grid-template-rows: minmax(0, 1fr); min-height: 0 }
+.easel { position: relative; display: grid; grid-template-rows: minmax(0, 1fr); min-height: 0 }
 .picture { position: relative; overflow: hidden }
 .picture canvas { position: absolute; inset: 0; width: 100%; height: 100% }
 .picture .alert { position: absolute; inset: auto 1rem 1rem; z-index: 1; margin: 0 }
+.saving { position: absolute; inset: 1rem 1rem auto auto; display: flex; margin: 0 }
+.saving span { padding: 0.4rem 0.8rem; border-radius: var(--radius); background: var(--wall) }
 #lightning { opacity: 0 }
 #lightning.striking { animation: flash 700ms ease-out }
 

@@ -52,6 +52,9 @@ view Page() {
   <main class="dark" on.keydown={press(event)}>
     <section class="easel" aria-label="The painting">
       <Picture/>
+      <p class="saving" role="status">
+        if sharing.is_saving { <span>"Saving the picture…"</span> }
+      </p>
       <Hour/>
     </section>
     <Desk>

@@ -35,3 +35,13 @@ pub fn wiped(canvas: HTMLCanvasElement) -> CanvasRenderingContext2D? {
   pen.reset()
   pen
 }
+
+pub fn blank_sheet(width: Int, height: Int) -> OffscreenCanvasRenderingContext2D {
+  OffscreenCanvas(width, height).get_context("2d") else panic("a new canvas has a 2D context")
+}
+
+pub fn copy_of(canvas: HTMLCanvasElement) -> OffscreenCanvas {
+  sheet = blank_sheet(canvas.width, canvas.height)
+  sheet.draw_image(canvas, 0, 0)
+  sheet.canvas
+}

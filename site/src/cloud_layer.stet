@@ -1,5 +1,5 @@
 // Keeps the cloud's canvas up to date. A worker makes a rough draft at once, and then the finished
-// picture if nothing has changed meanwhile.
+// picture if nothing has changed meanwhile, or if it's to be saved.
 import browser
 import worker { Kept }
 import ./canvases
@@ -21,6 +21,9 @@ const frames_in_a_dissolve = 6
 // All that a picture of the cloud depends on.
 data Order { weather: Weather, stage: F64, time: TimeOfDay, camera: Camera }
 
+// A picture that has to be finished, and copied to `sheet`, whatever the page goes on to show.
+data Commission { order: Order, sitting: Sitting, sheet: OffscreenCanvasRenderingContext2D }
+
 // With no billows nothing grows, so the layers needn't wait as a draft.
 live painted_stage = if state.survey.kind == :clear { 1.0 } else { growth.stage }
 
@@ -34,6 +37,9 @@ live wanted = canvases.framing.map(camera => Order {
 var finished: Order? = none
 var has_no_worker = false
 
+// Oldest first. They're painted ahead of what the page wants.
+var commissions: List<Commission> = []
+
 pub live is_finished = @finished is not none and @finished == @wanted and growth.stage == 1.0
 pub live is_busy = not @is_finished and not @has_no_worker
 
@@ -43,6 +49,19 @@ pub view CloudLayer() {
     <p class="alert danger" role="alert">"The cloud couldn't be loaded. Try reloading the page."</p>
   }
 }
+
+// The full-grown cloud of the sky that's on the page at this call, however that changes during the
+// wait. It's none if the renderer couldn't be loaded.
+pub fn finished_cloud() -> OffscreenCanvas? {
+  if @is_finished { return canvases.copy_of(document.element("canvas#cloud")) }
+  order = Order { ..try @wanted, stage: 1.0 }
+  sheet = canvases.blank_sheet(order.camera.width, order.camera.height)
+  @commissions.push(Commission { order, sitting: Sitting(state.scene, 1.0), sheet })
+  await until @has_no_worker or not is_commissioned(order)
+  if @has_no_worker { none } else { sheet.canvas }
+}
+
+fn is_commissioned(order: Order) -> Bool { @commissions.any(it => it.order == order) }
 
 task keep_painting {
   claim never uses Studio.pose except [pose]
@@ -54,11 +73,12 @@ task keep_painting {
 
   var previous: Order? = none
   loop {
-    await until @wanted != @finished
-    order = @wanted else continue
+    await until @wanted != @finished or not @commissions.is_empty()
+    commission: read Commission? = @commissions.first()
+    order = commission?.order else @wanted else continue
     @finished = none
     if previous?.weather != order.weather or previous?.stage != order.stage {
-      await pose(edit studio)
+      await pose(commission?.sitting else Sitting(state.scene, growth.stage), edit studio)
     }
 
     await draft(order, edit studio)
@@ -67,8 +87,7 @@ task keep_painting {
   }
 }
 
-fn pose(edit studio: Kept<Studio>) {
-  sitting = Sitting(state.scene, growth.stage)
+fn pose(sitting: Sitting, edit studio: Kept<Studio>) {
   await studio.run((edit it) => {
     claim before Studio.pose(_, subject) { subject == sitting.subject }
 
@@ -80,28 +99,28 @@ fn draft(order: Order, edit studio: Kept<Studio>) {
   sun = Sun.at(order.time)
   await studio.run((edit it) => it.light(sun))
   camera = order.camera.shrunk_to(pixels_in_a_draft)
-  sheet = blank_sheet(camera)
+  sheet = canvases.blank_sheet(camera.width, camera.height)
   await paint_rows(sheet, edit studio, camera, 0, camera.height)
   dissolve_to(sheet.canvas)
 }
 
 fn finish(order: Order, edit studio: Kept<Studio>) {
   camera = order.camera
-  sheet = blank_sheet(camera)
+  sheet = canvases.blank_sheet(camera.width, camera.height)
   rows = 2 * pixels_in_a_strip.ceil_div(2 * camera.width)
   for first_row in 0..camera.height by rows {
-    if @wanted != order { return }
+    if @wanted != order and not is_commissioned(order) { return }
     await paint_rows(sheet, edit studio, camera, first_row, min(rows, camera.height - first_row))
   }
 
   dissolve_to(sheet.canvas)
   await until not dissolve_to.running or @wanted != order
   @finished = order
-}
+  for commission in @commissions {
+    if commission.order == order { commission.sheet.draw_image(sheet.canvas, 0, 0) }
+  }
 
-fn blank_sheet(camera: Camera) -> OffscreenCanvasRenderingContext2D {
-  OffscreenCanvas(camera.width, camera.height).get_context("2d")
-    else panic("a new canvas has a 2D context")
+  @commissions.retain(it => it.order != order)
 }
 
 fn paint_rows(

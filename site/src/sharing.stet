@@ -40,23 +40,41 @@ pub action copy_link() {
   }
 }
 
-pub action save_picture() {
-  skip if running
+// All that tells one saved picture from another.
+data Shot { code: Text, size: (Int, Int), shows_trails: Bool }
 
+var last_shot: Shot? = none
+
+pub live is_saving = save.running
+
+// A finished picture can be saved between the two halves of a double click.
+pub fn save_picture(is_second_click: Bool) {
+  shot = Shot { code: @code, size: canvases.size else return, shows_trails: state.shows_trails }
+  if is_second_click and @last_shot == shot { return }
+  @last_shot = shot
   growth.skip_to_end()
-  await until not cloud_layer.is_busy
-  if not cloud_layer.is_finished {
+  save(shot)
+}
+
+action save(shot: Shot) {
+  skip if running for shot
+
+  // This lets the rain and the workings catch up with the growth, but lets no change in.
+  await next_draw()
+  title = state.headline.title()
+  backdrop = canvases.copy_of(document.element("canvas#backdrop"))
+  rain = canvases.copy_of(document.element("canvas#rain"))
+  foreground = canvases.copy_of(document.element("canvas#foreground"))
+  workings = canvases.copy_of(document.element("canvas#workings"))
+
+  // From here on, the page may be showing another sky.
+  cloud = await cloud_layer.finished_cloud() else {
     toasts.show("There's no picture to save, since the cloud couldn't be loaded.", kind: :warning)
     return
   }
 
-  (width, height) = canvases.size else return
-  pen = OffscreenCanvas(width, height).get_context("2d") else panic("a new canvas has a 2D context")
-  pen.draw_image(document.element("canvas#backdrop"), 0, 0)
-  pen.draw_image(document.element("canvas#cloud"), 0, 0)
-  pen.draw_image(document.element("canvas#rain"), 0, 0)
-  pen.draw_image(document.element("canvas#foreground"), 0, 0)
-  pen.draw_image(document.element("canvas#workings"), 0, 0)
+  pen = canvases.blank_sheet(shot.size.0, shot.size.1)
+  for layer in [backdrop, cloud, rain, foreground, workings] { pen.draw_image(layer, 0, 0) }
   picture = await pen.canvas.convert_to_blob(type: "image/png")
-  Files.download(File([picture], "{state.headline.title()}.png", type: "image/png"))
+  Files.download(File([picture], "{title}.png", type: "image/png"))
 }

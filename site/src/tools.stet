@@ -22,7 +22,10 @@ pub view Tools() {
       <Icon name={icons.redo_2}/>
     </Tool>
     <Tool label="Copy a link" on.click={sharing.copy_link()}><Icon name={icons.link}/></Tool>
-    <Tool label="Save the picture" on.click={sharing.save_picture()}>
+    <Tool
+      label="Save the picture"
+      on.click={sharing.save_picture(is_second_click: event.click_count > 1)}
+    >
       <Icon name={icons.download}/>
     </Tool>
   </div>
