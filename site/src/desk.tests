@@ -1,6 +1,6 @@
 // How scrolling the controls gets on with using them.
 import random
-import test_tabs { BrowserTab, css, wait }
+import test_tabs { BrowserTab, css, open_blank_tab, wait }
 import ./helpers { open_page, stormy_day }
 
 with test_tabs
@@ -139,4 +139,45 @@ test "the gap that a shorter caption leaves is gone once the controls are scroll
   tab.scroll_by(css(".desk"), 0.0, -5000.0)
   wait(100ms)
   expect tab.bounding_box(css(".controls")).height < layered - 40.0
+}
+
+const slider = css("#humidity")
+
+fn open_on_phone() -> BrowserTab {
+  tab = open_blank_tab()
+  tab.add_touch_screen()
+  tab.set_reduced_motion(true)
+  tab.resize(390, 844)
+  tab.visit("/?sky={stormy_day}")
+  scroll_to_foot(tab)
+  tab
+}
+
+test "a swipe down from the Humidity slider scrolls, and leaves the storm" {
+  tab = open_on_phone()
+  before = tab.bounding_box(slider)
+  tab.finger_down(slider, 25.0, before.height / 2.0)
+  tab.finger_move(slider, 25.0, before.height / 2.0 + 120.0)
+  tab.finger_up()
+  expect tab.bounding_box(slider).y > before.y + 80.0
+  expect tab.value("Humidity") == "55" and tab.texts(css(".moisture span")) == ["55%"]
+  expect tab.texts(css("h2")) == ["Cumulonimbus incus"] and tab.is_disabled("Undo")
+}
+
+test "a tap on the slider or a sideways drag sets it, and is one step to undo" {
+  set_time_limit(2m)
+  tab = open_on_phone()
+  track = tab.bounding_box(slider)
+  (from, to, percent) =
+    each<(F64, F64?, Text)>((track.width - 2.0, none, "90"), (track.width * 45.0 / 80.0, 0.0, "10"))
+  tab.finger_down(slider, from, track.height / 2.0)
+  if to is some(x) {
+    tab.finger_move(slider, x, track.height / 2.0)
+    expect tab.texts(css(".moisture span")) == ["{percent}%"]
+  }
+
+  tab.finger_up()
+  expect tab.value("Humidity") == percent and tab.texts(css(".moisture span")) == ["{percent}%"]
+  tab.tap("Undo")
+  expect tab.value("Humidity") == "55" and tab.is_disabled("Undo")
 }
