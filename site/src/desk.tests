@@ -16,8 +16,8 @@ fn scroll_to_foot(tab: BrowserTab) {
 
 fn dot_of(label: Str) -> Text { css("[aria-label='{label}'] circle:not(.halo)") }
 
-// Moves the pointer to a point of the window. The painting is at its corner, and never scrolls.
-fn move_to(tab: BrowserTab, x: F64, y: F64) { tab.point_at(css(".easel"), x, y) }
+// Moves the pointer to a point of the window. `main` fills it, and never scrolls.
+fn move_to(tab: BrowserTab, x: F64, y: F64) { tab.point_at(css("main"), x, y) }
 
 // Presses the middle of a dot, and gives that point of the window.
 fn take_hold(tab: BrowserTab, label: Str) -> (F64, F64) {
@@ -180,4 +180,36 @@ test "a tap on the slider or a sideways drag sets it, and is one step to undo" {
   expect tab.value("Humidity") == percent and tab.texts(css(".moisture span")) == ["{percent}%"]
   tab.tap("Undo")
   expect tab.value("Humidity") == "55" and tab.is_disabled("Undo")
+}
+
+test "a swipe that scrolls never changes the sky, Undo or Redo, wherever it starts" {
+  set_time_limit(6m)
+  tab = open_on_phone()
+  for button in ["Towers", "Gray day", "Undo"] { tab.click(button) }
+  sky = tab.address()
+  var dice = random.new(3)
+  target = each(".presets", ".chart", ".moisture", "#humidity", ".caption", ".tools")
+  for slant in [0.0, 0.4, -0.8, 1.0, -1.0] {
+    tab.hover(css(target))
+    area = tab.bounding_box(css(target))
+    x = (area.x + area.width * (0.1 + 0.8 * dice.float())).round()
+    y = (area.y + area.height * (0.2 + 0.6 * dice.float())).round()
+    down = if target is ".presets" | ".chart" { -40.0 } else { 40.0 }
+
+    // It mustn't change for a moment either, as that would cut short a cloud's growth.
+    tab.finger_down(css("main"), x, y)
+    for share in [0.1, 1.0] {
+      expect tab.address() == sky
+      tab.finger_move(css("main"), x + slant * down * share, y + down * share)
+    }
+
+    tab.finger_up()
+    expect tab.bounding_box(css(target)).y != area.y
+    expect tab.address() == sky and tab.value("Humidity") == "58"
+  }
+
+  tab.click("Redo")
+  expect tab.texts(css("h2")) == ["Stratus"] and tab.is_disabled("Redo")
+  for _ in 0..2 { tab.click("Undo") }
+  expect tab.texts(css("h2")) == ["Cumulonimbus incus"] and tab.is_disabled("Undo")
 }
