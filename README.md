@@ -16,7 +16,10 @@ It's written in Stet, whose pages are experimental. It has been tried only in Ch
 
 - **Drag the dots** to set the temperature and humidity at each height, and **the arrows** to set the
   wind. Sweep a mouse up or down to draw a whole curve. The arrow keys work too, and Escape cancels a
-  drag. A finger's swipe up or down scrolls the controls, so to draw it has to set off sideways.
+  drag.
+- A finger's swipe up or down scrolls the controls, and changes nothing, wherever among them it starts.
+  So on the chart or the Humidity slider, a finger counts once it has set off sideways by 8 pixels, or
+  when it's lifted without having scrolled.
 - The chart stays still during a drag, and the wheel and the keys don't scroll until it's let go. If
   the caption shortens while the controls are scrolled, it leaves a gap until they're scrolled back.
 - The dashed curve is the tower's strongest bubble. It gains energy where the gap is red, and loses
@@ -211,11 +214,12 @@ It's all in site/src.
 |-|-|
 | air, bubble, thermals, cloud, layers, scud, scene | The weather and its rules, with no vars or views |
 | daylight, report, heading, plot, labels, link, presets | The sun, the caption, the chart's geometry, links and ready-made skies |
+| press | Tells a press that's meant to change the air from one that isn't |
 | sitting | Carries a scene's cloud, layers and scud to the renderer, unchanged |
 | vapor/ | Turns billows, layers and scud into pixels by following rays. It runs as Wasm, in a worker |
 | paint/ | The camera, the palette, and what's brushed straight onto the 2D canvases |
 | state, growth, sharing, canvases | What the page knows |
-| app, desk, chart, tools, picture, cloud_layer | The views |
+| app, desk, chart, moisture, tools, picture, cloud_layer | The views |
 
 The page uses Stet's look, icons, tooltips, toasts, shortcuts and undo. It leaves out tabs and
 dialogs, since the controls fit one column and the picture should stay in view while they're used.

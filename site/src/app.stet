@@ -6,6 +6,7 @@ import ./chart { Chart }
 import ./cloud
 import ./daylight { clock_text, name_of_light }
 import ./desk { Desk }
+import ./moisture { Moisture }
 import ./picture { Picture }
 import ./presets { Preset }
 import ./report { kilometers, layer_label, scud_label }
@@ -107,24 +108,6 @@ view Presets() {
         {preset.label}
       </button>
     }
-  </div>
-}
-
-view Moisture() {
-  humidity = state.scene.weather.air.humidity
-
-  <div class="moisture">
-    <label for="humidity">"Humidity"</label>
-    <input
-      id="humidity"
-      type="range"
-      min="10"
-      max="90"
-      value={humidity}
-      on.input={state.slide_humidity(value)}
-      on.change={state.settle()}
-    />
-    <span>"{humidity}%"</span>
   </div>
 }
 

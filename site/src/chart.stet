@@ -6,6 +6,7 @@ import ./plot {
   Curve, Point, calm_x, chart_height, chart_width, halo_radius, humidity_left, humidity_right,
   humidity_x, plot_left, plot_right, temperature_point, wind_left, wind_step, y_of,
 }
+import ./press { Press }
 import ./state
 import ./thermals
 
@@ -22,9 +23,9 @@ pub view Chart() {
     viewBox="0 0 {chart_width} {chart_height}"
     role="group"
     aria-label="Temperature, humidity and wind at each height"
-    on.pointerdown={if event.button == 0 { take_hold(event) }}
-    on.pointermove={state.continue_drag(event.id, point_of(event))}
-    on.pointerup={state.end_drag(event.id, point_of(event))}
+    on.pointerdown={if event.button == 0 { state.begin_drag(Press(event), point_of(event)) }}
+    on.pointermove={state.continue_drag(event, point_of(event))}
+    on.pointerup={state.end_drag(event, point_of(event))}
     on.pointercancel={state.cancel_drag()}
   >
     <g aria-hidden="true">
@@ -43,10 +44,6 @@ pub view Chart() {
     <li class="warmer">"Warmer: climbs"</li>
     <li class="cooler">"Cooler: slows"</li>
   </ul>
-}
-
-fn take_hold(event: PointerEvent) {
-  state.begin_drag(event.id, point_of(event), is_mouse: not event.touch and not event.pen)
 }
 
 fn point_of(event: PointerEvent) -> Point {

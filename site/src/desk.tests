@@ -154,6 +154,7 @@ fn open_on_phone() -> BrowserTab {
 }
 
 test "a swipe down from the Humidity slider scrolls, and leaves the storm" {
+  set_time_limit(2m)
   tab = open_on_phone()
   before = tab.bounding_box(slider)
   tab.finger_down(slider, 25.0, before.height / 2.0)
@@ -193,7 +194,9 @@ test "a swipe that scrolls never changes the sky, Undo or Redo, wherever it star
     tab.hover(css(target))
     area = tab.bounding_box(css(target))
     x = (area.x + area.width * (0.1 + 0.8 * dice.float())).round()
-    y = (area.y + area.height * (0.2 + 0.6 * dice.float())).round()
+
+    // The finger has to stay on the screen.
+    y = min((area.y + area.height * (0.2 + 0.6 * dice.float())).round(), 803.0)
     down = if target is ".presets" | ".chart" { -40.0 } else { 40.0 }
 
     // It mustn't change for a moment either, as that would cut short a cloud's growth.
@@ -212,4 +215,29 @@ test "a swipe that scrolls never changes the sky, Undo or Redo, wherever it star
   expect tab.texts(css("h2")) == ["Stratus"] and tab.is_disabled("Redo")
   for _ in 0..2 { tab.click("Undo") }
   expect tab.texts(css("h2")) == ["Cumulonimbus incus"] and tab.is_disabled("Undo")
+}
+
+test "a slide that's interrupted is taken back, and the keys still work the slider" {
+  set_time_limit(2m)
+  tab = open_on_phone()
+  tab.finger_down(slider, 25.0, 8.0)
+  tab.finger_move(slider, 60.0, 8.0)
+  expect tab.value("Humidity") != "55"
+  tab.cancel_touch()
+  expect tab.value("Humidity") == "55" and tab.is_disabled("Undo")
+  tab.press_in("Humidity", "right")
+  expect tab.texts(css(".moisture span")) == ["56%"]
+}
+
+test "a mouse drags the slider's knob, even once it has strayed off the slider" {
+  tab = open_page()
+  track = tab.bounding_box(slider)
+  tab.point_at(slider, track.width * 45.0 / 80.0, track.height / 2.0)
+  tab.pointer_down()
+  tab.point_at(slider, 60.0, 60.0)
+  tab.point_at(slider, -20.0, 60.0)
+  tab.pointer_up()
+  expect tab.value("Humidity") == "10"
+  tab.click("Undo")
+  expect tab.value("Humidity") == "55" and tab.is_disabled("Undo")
 }

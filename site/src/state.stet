@@ -6,6 +6,7 @@ import ./growth
 import ./heading { Heading }
 import ./plot { Curve, Point, Stroke }
 import ./presets { Preset }
+import ./press { Press }
 import ./report { Report }
 import ./scene { Scene, Weather }
 import ./thermals { seed_count }
@@ -13,7 +14,7 @@ import ./thermals { seed_count }
 const first_weather = Weather { air: Preset.thunderhead.air(), seed: 1 }
 const first_time = 17 * 60 + 45
 
-data Drag { pointer: Int, is_mouse: Bool, stroke: Stroke }
+data Drag { press: Press, stroke: Stroke }
 
 pub var scene = first_scene()
 pub var shows_trails = false
@@ -30,7 +31,7 @@ pub live can_undo = @history.can_undo()
 pub live can_redo = @history.can_redo()
 
 // A finger or a pen on the chart may be about to scroll the controls, but a mouse never is.
-pub live is_held_by_mouse = @drag?.is_mouse == true
+pub live is_held_by_mouse = @drag is some(drag) and drag.press.is_mouse()
 
 fn first_scene() -> Scene { Scene(first_weather, first_time) }
 
@@ -68,29 +69,37 @@ pub fn nudge(curve: Curve, level: Level, by: Int) {
   order(Weather { ..@scene.weather, air: changed })
 }
 
-// Call `settle` when the slider is let go.
+// Call `settle` when the slider is let go, or `take_back` if its press was a scroll after all.
 pub fn slide_humidity(humidity: Humidity) { try_out(Air { ..@scene.weather.air, humidity }) }
 
-pub fn begin_drag(pointer: Int, at: Point, is_mouse: Bool) {
-  if @drag is some(drag) and drag.pointer != pointer { return }
+pub fn begin_drag(press: Press, at: Point) {
+  if @drag is some(drag) and drag.press.pointer != press.pointer { return }
   settle()
-  @drag = Drag { pointer, is_mouse, stroke: Stroke(at, @scene.weather.air) }
+  @drag = Drag { press, stroke: Stroke(at, @scene.weather.air) }
 }
 
-pub fn continue_drag(pointer: Int, to: Point) {
+pub fn continue_drag(event: PointerEvent, to: Point, is_lifted: Bool = false) {
   var changed = copy @scene.weather.air
-  if edit @drag is some(drag) and drag.pointer == pointer { drag.stroke.extend(to, edit changed) }
+  if edit @drag is some(drag) and drag.press.pointer == event.id {
+    drag.press.follow(event)
+    if is_lifted or not drag.press.may_be_scroll() { drag.stroke.extend(to, edit changed) }
+  }
+
   try_out(changed)
 }
 
-pub fn end_drag(pointer: Int, at: Point) {
-  if @drag?.pointer != pointer { return }
-  continue_drag(pointer, at)
+pub fn end_drag(event: PointerEvent, at: Point) {
+  if @drag?.press.pointer != event.id { return }
+  continue_drag(event, at, is_lifted: true)
   settle()
 }
 
 pub fn cancel_drag() {
-  if @drag is none { return }
+  if @drag is not none { take_back() }
+}
+
+// Ends the change that's under way, and leaves no trace of it.
+pub fn take_back() {
   @drag = none
   show(@settled)
 }
