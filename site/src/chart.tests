@@ -214,3 +214,45 @@ test "on a phone the whole chart shows, with a pixel or more for each percent" {
     expect word.height >= 10.0 and not words[..i].any(other => other.overlaps(word))
   }
 }
+
+// Presses a point of the window, and lets go after a slip of so many pixels.
+fn press_at(tab: BrowserTab, at: (F64, F64), slip: (F64, F64), is_finger: Bool = false) {
+  (window, x, y) = (css("main"), at.0 + slip.0, at.1 + slip.1)
+  if is_finger {
+    tab.finger_down(window, at.0, at.1)
+    if slip != (0.0, 0.0) { tab.finger_move(window, x, y) }
+    tab.finger_up()
+  } else {
+    tab.point_at(window, at.0, at.1)
+    tab.pointer_down()
+    tab.point_at(window, x, y)
+    tab.pointer_up()
+  }
+}
+
+fn middle_of(tab: BrowserTab, target: Str) -> (F64, F64) {
+  area = tab.bounding_box(target)
+  (area.x + area.width / 2.0, area.y + area.height / 2.0)
+}
+
+test "a click or a tap on a number or a word changes nothing, and one on the 90% line still does" {
+  set_time_limit(2m)
+  (slip, is_finger) = each((0.0, false), (2.0, false), (0.0, true))
+  tab = open_page(address: "/?sky={helpers.stormy_day}")
+  address = tab.address()
+  words = ["30°", "1°"].map(it => css(".temperature text", text: it)) + [
+    css("[aria-label='Wind at 6 km'] text"),
+    css("[aria-label='Humidity at 6 km'] text"),
+    css("text", text: "Condensation"),
+    css("text", text: "Temperature, °C"),
+    css("text.height", text: "4"),
+  ]
+  for word in words {
+    press_at(tab, middle_of(tab, word), (slip, 0.0), is_finger: is_finger)
+    expect tab.address() == address and tab.is_disabled("Undo")
+  }
+
+  (x, y) = (middle_of(tab, css("text.cloudy")).0, middle_of(tab, css("line.cloudy")).1)
+  press_at(tab, (x, y), (0.0, 0.0), is_finger: is_finger)
+  expect humidities(tab) == "55 55 55 55 90 55 55 55 55"
+}
