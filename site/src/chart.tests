@@ -1,5 +1,5 @@
 import random
-import test_tabs { BrowserTab, css }
+import test_tabs { BoundingBox, BrowserTab, css }
 import ./helpers { mackerel_sky, open_page, trade_winds, tropical_day }
 
 with test_tabs
@@ -255,4 +255,57 @@ test "a click or a tap on a number or a word changes nothing, and one on the 90%
   (x, y) = (middle_of(tab, css("text.cloudy")).0, middle_of(tab, css("line.cloudy")).1)
   press_at(tab, (x, y), (0.0, 0.0), is_finger: is_finger)
   expect humidities(tab) == "55 55 55 55 90 55 55 55 55"
+}
+
+test "no click on any part of any word changes the air, whatever is drawn over it" {
+  set_time_limit(6m)
+
+  // In the last sky the curves zigzag across their numbers, and the dots crowd the scale.
+  (sky, width, is_finger) = each(
+    (mackerel_sky, 1920, false),
+    (helpers.gray_day, 390, true),
+    (
+      "900_1_10_-15_35_-35_15_-55_-5_-75_-25_-95{"_120_-120".repeat(4)}_0{"_100_10".repeat(4)}",
+      1280,
+      false,
+    ),
+  )
+  tab = open_page(address: "/?sky={sky}")
+  tab.resize(width, 1200)
+  address = tab.address()
+  dots = tab.bounding_boxes(css(".handle circle:not(.halo), .handle path"))
+  slips = [(3.0, 0.0), (-3.0, 0.0), (0.0, 3.0), (0.0, -3.0), (2.0, -2.0)]
+  var dice = random.new(width), clicks = 0
+  for word in tab.bounding_boxes(css(".chart text")) {
+    x = word.x + 1.0 + (word.width - 2.0) * dice.float()
+    y = word.y + 1.0 + (word.height - 2.0) * dice.float()
+    if dots.any(dot => dot.overlaps(BoundingBox { x, y, width: 1.0, height: 1.0 })) { continue }
+    press_at(tab, (x, y), slips[clicks % slips.size], is_finger: is_finger)
+    clicks += 1
+    expect tab.address() == address
+  }
+
+  expect clicks >= 45 and tab.is_disabled("Undo")
+}
+
+test "a move of more than 3 pixels from a number is a drag, even if it comes back, or a sweep" {
+  set_time_limit(2m)
+  tab = open_page()
+  (x, y) = middle_of(tab, css("[aria-label='Humidity at 6 km'] text"))
+  tab.point_at(css("main"), x, y)
+  tab.pointer_down()
+  for across in [-4.0, 0.0] { tab.point_at(css("main"), x + across, y) }
+  tab.pointer_up()
+  expect humidities(tab) == "55 55 55 40 55 55 55 55 55"
+  press_at(tab, middle_of(tab, css("[aria-label='Humidity at 8 km'] text")), (0.0, -80.0))
+  expect humidities(tab) == "55 55 55 40 40 40 40 55 55"
+}
+
+test "a click on the edge of a dot, or beside it, still moves the dot there" {
+  tab = open_page()
+  (x, percent) = each((244.4, 52), (257.6, 63))
+  tab.point_at(chart, x, 227.0)
+  tab.pointer_down()
+  tab.pointer_up()
+  expect humidities(tab) == "55 55 55 {percent} 55 55 55 55 55"
 }
