@@ -17,6 +17,8 @@ It's written in Stet, whose pages are experimental. It has been tried only in Ch
 - **Drag the dots** to set the temperature and humidity at each height, and **the arrows** to set the
   wind. Sweep a mouse up or down to draw a whole curve. The arrow keys work too, and Escape cancels a
   drag.
+- A click on a dot, an arrow or a blank part of the chart sets the nearest value. A click or tap on one
+  of its numbers or words changes nothing, even if it slips by 3 pixels. A longer move is a drag.
 - A finger's swipe up or down scrolls the controls, and changes nothing, wherever among them it starts.
   So on the chart or the Humidity slider, a finger counts once it has set off sideways by 8 pixels, or
   when it's lifted without having scrolled.

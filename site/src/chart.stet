@@ -1,4 +1,5 @@
 // The chart of temperature, humidity and wind against height, whose points can be dragged.
+import browser
 import ./air { Level, ceiling, cloudy_humidity, level_count, level_spacing }
 import ./bubble { Reading }
 import ./labels { condensation_label, dot_radius, temperature_label }
@@ -23,7 +24,7 @@ pub view Chart() {
     viewBox="0 0 {chart_width} {chart_height}"
     role="group"
     aria-label="Temperature, humidity and wind at each height"
-    on.pointerdown={if event.button == 0 { state.begin_drag(Press(event), point_of(event)) }}
+    on.pointerdown={if event.button == 0 { take_hold(event) }}
     on.pointermove={state.continue_drag(event, point_of(event))}
     on.pointerup={state.end_drag(event, point_of(event))}
     on.pointercancel={state.cancel_drag()}
@@ -44,6 +45,17 @@ pub view Chart() {
     <li class="warmer">"Warmer: climbs"</li>
     <li class="cooler">"Cooler: slows"</li>
   </ul>
+}
+
+fn take_hold(event: PointerEvent) {
+  state.begin_drag(Press(event, is_on_words: is_on_words(event)), point_of(event))
+}
+
+// A word counts even where a curve or a dot's halo is drawn over it, but not under a dot or arrow.
+fn is_on_words(event: PointerEvent) -> Bool {
+  stack = document.elements_from_point(event.client_x, event.client_y)
+  front = stack.first_where(it => it.matches("text, .handle > :not(.halo)")) else return false
+  front.matches("text")
 }
 
 fn point_of(event: PointerEvent) -> Point {

@@ -82,7 +82,8 @@ pub fn continue_drag(event: PointerEvent, to: Point, is_lifted: Bool = false) {
   var changed = copy @scene.weather.air
   if edit @drag is some(drag) and drag.press.pointer == event.id {
     drag.press.follow(event)
-    if is_lifted or not drag.press.may_be_scroll() { drag.stroke.extend(to, edit changed) }
+    if drag.press.is_click_on_words() or (drag.press.may_be_scroll() and not is_lifted) { return }
+    drag.stroke.extend(to, edit changed)
   }
 
   try_out(changed)
