@@ -108,3 +108,32 @@ test "no ready-made sky lists pannus" {
     expect not names_on(tab).contains("Pannus")
   }
 }
+
+test "a height that's exactly halfway between two tenths of a kilometer goes up" {
+  wet_noon = "720_1_70_12_12_2_-10_-24_-40_-54_-56_-56_20_35_50_60_70_80_70_50_30"
+  tab = open_page(address: "/?sky={wet_noon}_20_100_100_100_40_30_30_30")
+  expect tab.texts(css(".caption li")) == ["Pannus, 3.2 to 3.8 km", "Nimbostratus, 3.8 to 8.3 km"]
+  tab.visit("/?sky={wet_noon}_40_53_93_53_40_30_30_30")
+  expect tab.texts(css(".caption li")) == ["Altocumulus, 5.9 to 6.2 km"]
+}
+
+test "the nine ready-made skies keep their captions" {
+  set_time_limit(2m)
+  tab = open_page()
+  captions = Preset.all.map(preset => {
+    tab.click(preset.label)
+    "{names_on(tab)} | {tab.texts(css("dd")).join(", ")}"
+  })
+
+  expect captions == [
+    "Cumulus humilis | 1.3 km, 2.7 km, Slight, 39 km/h",
+    "Cumulus congestus | 1.1 km, 7.6 km, Slight, 75 km/h",
+    "Altocumulus cumulogenitus | 1.0 km, 5.2 km, 6.7 km, 68 km/h",
+    "Cumulonimbus incus | 1.3 km, 12.4 km, 18.9 km, 118 km/h",
+    "Cumulonimbus incus | 1.1 km, 11.4 km, 18.0 km, 115 km/h",
+    "Cumulonimbus incus | 3.2 km, 12.6 km, 16.5 km, 111 km/h",
+    "Cumulus congestus | 0.6 km, 5.1 km, Slight, 50 km/h",
+    "Altocumulus | Altocumulus, 5.7 to 6.2 km | Cirrus, 9.9 to 10.2 km | 2.0 km, None, None, 36 km/h",
+    "Stratus | Stratus, 0.2 to 2.3 km | 0.2 km, 0.8 km, Slight, 36 km/h",
+  ]
+}
