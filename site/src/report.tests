@@ -142,3 +142,24 @@ test "a storm whose bubbles stall under 16 km isn't said to reach above it" {
   expect grown.stature == 15_800
   expect Report.of(grown).top is some(top) and 15_000 < top <= 15_800
 }
+
+// The meters that a figure such as "3.2 km" stands for.
+fn meters_in(figure: Str) -> Int? {
+  (whole, some(tenths)) = (try figure.strip_suffix(" km")).cut('.') else return none
+  if tenths.size != 1 { return none }
+  (try whole.to_int()) * 1000 + (try tenths.to_int()) * 100
+}
+
+test "every length up to 200 km is printed as its nearest tenth, and a half goes up" {
+  for meters in 0..=200_000 {
+    expect meters_in(kilometers(meters)) is some(printed) and printed - 50 <= meters < printed + 50
+  }
+}
+
+test "600 m of scud reads as just 0.6 km deep, at any height" {
+  for base in 0..=15_400 {
+    [_, from, _, to, _] = scud_label(Scud { base, top: base + 600, wind: 0 }).split(' ').list()
+      else panic("it has five words")
+    expect meters_in("{to} km") == meters_in("{from} km").map(it => it + 600)
+  }
+}
