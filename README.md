@@ -171,6 +171,9 @@ layer gets the title if there are no billows, or if it's stratus or nimbostratus
 no cumulonimbus. Stratus, altostratus and nimbostratus hide what's above them, and dull what's beneath.
 Only cumulonimbus and nimbostratus rain, and only cumulonimbus flashes.
 
+Every figure in kilometers is rounded to the nearest tenth, and an exact half goes up. Names and titles
+go by the heights before rounding.
+
 Scud is dark, separate scraps over about two tenths of the sky. The wind halfway up them tears them out
 along its direction, and neither the hour nor New bubbles moves them. Whatever part of a heap is lower
 stands in front of them, and the rain falls in front of both. The caption lists them as "Pannus", just

@@ -122,4 +122,8 @@ fn span_label(name: Str, base: Int, top: Int) -> Text {
 
 pub fn kilometers(meters: Int) -> Text { "{thousands(meters)} km" }
 
-fn thousands(number: Int) -> Text { (F64(number) / 1000.0).to_fixed(1) }
+// It's rounded as a whole number, since a float holds some halves as a little less than half.
+fn thousands(number: Size) -> Text {
+  tenths = (number + 50) / 100
+  "{tenths / 10}.{tenths % 10}"
+}
