@@ -22,8 +22,8 @@ It's written in Stet, whose pages are experimental. It has been tried only in Ch
 - A finger's swipe up or down scrolls the controls, and changes nothing, wherever among them it starts.
   So on the chart or the Humidity slider, a finger counts once it has set off sideways by 8 pixels, or
   when it's lifted without having scrolled.
-- The chart stays still during a drag, and the wheel and the keys don't scroll until it's let go. If
-  the caption shortens while the controls are scrolled, it leaves a gap until they're scrolled back.
+- The chart stays still during a drag, and while a mouse holds it, the wheel and the keys don't scroll.
+  If the caption shortens while the controls are scrolled, it leaves a gap until they're scrolled back.
 - The dashed curve is the tower's strongest bubble. It gains energy where the gap is red, and loses
   it where it's blue. As on a forecaster's chart, the lines of equal temperature lean to the right.
 - The word "Condensation" is at the left end of its line, or at the right if a temperature's dot or
@@ -56,7 +56,8 @@ right and reach the screen, and that the caption prints what was worked out.
 **1. No cloud forms below the computed condensation height.**
 
 None is shown there either, growing or finished, beyond the blur of a rough draft's own pixels. After
-a change, the last sky's picture stays until a draft of the new one has dissolved over it.
+a change, the last sky's picture stays until a draft of the new one has dissolved over it. Any skies
+that are waiting to be saved are shown first.
 
 - *Proved:* every billow's center, every layer and the scud are at or above it. The renderer puts its
   floor there and finds no billow under the floor, which is what cuts the lowest ones off flat.
@@ -117,6 +118,17 @@ isn't a layer, so its air needn't be wet.
 - *Proved:* scud never takes the title, which goes to the bubbles or the lowest layer.
 - *Only tested:* the rule itself. 100 random wet skies, 40 of them with scud, are compared with a
   checksum from before there was scud.
+
+**8. Scrolling the controls, or clicking a number or word in the chart, never changes the sky. A level
+drag changes only the dot that was taken hold of.**
+
+- *Only tested:* swipes from every part of the controls, clicks on every word of three skies' charts,
+  and drags in five sizes of window, scrolled and not. Touch is Chromium's emulation of it.
+
+**9. A saved picture is of the sky and hour on which Save was pressed.**
+
+- *Only tested:* each way of changing the picture is tried while a save waits, and the file is compared
+  byte for byte with one that was left alone.
 
 These are proved too.
 
@@ -181,7 +193,7 @@ before the nimbostratus.
 
 The rest is only tested: the formulas for the dew point, cooling and the sun; that dry air starves a
 tower; that clouds drift downwind, and cirrus streams along its wind; the framing of shallow heaps;
-the dulling under a gray sheet; the caption's updraft; the chart, and that
+the dulling under a gray sheet; the caption's updraft and its rounding; the chart, and that
 "Condensation" stays clear of its temperatures; Undo and links; the keyboard; rain and lightning; a
 renderer that fails to download; and the canvases, at sample pixels. How it looks was judged by eye.
 
