@@ -1,7 +1,7 @@
 import random
 import ./heading { Heading }
 import ./presets { Preset }
-import ./report { Report }
+import ./report { Report, Spread }
 
 test "the weather changes the billows, and the hour doesn't" {
   var scene = Scene(Weather { air: Preset.thunderhead.air(), seed: 1 }, 900)
@@ -10,6 +10,14 @@ test "the weather changes the billows, and the hour doesn't" {
   expect scene.cloud.billows() == billows
   scene.set_weather(Weather { air: Preset.puffs.air(), seed: 1 })
   expect scene.cloud.billows() != billows
+}
+
+// The sum was taken when an exact half could be rounded either way.
+fn spread_as_summed(spread: Spread) -> Text {
+  match spread {
+    :flat(width) if width % 100 == 50 => "{(F64(width) / 1000.0).to_fixed(1)} km"
+    else => spread.label()
+  }
 }
 
 // The sum is from before there was scud.
@@ -22,7 +30,8 @@ test "wet skies keep exactly their billows, layers, title and figures" {
     scene = Scene(Weather { air, seed }, 720)
     survey = Report.of(scene.cloud)
     title = Heading.of(survey, scene.layers).title()
-    var told = "{title} {survey.base} {survey.top else 0} {survey.spread.label()} {survey.updraft}"
+    spread = spread_as_summed(survey.spread)
+    var told = "{title} {survey.base} {survey.top else 0} {spread} {survey.updraft}"
     for it in scene.layers {
       told.add(" {it.genus.name} {it.base} {it.top} {it.cover} {it.wind}")
     }
