@@ -211,7 +211,8 @@ mixing and how far they spread were chosen to look right.
   farther clouds look lower than they are, and a layer sinks into haze at the horizon.
 - It also steps back from low heaps that are under 1.5 km deep, and further for shallower ones.
 - A layer's heights decide what it hides and how it's lit, but not the size or thickness of its dapples
-  or rolls. Those are the same at any height, and New bubbles leaves them alone.
+  or rolls. Those are the same at any height, but shrink with the view when New bubbles makes it step
+  back for a wider anvil.
 - Scud's heights don't size or place its scraps either, so even a few meters of it cover two tenths of
   the sky. The scraps keep their places in the picture when the view steps back.
 - A tower fades out over a layer's lowest 700 m. So if a gray sheet starts at the condensation height,
@@ -222,6 +223,13 @@ mixing and how far they spread were chosen to look right.
   of a storm out of the picture.
 - The rain and lightning are decoration. Rain isn't cloud, and falls below the base.
 - With reduced motion there's no lightning, and the growth plays only when it's asked for.
+
+## Limits
+
+- Under about 345 pixels of width, three of the ready-made skies' buttons are cut off.
+- In a light high-contrast theme, the hour's strip vanishes but for its knob, and the chart's titles
+  are faint.
+- A vertical swipe that starts on the hour's strip sets the hour.
 
 ## The code
 
