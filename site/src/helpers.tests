@@ -9,6 +9,7 @@ pub const stable_evening = "1140_1_35_18_10_0_-13_-27_-42_-54_-56_-56_5_15_25_40
 pub const cold_noon = "720_1_90_2_3_-8_-21_-35_-50_-58_-58_-58_5_5_5_5_5_5_5_5_5"
 pub const stormy_day = "1065_1_55_30_14_1_-12_-26_-41_-48_-48_-50_-10_0_10_20_30_45_55_40_25"
 pub const desert_day = "1065_1_22_41_21_3_-11_-25_-40_-52_-52_-54_5_5_0_0_-5_-5_-10_-5_0"
+pub const windy_noon = "720_1_70_12_12_2_-10_-24_-40_-54_-56_-56_20_35_50_60_70_80_70_50_30"
 
 pub const trade_winds = "{tropical_day}_40_15_15_15_15_15_15_15"
 pub const mackerel_sky = "{stable_evening}_40_60_96_36_93_63_20_20"

@@ -355,3 +355,32 @@ test "the scraps on the canvas are torn by the wind halfway up them, and by no o
     expect fits.all(it => it) == (wind == halfway)
   }
 }
+
+// The percent of the picture's upper seven tenths where cloud is more than a fifth opaque.
+fn percent_covered(tab: BrowserTab) -> Int {
+  frame = tab.bounding_box(css(".picture"))
+  opacities = List.filled_by(400, i => {
+    (across, down) = ((F64(i) * 0.618).floor_mod(1.0), 0.7 * F64(i) / 400.0)
+    tab.color_at(css("#cloud"), across * frame.width, down * frame.height).a
+  })
+
+  opacities.count(opacity => opacity > 51) / 4
+}
+
+test "four layers are all listed and painted, and each of the upper two adds to the cover" {
+  set_time_limit(3m)
+  (humidities, count, percent) = each(
+    ("93_50_93_50_93_50_93_50", 4, 77),
+    ("93_50_93_50_93_50_50_50", 3, 65),
+    ("93_50_93_50_50_50_50_50", 2, 49),
+  )
+  layers: List<Text> = [
+    "Stratocumulus, 1.7 to 2.1 km",
+    "Altocumulus, 5.9 to 6.1 km",
+    "Cirrus, 9.9 to 10.1 km",
+    "Cirrus, 13.9 to 14.1 km",
+  ]
+  tab = open_still(address: "/?sky={helpers.windy_noon}_{humidities}")
+  expect tab.texts(css(".caption li")) == layers[..count]
+  expect (percent_covered(tab) - percent).abs() <= 3
+}

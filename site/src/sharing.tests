@@ -97,6 +97,35 @@ test "a damaged link opens the usual storm, and says so" {
   expect tab.texts(css("h2")) == ["Cumulonimbus incus"]
 }
 
+test "a link can have the last minute and the last bubbles, and the first bubbles come next" {
+  tab = open_page(address: "/?sky={helpers.stormy_day.replace("1065_1_", "1439_9999_")}")
+  expect tab.texts(css(".hour p > *")) == ["11:59 pm", "Moonlight"]
+  expect tab.texts(css("dd"))[2] == "19.5 km"
+  tab.click("New bubbles")
+  expect tab.address().starts_with("/?sky=1439_0_") and tab.texts(css("dd"))[2] == "21.2 km"
+  tab.click("Undo")
+  expect tab.address().starts_with("/?sky=1439_9999_")
+}
+
+test "a link is damaged if its bubbles' number is too large, or has a leading zero" {
+  start = each("1065_10000_", "1065_01_")
+  tab = open_page(address: "/?sky={helpers.stormy_day.replace("1065_1_", start)}")
+  expect tab.is_visible("That link is damaged, so here's the usual storm.")
+}
+
+test "only a change of weather is a step, and a ready-made sky keeps the hour and the bubbles" {
+  tab = open_page()
+  tab.click("Thunderhead")
+  expect tab.is_disabled("Undo")
+  for button in ["Towers", "Undo"] { tab.click(button) }
+  tab.type("Hour", "720")
+  expect tab.is_enabled("Redo")
+  tab.click("New bubbles")
+  expect tab.is_disabled("Redo")
+  tab.click("Gray day")
+  expect tab.address().starts_with("/?sky=720_2_90_")
+}
+
 test "saving waits for the finished picture, and gives one file of its size" {
   tab = open_page()
   tab.click("Towers")
@@ -274,4 +303,39 @@ test "a double click gives one file, even if the picture is ready at once" {
   tab.double_click("Save the picture")
   wait(2s)
   expect tab.downloads().size == 1
+}
+
+test "the trails are saved just while they're shown, and are no part of the address or of Undo" {
+  set_time_limit(2m)
+  tab = open_page(address: "/?sky={helpers.stormy_day}")
+  address = tab.address()
+  plain = save_and_wait(tab)
+  for shows_trails in [true, false] {
+    tab.click("Show the trails")
+    expect is_same_file(save_and_wait(tab), plain) != shows_trails
+    expect tab.address() == address and tab.is_disabled("Undo")
+  }
+}
+
+test "a picture that's saved during a flash of lightning is the same as one between flashes" {
+  set_time_limit(3m)
+  tab = test_tabs.open_blank_tab()
+  tab.set_frame_rate(4)
+  tab.visit("/?sky={helpers.stormy_day.replace("1065_", "0_")}")
+  wait_for_paint(tab)
+  expect tab.count(css(".striking")) == 0
+  between = save_and_wait(tab)
+  expect becomes_true(10s, () => tab.count(css(".striking")) == 1)
+  expect is_same_file(save_and_wait(tab), between) and tab.count(css(".striking")) == 1
+}
+
+test "a saved picture has the screen's own pixels, up to 1.8 million of them" {
+  set_time_limit(3m)
+  (pixel_ratio, width, height) = each((1.0, 896, 744), (2.0, 1472, 1222))
+  tab = test_tabs.open_blank_tab()
+  tab.set_reduced_motion(true)
+  tab.resize(1280, 800, pixel_ratio: pixel_ratio)
+  tab.visit("/?sky={helpers.stormy_day}")
+  png = save_and_wait(tab).body
+  expect png.be32(16) == u32(width) and png.be32(20) == u32(height)
 }
