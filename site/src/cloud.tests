@@ -1,3 +1,4 @@
+import ./checksum { Checksum }
 import ./helpers { evenly_humid }
 import ./presets { Preset }
 
@@ -77,14 +78,9 @@ test "the chart's curve is the tower's own, and no bubble goes higher" (sample: 
 }
 
 fn checksum_of(preset: Preset) -> Int {
-  var sum = 0
-  for it in grow(preset.air(), 1).billows() {
-    for number in [Int(it.shape), it.x, it.height, it.z, it.radius, it.rise, it.time] {
-      sum = (sum * 31 + number).floor_mod(1_000_000_007)
-    }
-  }
-
-  sum
+  var checksum = Checksum {}
+  checksum.add_billows(grow(preset.air(), 1).billows())
+  checksum.sum
 }
 
 // The ready-made skies keep exactly their billows.

@@ -1,4 +1,5 @@
 import random
+import ./checksum { Checksum }
 import ./cloud { grow }
 import ./helpers { air_of, mackerel_sky, stable_evening, tropical_day }
 import ./layers { layers_in }
@@ -39,18 +40,14 @@ fn old_code(edit dice: random.Rng) -> Text {
 
 test "old links keep exactly their billows, and have no layer" {
   set_time_limit(2m)
-  var dice = random.new(1), sum = 0
+  var dice = random.new(1), checksum = Checksum {}
   for _ in 0..100 {
     (weather, _) = read_code(old_code(edit dice)) else panic("it's a good link")
     expect layers_in(weather.air).is_empty()
-    for it in grow(weather.air, weather.seed).billows() {
-      for number in [Int(it.shape), it.x, it.height, it.z, it.radius, it.rise, it.time] {
-        sum = (sum * 31 + number).floor_mod(1_000_000_007)
-      }
-    }
+    checksum.add_billows(grow(weather.air, weather.seed).billows())
   }
 
-  expect sum == 353_935_611
+  expect checksum.sum == 353_935_611
 }
 
 test "an old link has the ground's humidity at every height" {
