@@ -6,6 +6,7 @@ import ./chart { Chart }
 import ./cloud
 import ./daylight { clock_text, name_of_light }
 import ./desk { Desk }
+import ./gestures
 import ./moisture { Moisture }
 import ./picture { Picture }
 import ./presets { Preset }
@@ -39,7 +40,7 @@ fn run_shortcut(shortcut: Shortcut) {
   match shortcut {
     :undo => state.step_back()
     :redo => state.step_forward()
-    :cancel => state.cancel_drag()
+    :cancel => gestures.cancel_on_chart()
   }
 }
 

@@ -2,12 +2,12 @@
 import browser
 import ./air { Level, ceiling, cloudy_humidity, level_count, level_spacing }
 import ./bubble { Reading }
+import ./gestures
 import ./labels { condensation_label, dot_radius, temperature_label }
 import ./plot {
   Curve, Point, calm_x, chart_height, chart_width, halo_radius, humidity_left, humidity_right,
   humidity_x, plot_left, plot_right, temperature_point, wind_left, wind_step, y_of,
 }
-import ./press { Press }
 import ./state
 import ./thermals
 
@@ -25,9 +25,9 @@ pub view Chart() {
     role="group"
     aria-label="Temperature, humidity and wind at each height"
     on.pointerdown={if event.button == 0 { take_hold(event) }}
-    on.pointermove={state.continue_drag(event, point_of(event))}
-    on.pointerup={state.end_drag(event, point_of(event))}
-    on.pointercancel={state.cancel_drag()}
+    on.pointermove={gestures.move_on_chart(event, point_of(event))}
+    on.pointerup={gestures.lift_from_chart(event, point_of(event))}
+    on.pointercancel={gestures.cancel_on_chart()}
   >
     <g aria-hidden="true">
       <Paper/>
@@ -48,7 +48,7 @@ pub view Chart() {
 }
 
 fn take_hold(event: PointerEvent) {
-  state.begin_drag(Press(event, is_on_words: is_on_words(event)), point_of(event))
+  gestures.press_chart(event, point_of(event), is_on_words: is_on_words(event))
 }
 
 // A word counts even where a curve or a dot's halo is drawn over it, but not under a dot or arrow.

@@ -10,5 +10,7 @@ pub fn Checksum.add(edit self, numbers: [Int]) {
 pub fn Checksum.add_text(edit self, text: Str) { @add(text.bytes.map(byte => Int(byte))) }
 
 pub fn Checksum.add_billows(edit self, billows: [Billow]) {
-  for it in billows { @add([Int(it.shape), it.x, it.height, it.z, it.radius, it.rise, it.time]) }
+  for it in billows {
+    @add([Int(it.shape), it.x, it.height, it.z, it.radius, it.rise, it.time])
+  }
 }

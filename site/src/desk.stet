@@ -1,6 +1,6 @@
 // The column of controls, which scrolls, but never from under a drag.
 import page
-import ./state
+import ./gestures
 
 pub view Desk(children: view()) {
   // How far down the controls the foot of the window is, in pixels. They stay at least this long,
@@ -17,10 +17,10 @@ pub view Desk(children: view()) {
 
   <aside
     class="desk"
-    class.held={state.is_held_by_mouse}
+    class.held={gestures.is_held_by_mouse}
     on.scroll={measure_reach()}
     on.pointerdown={measure_reach()}
-    on.keydown={if state.is_held_by_mouse and event.key == "Tab" { event.prevent_default() }}
+    on.keydown={if gestures.is_held_by_mouse and event.key == "Tab" { event.prevent_default() }}
   >
     <div class="controls" style.min-height="max(100%, {@reach}px)">children()</div>
   </aside>

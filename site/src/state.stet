@@ -6,7 +6,6 @@ import ./growth
 import ./heading { Heading }
 import ./plot { Curve, Point, Stroke }
 import ./presets { Preset }
-import ./press { Press }
 import ./report { Report }
 import ./scene { Scene, Weather }
 import ./thermals { seed_count }
@@ -14,13 +13,11 @@ import ./thermals { seed_count }
 const first_weather = Weather { air: Preset.thunderhead.air(), seed: 1 }
 const first_time = 17 * 60 + 45
 
-data Drag { press: Press, stroke: Stroke }
-
 pub var scene = first_scene()
 pub var shows_trails = false
 
 var history = History<Weather>.new()
-var drag: Drag? = none
+var stroke: Stroke? = none
 
 // The weather after the last finished change. The scene's differs from it during a drag.
 var settled = first_weather
@@ -29,9 +26,7 @@ pub live survey = Report.of(@scene.cloud)
 pub live headline = Heading.of(@survey, @scene.layers)
 pub live can_undo = @history.can_undo()
 pub live can_redo = @history.can_redo()
-
-// A finger or a pen on the chart may be about to scroll the controls, but a mouse never is.
-pub live is_held_by_mouse = @drag is some(drag) and drag.press.is_mouse()
+pub live is_drawing = @stroke is not none
 
 fn first_scene() -> Scene { Scene(first_weather, first_time) }
 
@@ -69,39 +64,23 @@ pub fn nudge(curve: Curve, level: Level, by: Int) {
   order(Weather { ..@scene.weather, air: changed })
 }
 
-// Call `settle` when the slider is let go, or `take_back` if its press was a scroll after all.
+// A slide or a stroke is only tried out, until `settle` or `take_back` ends it.
 pub fn slide_humidity(humidity: Humidity) { try_out(Air { ..@scene.weather.air, humidity }) }
 
-pub fn begin_drag(press: Press, at: Point) {
-  if @drag is some(drag) and drag.press.pointer != press.pointer { return }
+pub fn begin_stroke(at: Point) {
   settle()
-  @drag = Drag { press, stroke: Stroke(at, @scene.weather.air) }
+  @stroke = Stroke(at, @scene.weather.air)
 }
 
-pub fn continue_drag(event: PointerEvent, to: Point, is_lifted: Bool = false) {
+pub fn extend_stroke(to: Point) {
   var changed = copy @scene.weather.air
-  if edit @drag is some(drag) and drag.press.pointer == event.id {
-    drag.press.follow(event)
-    if drag.press.is_click_on_words() or (drag.press.may_be_scroll() and not is_lifted) { return }
-    drag.stroke.extend(to, edit changed)
-  }
-
+  if edit @stroke is some(stroke) { stroke.extend(to, edit changed) }
   try_out(changed)
-}
-
-pub fn end_drag(event: PointerEvent, at: Point) {
-  if @drag?.press.pointer != event.id { return }
-  continue_drag(event, at, is_lifted: true)
-  settle()
-}
-
-pub fn cancel_drag() {
-  if @drag is not none { take_back() }
 }
 
 // Ends the change that's under way, and leaves no trace of it.
 pub fn take_back() {
-  @drag = none
+  @stroke = none
   show(@settled)
 }
 
@@ -119,7 +98,7 @@ pub fn step_forward() {
 
 // Ends the change that's under way, and makes all of it one step for Undo.
 pub fn settle() {
-  @drag = none
+  @stroke = none
   if @settled == @scene.weather { return }
   @history.record(@settled)
   @settled = @scene.weather
