@@ -21,6 +21,11 @@ const units_in_a_degree = 2.8
 const units_in_a_percent = 1.2
 const units_in_a_wind = 0.25
 
+// A stroke that has gone this many times as far sideways as up or down, which is within about 20
+// degrees of level, is taken for a drag by an unsteady hand. A steeper one may be starting a sweep.
+// It's a slope chosen to suit the columns' width, and only happens to equal `units_in_a_degree`.
+const least_run_of_a_drag = 2.8
+
 pub data Point { x: F64, y: F64 }
 
 pub table Curve | label: Str {
@@ -140,7 +145,7 @@ pub fn Stroke.extend(edit self, to: Point, edit sample: Air) {
 }
 
 fn is_sideways(from: Point, to: Point) -> Bool {
-  (to.x - from.x).abs() >= 2.8 * (to.y - from.y).abs()
+  (to.x - from.x).abs() >= least_run_of_a_drag * (to.y - from.y).abs()
 }
 
 // Where a move crosses a level line, if it does.
