@@ -2,6 +2,7 @@ import site
 import widgets/shortcuts { Command }
 import widgets/toasts { ToastList }
 import widgets/tooltips { Tooltips }
+import ./address
 import ./chart { Chart }
 import ./cloud
 import ./daylight { clock_text, name_of_light }
@@ -11,14 +12,14 @@ import ./moisture { Moisture }
 import ./picture { Picture }
 import ./presets { Preset }
 import ./report { kilometers, layer_label, scud_label }
-import ./sharing
+import ./saving
 import ./state
 import ./tools { Tools }
 
 // Only a link, the weather's controls and the shortcuts for Undo can grow another cloud.
 claim never uses cloud.grow except [
   state.first_scene,
-  sharing.open_link,
+  address.open_link,
   Presets,
   Chart,
   Moisture,
@@ -55,7 +56,7 @@ view Page() {
     <section class="easel" aria-label="The painting">
       <Picture/>
       <p class="saving" role="status">
-        if sharing.is_saving { <span>"Saving the picture…"</span> }
+        if saving.is_saving { <span>"Saving the picture…"</span> }
       </p>
       <Hour/>
     </section>

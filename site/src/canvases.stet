@@ -1,10 +1,20 @@
-// The size and the framing of the painting, which all of its canvases share.
+// The painting's stack of canvases, and the size and framing that they share.
 import browser
 import ./paint/camera { Camera }
 import ./state
 
 // A larger painting is stretched from this many pixels, so that it doesn't take too long.
 const most_pixels = 1_800_000.0
+
+// From back to front.
+pub table Canvas | is_saved: Bool {
+  backdrop       | true
+  cloud          | true
+  rain           | true
+  lightning      | false
+  foreground     | true
+  workings       | true
+}
 
 // In the canvases' own pixels. It's none until the page has been laid out.
 pub var size: (Int, Int)? = none
@@ -19,9 +29,14 @@ fn measure(frame: HTMLElement) {
   @size = ((width * ratio).to_int_clamped(1), (height * ratio).to_int_clamped(1))
 }
 
+pub fn Canvas.element(self) -> HTMLCanvasElement {
+  document.element("#{@name}").as<HTMLCanvasElement>() else panic("Picture draws every canvas")
+}
+
 // Gives a canvas the painting's size, and keeps what's on it unless that's a change.
-pub fn pen_for(canvas: HTMLCanvasElement) -> CanvasRenderingContext2D? {
-  (width, height) = try @size
+pub fn Canvas.pen(self) -> CanvasRenderingContext2D? {
+  (width, height) = try canvases.size
+  canvas = @element()
   if (canvas.width, canvas.height) != (width, height) {
     canvas.width = width
     canvas.height = height
@@ -30,18 +45,19 @@ pub fn pen_for(canvas: HTMLCanvasElement) -> CanvasRenderingContext2D? {
   canvas.get_context("2d")
 }
 
-pub fn wiped(canvas: HTMLCanvasElement) -> CanvasRenderingContext2D? {
-  pen = try pen_for(canvas)
+pub fn Canvas.wiped(self) -> CanvasRenderingContext2D? {
+  pen = try @pen()
   pen.reset()
   pen
 }
 
-pub fn blank_sheet(width: Int, height: Int) -> OffscreenCanvasRenderingContext2D {
-  OffscreenCanvas(width, height).get_context("2d") else panic("a new canvas has a 2D context")
-}
-
-pub fn copy_of(canvas: HTMLCanvasElement) -> OffscreenCanvas {
+pub fn Canvas.snapshot(self) -> OffscreenCanvas {
+  canvas = @element()
   sheet = blank_sheet(canvas.width, canvas.height)
   sheet.draw_image(canvas, 0, 0)
   sheet.canvas
+}
+
+pub fn blank_sheet(width: Int, height: Int) -> OffscreenCanvasRenderingContext2D {
+  OffscreenCanvas(width, height).get_context("2d") else panic("a new canvas has a 2D context")
 }

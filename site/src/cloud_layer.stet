@@ -2,7 +2,7 @@
 // picture if nothing has changed meanwhile, or if it's to be saved.
 import browser
 import worker { Kept }
-import ./canvases
+import ./canvases { Canvas }
 import ./daylight { Sun, TimeOfDay }
 import ./growth
 import ./paint/camera { Camera }
@@ -44,7 +44,7 @@ pub live is_finished = @finished is not none and @finished == @wanted and growth
 pub live is_busy = not @is_finished and not @has_no_worker
 
 pub view CloudLayer() {
-  <canvas id="cloud"></canvas>
+  <canvas id={Canvas.cloud.name}></canvas>
   if @has_no_worker {
     <p class="alert danger" role="alert">"The cloud couldn't be loaded. Try reloading the page."</p>
   }
@@ -53,7 +53,7 @@ pub view CloudLayer() {
 // The full-grown cloud of the sky that's on the page at this call, however that changes during the
 // wait. It's none if the renderer couldn't be loaded.
 pub fn finished_cloud() -> OffscreenCanvas? {
-  if @is_finished { return canvases.copy_of(document.element("canvas#cloud")) }
+  if @is_finished { return Canvas.cloud.snapshot() }
   order = Order { ..try @wanted, stage: 1.0 }
   sheet = canvases.blank_sheet(order.camera.width, order.camera.height)
   @commissions.push(Commission { order, sitting: Sitting(state.scene, 1.0), sheet })
@@ -139,7 +139,7 @@ action dissolve_to(picture: OffscreenCanvas) {
   restart if running
 
   for frames_left in reverse 1..=frames_in_a_dissolve {
-    pen = canvases.pen_for(document.element("canvas#cloud")) else return
+    pen = Canvas.cloud.pen() else return
     pen.global_alpha = 1.0 / F64(frames_left)
     pen.global_composite_operation = :destination_out
     pen.fill_rect(0, 0, pen.canvas.width, pen.canvas.height)

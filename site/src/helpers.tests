@@ -11,6 +11,10 @@ pub const stormy_day = "1065_1_55_30_14_1_-12_-26_-41_-48_-48_-50_-10_0_10_20_30
 pub const desert_day = "1065_1_22_41_21_3_-11_-25_-40_-52_-52_-54_5_5_0_0_-5_-5_-10_-5_0"
 pub const windy_noon = "720_1_70_12_12_2_-10_-24_-40_-54_-56_-56_20_35_50_60_70_80_70_50_30"
 
+// All of a link's code but its time.
+pub const calm_storm =
+  "3_55_30_14_1_-12_-26_-41_-48_-48_-50_0_0_0_0_0_0_0_0_5_60_50_96_40_30_20_15_10"
+
 pub const trade_winds = "{tropical_day}_40_15_15_15_15_15_15_15"
 pub const mackerel_sky = "{stable_evening}_40_60_96_36_93_63_20_20"
 pub const gray_day = "{cold_noon}_100_40_30_30_30_30_30_30"
@@ -63,3 +67,24 @@ pub fn evenly_humid(air: Air, humidity: Humidity) -> Air {
 }
 
 pub fn air_of(code: Str) -> Air { (read_code(code) else panic("it's a good link")).0.air }
+
+// Every way to change the sky that a link holds.
+pub type Change = preset | bubbles | hour | humidity | key | undo | redo | drag | cancel
+
+pub fn make(change: Change, tab: BrowserTab) {
+  match change {
+    :preset => tab.click("Towers")
+    :bubbles => tab.click("New bubbles")
+    :hour => tab.type("Hour", "400")
+    :humidity => tab.type("Humidity", "70")
+    :key => tab.press_in("Wind at 2 km", "right")
+    :undo => tab.click("Undo")
+    :redo => tab.click("Redo")
+    :drag => {
+      tab.point_at(css(".chart"), 118.0, 266.0)
+      tab.pointer_down()
+      tab.point_at(css(".chart"), 158.0, 266.0)
+    }
+    :cancel => tab.press("escape")
+  }
+}

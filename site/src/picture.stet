@@ -1,6 +1,6 @@
 // The painting, as a stack of canvases. Each is repainted only when what it shows has changed.
 import browser
-import ./canvases
+import ./canvases { Canvas }
 import ./cloud_layer { CloudLayer }
 import ./daylight { Sun, clock_text }
 import ./paint/brush { Brush }
@@ -19,12 +19,14 @@ live description = "{state.headline.title()} over a plain, at {clock_text(state.
 
 pub view Picture() {
   <div class="picture" aria-busy={cloud_layer.is_busy} on.mount={canvases.follow_size_of(element)}>
-    <canvas id="backdrop" role="img" aria-label={@description}></canvas>
-    <CloudLayer/>
-    <canvas id="rain"></canvas>
-    <canvas id="lightning" class.striking={strike.running}></canvas>
-    <canvas id="foreground"></canvas>
-    <canvas id="workings"></canvas>
+    for canvas in Canvas.all {
+      match canvas {
+        :backdrop => <canvas id={canvas.name} role="img" aria-label={@description}></canvas>
+        :cloud => <CloudLayer/>
+        :lightning => <canvas id={canvas.name} class.striking={strike.running}></canvas>
+        else => <canvas id={canvas.name}></canvas>
+      }
+    }
   </div>
 }
 
@@ -32,19 +34,17 @@ task repaint_landscape {
   run while canvases.size is not none
   restart on canvases.size, @sun, @colors
 
-  backdrop = canvases.wiped(document.element("canvas#backdrop")) else return
+  backdrop = Canvas.backdrop.wiped() else return
   paint_sky(backdrop, @sun, @colors)
   paint_plain(Brush(backdrop, @sun, @colors))
-  paint_foreground(
-    Brush(canvases.wiped(document.element("canvas#foreground")) else return, @sun, @colors)
-  )
+  paint_foreground(Brush(Canvas.foreground.wiped() else return, @sun, @colors))
 }
 
 task repaint_rain {
   restart on canvases.framing, state.scene.weather, @sun, growth.stage
 
   camera = canvases.framing else return
-  pen = canvases.wiped(document.element("canvas#rain")) else return
+  pen = Canvas.rain.wiped() else return
   if state.scene.layers.any(layer => layer.genus == :nimbostratus) {
     paint_steady_rain(pen, camera, state.scene.weather.air, @colors)
   }
@@ -69,14 +69,8 @@ action strike() {
   skip if running
 
   camera = canvases.framing else return
-  pen = canvases.wiped(document.element("canvas#lightning")) else return
-  paint_lightning(
-    pen,
-    camera,
-    state.scene.cloud,
-    document.element("canvas#cloud"),
-    Random.below(1000),
-  )
+  pen = Canvas.lightning.wiped() else return
+  paint_lightning(pen, camera, state.scene.cloud, Canvas.cloud.element(), Random.below(1000))
   await sleep(700ms)
 }
 
@@ -84,7 +78,7 @@ task redraw_workings {
   restart on canvases.framing, state.scene.weather, state.shows_trails, growth.progress
 
   camera = canvases.framing else return
-  pen = canvases.wiped(document.element("canvas#workings")) else return
+  pen = Canvas.workings.wiped() else return
   cloud = state.scene.cloud
   age = cloud.age_at(growth.progress)
   draw_bubbles(pen, camera, cloud, age)

@@ -1,7 +1,8 @@
 // The row of buttons at the foot of the controls.
 import icons { Icon }
+import ./address
 import ./growth
-import ./sharing
+import ./saving
 import ./state
 
 pub view Tools() {
@@ -21,10 +22,10 @@ pub view Tools() {
     <Tool label="Redo" disabled={not state.can_redo} on.click={state.step_forward()}>
       <Icon name={icons.redo_2}/>
     </Tool>
-    <Tool label="Copy a link" on.click={sharing.copy_link()}><Icon name={icons.link}/></Tool>
+    <Tool label="Copy a link" on.click={address.copy_link()}><Icon name={icons.link}/></Tool>
     <Tool
       label="Save the picture"
-      on.click={sharing.save_picture(is_second_click: event.click_count > 1)}
+      on.click={saving.save_picture(is_second_click: event.click_count > 1)}
     >
       <Icon name={icons.download}/>
     </Tool>
