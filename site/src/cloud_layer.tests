@@ -1,9 +1,12 @@
 import test_tabs { BrowserTab, css, open_tab, wait }
 import ./cloud { Cloud, grow }
+import ./daylight { Sun }
 import ./helpers { open_page, wait_for_paint }
+import ./paint/camera { Camera }
+import ./painter { pixels_in_a_draft }
 import ./presets { Preset }
 import ./thermals { whole }
-import ./vapor/studio { Subject }
+import ./vapor/studio { Subject, open_studio }
 
 with test_tabs
 

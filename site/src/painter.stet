@@ -1,0 +1,71 @@
+// Has the renderer paint the clouds, in a worker. What it paints isn't on the page.
+import browser
+import worker { Kept }
+import ./canvases
+import ./daylight { Sun }
+import ./order { Job, Order }
+import ./paint/camera { Camera }
+import ./sitting { Sitting }
+import ./vapor/studio { Studio, open_studio }
+
+pub const pixels_in_a_draft = 70_000.0
+
+// The finished picture is made in strips, so that it can be given up between any two.
+const pixels_in_a_strip = 40_000
+
+// `drafted` is the order that the studio is posed and lit for.
+pub unique type Painter { studio: Kept<Studio>, drafted: Order? = none }
+
+// It's none if the renderer couldn't be loaded.
+pub fn Painter.hire() -> Painter? {
+  Painter { studio: try await worker.keep(() => open_studio()) }
+}
+
+// Takes on a job, and gives a rough, small picture of it.
+pub fn Painter.draft(edit self, job: Job) -> OffscreenCanvas {
+  order = job.order
+  if @drafted?.has_pose_of(order) != true { await pose(job.sitting, edit @studio) }
+  sun = Sun.at(order.time)
+  await @studio.run((edit it) => it.light(sun))
+  @drafted = order
+  camera = order.camera.shrunk_to(pixels_in_a_draft)
+  sheet = canvases.blank_sheet(camera.width, camera.height)
+  await @paint_rows(sheet, camera, 0, camera.height)
+  sheet.canvas
+}
+
+// The sharp picture of the last draft, or none if that stops being needed on the way.
+pub fn Painter.finish(edit self, is_needed: fn(Order) -> Bool) -> OffscreenCanvas? {
+  order = @drafted else panic("a picture is drafted before it's finished")
+  camera = order.camera
+  sheet = canvases.blank_sheet(camera.width, camera.height)
+
+  // The renderer gives rays of their own to every other row of a strip, from its first, and blends
+  // the rest. With an even number in each strip, those are the even rows of the whole picture.
+  rows = 2 * pixels_in_a_strip.ceil_div(2 * camera.width)
+  for first_row in 0..camera.height by rows {
+    if not is_needed(order) { return none }
+    await @paint_rows(sheet, camera, first_row, min(rows, camera.height - first_row))
+  }
+
+  sheet.canvas
+}
+
+fn pose(sitting: Sitting, edit studio: Kept<Studio>) {
+  await studio.run((edit it) => {
+    claim before Studio.pose(_, subject) { subject == sitting.subject }
+
+    it.pose(sitting.subject)
+  })
+}
+
+fn Painter.paint_rows(
+  edit self,
+  sheet: OffscreenCanvasRenderingContext2D,
+  camera: Camera,
+  first_row: Int,
+  rows: Int,
+) {
+  bytes = await @studio.run((edit it) => it.paint(camera, first_row, rows))
+  sheet.put_image_data(ImageData(Uint8ClampedArray(bytes), camera.width), 0, first_row)
+}
