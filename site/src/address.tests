@@ -1,5 +1,6 @@
 import test_tabs { css, wait }
-import ./helpers { Change, calm_storm, make, open_page }
+import ./testing/skies { calm_storm, stormy_day }
+import ./testing/steps { Change, make, open_page }
 
 with test_tabs
 
@@ -75,7 +76,7 @@ test "a damaged link opens the usual storm, and says so" {
 }
 
 test "a link can have the last minute and the last bubbles, and the first bubbles come next" {
-  tab = open_page(address: "/?sky={helpers.stormy_day.replace("1065_1_", "1439_9999_")}")
+  tab = open_page(address: "/?sky={stormy_day.replace("1065_1_", "1439_9999_")}")
   expect tab.texts(css(".hour p > *")) == ["11:59 pm", "Moonlight"]
   expect tab.texts(css("dd"))[2] == "19.5 km"
   tab.click("New bubbles")
@@ -86,7 +87,7 @@ test "a link can have the last minute and the last bubbles, and the first bubble
 
 test "a link is damaged if its bubbles' number is too large, or has a leading zero" {
   start = each("1065_10000_", "1065_01_")
-  tab = open_page(address: "/?sky={helpers.stormy_day.replace("1065_1_", start)}")
+  tab = open_page(address: "/?sky={stormy_day.replace("1065_1_", start)}")
   expect tab.is_visible("That link is damaged, so here's the usual storm.")
 }
 

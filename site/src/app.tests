@@ -1,9 +1,8 @@
 import test_tabs { BrowserTab, css, open_tab, wait }
 import ./cloud { grow }
 import ./report { Report }
-import ./helpers {
-  cloud_at, open_page, open_still, outline, trade_winds, tropical_day, wait_for_paint,
-}
+import ./testing/skies { trade_winds, tropical_day }
+import ./testing/steps { cloud_at, open_page, open_still, outline, wait_for_paint }
 
 with test_tabs
 

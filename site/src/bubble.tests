@@ -1,5 +1,5 @@
-import ./helpers { evenly_humid }
 import ./presets { Preset }
+import ./testing/skies { evenly_humid }
 
 const sealed_bubble = Bubble { radius: 500, warmth: 200, mixing: 0 }
 const stormy = Preset.thunderhead.air()

@@ -1,6 +1,7 @@
 import random
 import test_tabs { BoundingBox, BrowserTab, css }
-import ./helpers { mackerel_sky, open_page, trade_winds, tropical_day }
+import ./testing/skies { cold_noon, gray_day, mackerel_sky, stormy_day, trade_winds, tropical_day }
+import ./testing/steps { open_page }
 
 with test_tabs
 
@@ -124,8 +125,6 @@ test "a point takes its keys only when Alt, Control and Meta are up" {
   }
 }
 
-const cold_day = "/?sky=720_1_90_2_3_-8_-21_-35_-50_-58_-58_-58_5_5_5_5_5_5_5_5_5"
-
 fn is_condensation_covered(tab: BrowserTab) -> Bool {
   word = tab.bounding_box(css("text", text: "Condensation"))
   marks = tab.bounding_boxes(css(".temperature text, .temperature circle:not(.halo)"))
@@ -135,7 +134,7 @@ fn is_condensation_covered(tab: BrowserTab) -> Bool {
 
 test "on a cold day, the ground's temperature isn't printed on the word Condensation" {
   set_time_limit(2m)
-  tab = open_page(address: cold_day)
+  tab = open_page(address: "/?sky={cold_noon}")
   expect not is_condensation_covered(tab)
   for _ in 0..4 { tab.press_in("Temperature at 0 km", "pagedown") }
   for degrees in -15..=45 {
@@ -238,7 +237,7 @@ fn middle_of(tab: BrowserTab, target: Str) -> (F64, F64) {
 test "a click or a tap on a number or a word changes nothing, and one on the 90% line still does" {
   set_time_limit(2m)
   (slip, is_finger) = each((0.0, false), (2.0, false), (0.0, true))
-  tab = open_page(address: "/?sky={helpers.stormy_day}")
+  tab = open_page(address: "/?sky={stormy_day}")
   address = tab.address()
   words = ["30°", "1°"].map(it => css(".temperature text", text: it)) + [
     css("[aria-label='Wind at 6 km'] text"),
@@ -263,7 +262,7 @@ test "no click on any part of any word changes the air, whatever is drawn over i
   // In the last sky the curves zigzag across their numbers, and the dots crowd the scale.
   (sky, width, is_finger) = each(
     (mackerel_sky, 1920, false),
-    (helpers.gray_day, 390, true),
+    (gray_day, 390, true),
     (
       "900_1_10_-15_35_-35_15_-55_-5_-75_-25_-95{"_120_-120".repeat(4)}_0{"_100_10".repeat(4)}",
       1280,

@@ -1,6 +1,6 @@
-import ./checksum { Checksum }
-import ./helpers { evenly_humid }
 import ./presets { Preset }
+import ./testing/checksum { Checksum }
+import ./testing/skies { evenly_humid }
 
 const stormy = Preset.thunderhead.air()
 const heaped_skies = Preset.all.filter(preset => preset != :mackerel)

@@ -1,12 +1,11 @@
 import test_tabs { BrowserTab, css, open_tab, wait }
 import ./cloud { Cloud, grow }
-import ./daylight { Sun }
-import ./helpers { open_page, wait_for_paint }
 import ./paint/camera { Camera }
 import ./painter { pixels_in_a_draft }
 import ./presets { Preset }
+import ./testing/renderer { lit_studio, subject_of }
+import ./testing/steps { open_page, wait_for_paint }
 import ./thermals { whole }
-import ./vapor/studio { Subject, open_studio }
 
 with test_tabs
 
@@ -38,15 +37,7 @@ fn probes_of_floor(
     (whole(frame.width.round() * pixel_ratio), whole(frame.height.round() * pixel_ratio))
   camera = Camera.framing(grown, width, height)
   blur = whole((F64(width * height) / pixels_in_a_draft).sqrt())
-  var studio = open_studio()
-  studio.pose(Subject {
-    billows: grown.billows(),
-    base: grown.base,
-    stature: grown.stature,
-    age: grown.age_at(stage),
-  })
-
-  studio.light(Sun.at(0))
+  studio = lit_studio(subject_of(grown, grown.age_at(stage)), 0)
   first_row = whole(camera.project(0, grown.base, 0).1) - 8 * blur
   rows = whole(camera.horizon()) - first_row
   pixels = studio.paint(camera, first_row, rows)

@@ -1,7 +1,8 @@
 // How scrolling the controls gets on with using them.
 import random
 import test_tabs { BrowserTab, css, open_blank_tab, wait }
-import ./helpers { open_page, stormy_day }
+import ./testing/skies { stormy_day }
+import ./testing/steps { open_page }
 
 with test_tabs
 

@@ -1,5 +1,6 @@
 import test_tabs { BrowserTab, css, open_blank_tab, wait }
-import ./helpers { cloud_at, open_page, open_still, outline, wait_for_paint }
+import ./testing/skies { mackerel_sky }
+import ./testing/steps { cloud_at, open_still, outline, wait_for_paint }
 
 with test_tabs
 
@@ -71,7 +72,7 @@ test "dapples are there from the start of a storm's growth to its end" {
 
 test "a sky of layers alone is sharp long before its bubbles have finished" {
   set_time_limit(2m)
-  tab = open_still(address: "/?sky={helpers.mackerel_sky}")
+  tab = open_still(address: "/?sky={mackerel_sky}")
   finished = outline(tab)
   tab.click("Watch it grow")
   wait(1s)

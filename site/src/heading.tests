@@ -1,9 +1,10 @@
 import test_tabs { BrowserTab, css }
-import ./helpers {
-  cold_noon, desert_day, gray_day, hidden_storm, mackerel_sky, open_page, rainy_day, stable_evening,
-  trade_winds, wet_day, wet_day_with,
-}
 import ./presets { Preset }
+import ./testing/skies {
+  cold_noon, desert_day, gray_day, hidden_storm, mackerel_sky, rainy_day, stable_evening,
+  trade_winds, wet_day, wet_day_with, windy_noon,
+}
+import ./testing/steps { open_page }
 
 with test_tabs
 
@@ -110,10 +111,9 @@ test "no ready-made sky lists pannus" {
 }
 
 test "a height that's exactly halfway between two tenths of a kilometer goes up" {
-  wet_noon = "720_1_70_12_12_2_-10_-24_-40_-54_-56_-56_20_35_50_60_70_80_70_50_30"
-  tab = open_page(address: "/?sky={wet_noon}_20_100_100_100_40_30_30_30")
+  tab = open_page(address: "/?sky={windy_noon}_20_100_100_100_40_30_30_30")
   expect tab.texts(css(".caption li")) == ["Pannus, 3.2 to 3.8 km", "Nimbostratus, 3.8 to 8.3 km"]
-  tab.visit("/?sky={wet_noon}_40_53_93_53_40_30_30_30")
+  tab.visit("/?sky={windy_noon}_40_53_93_53_40_30_30_30")
   expect tab.texts(css(".caption li")) == ["Altocumulus, 5.9 to 6.2 km"]
 }
 

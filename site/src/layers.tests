@@ -1,11 +1,11 @@
-import ./helpers { air_of, cold_noon, desert_day, stable_evening, tropical_day }
+import ./testing/skies { air_of, cold_noon, desert_day, mackerel_sky, stable_evening, tropical_day }
 
 fn layers_of(old_code: Str, humidities: Str) -> Text {
   layers = layers_in(air_of("{old_code}_{humidities}"))
   layers.map(it => "{it.genus.name} {it.base}-{it.top} {it.cover}").join(", ")
 }
 
-// The ticket's cases.
+// Each layer's name, its base and top in meters, and its tenths of the sky.
 test layers_of {
   tropical_day, "40_15_15_15_15_15_15_15"     => ""
   stable_evening, "40_60_96_36_93_63_20_20"   => "altocumulus 5667-6200 6, cirrus 9895-10200 3"
@@ -27,7 +27,7 @@ test "a low layer has gaps until it's 3 km deep, and then closes them" {
 }
 
 test "a layer has the wind of its own height" {
-  expect layers_in(air_of(helpers.mackerel_sky)).map(layer => layer.wind) == [39, 70]
+  expect layers_in(air_of(mackerel_sky)).map(layer => layer.wind) == [39, 70]
 }
 
 fn names_of(base: Int, top: Int) -> Text {

@@ -1,8 +1,8 @@
 import random
-import ./checksum { Checksum }
 import ./cloud { grow }
-import ./helpers { air_of, mackerel_sky, stable_evening, tropical_day }
 import ./layers { layers_in }
+import ./testing/checksum { Checksum }
+import ./testing/skies { air_of, mackerel_sky, stable_evening, tropical_day }
 
 test "any sky on the chart reads back from its code" (given: Weather, time: TimeOfDay) {
   var weather = given

@@ -1,17 +1,17 @@
 import test_tabs { BrowserTab, TestColor, becomes_true, css, open_tab, wait }
 import ./cloud { Cloud, grow }
-import ./daylight { Sun }
-import ./helpers {
-  cloud_at, cold_noon, desert_day, even, gray_day, hidden_storm, open_page, open_still, rainy_day,
-  wait_for_paint, wet_day, wet_day_with,
-}
+import ./layers { layers_in }
 import ./link { read_code }
 import ./paint/camera { Camera }
 import ./presets { Preset }
-import ./scene { Scene, Weather }
-import ./sitting { Sitting }
+import ./testing/renderer { lit_studio, subject_of }
+import ./testing/skies {
+  air_of, cold_noon, desert_day, gray_day, hidden_storm, rainy_day, wet_day, wet_day_with,
+  windy_noon,
+}
+import ./testing/steps { cloud_at, even, open_page, open_still, wait_for_paint }
 import ./vapor/scraps { scraps_on }
-import ./vapor/studio { Subject, open_studio }
+import ./vapor/studio { Subject }
 import ./vapor/tile { Tile }
 
 with test_tabs
@@ -61,9 +61,7 @@ test "the canvas has the renderer's own pixels, for this cloud, this base and th
   tab = open_still()
   grown = grow(Preset.thunderhead.air(), 1)
   camera = camera_on(tab, grown)
-  var studio = open_studio()
-  studio.pose(Subject { billows: grown.billows(), base: 1252, stature: grown.stature, age: 9999 })
-  studio.light(Sun.at(17 * 60 + 45))
+  studio = lit_studio(Subject { ..subject_of(grown, 9999), base: 1252 }, 17 * 60 + 45)
 
   // Every 50 m around the base, and then every 500 m. Even pixels each have a ray of their own.
   heights = List.filled_by(16, i => 700 + 50 * i) + List.filled_by(24, i => 1500 + 500 * i)
@@ -103,10 +101,7 @@ test "the anvil has spread no further than its bubbles have had time to" {
 
   // Finds the anvil's downwind edge, in the renderer's own picture of that moment.
   camera = camera_on(tab, grown)
-  age = grown.age_at(3990.0 / 6000.0)
-  var studio = open_studio()
-  studio.pose(Subject { billows: grown.billows(), base: grown.base, stature: grown.stature, age })
-  studio.light(Sun.at(0))
+  studio = lit_studio(subject_of(grown, grown.age_at(3990.0 / 6000.0)), 0)
   row = camera.project(0, 11_000, 0).1
   pixels = studio.paint(camera, row.to_int_clamped(), 1)
   edge = pixels.chunks(4).list().find_last_where(pixel => pixel[3] > 0) else panic("it's clear")
@@ -303,8 +298,8 @@ test "the scraps stay put when New bubbles widens the view to fit a hidden anvil
   set_time_limit(3m)
   tab = open_still(address: "/?sky={hidden_storm}")
   shown = high_colors(tab)
-  [first, second] = [1, 2].map(seed => camera_on(tab, grow(helpers.air_of(hidden_storm), seed)))
-    else panic("there are two")
+  [first, second] =
+    [1, 2].map(seed => camera_on(tab, grow(air_of(hidden_storm), seed))) else panic("there are two")
   expect (first.scale / second.scale - 1.0).abs() > 0.02
   tab.click("New bubbles")
   wait_for_paint(tab)
@@ -314,14 +309,13 @@ test "the scraps stay put when New bubbles widens the view to fit a hidden anvil
 test "no scrap covers the storm's tower under 3,107 m" {
   set_time_limit(3m)
   tab = open_still(address: "/?sky={hidden_storm}")
-  air = helpers.air_of(hidden_storm)
+  air = air_of(hidden_storm)
   grown = grow(air, 1)
   camera = camera_on(tab, grown)
 
   // The same sky with no scud.
-  var studio = open_studio()
-  studio.pose(Subject { ..Sitting(Scene(Weather { air, seed: 1 }, 0), 1.0).subject, scud: none })
-  studio.light(Sun.at(1065))
+  subject = Subject { ..subject_of(grown, grown.age_at(1.0)), layers: layers_in(air) }
+  studio = lit_studio(subject, 1065)
   covered = [1800, 2300, 2700, 3000, 4500].map(height => {
     row = even(camera.project(0, height, 0).1)
     pixels = studio.paint(camera, row.to_int_clamped(), 1)
@@ -341,7 +335,7 @@ test "the scraps on the canvas are torn by the wind halfway up them, and by no o
     ("0_0_0_0_0_0_0_0_0", 0),
   )
   tab = open_still(address: "/?sky={wet_day_with(winds)}")
-  camera = camera_on(tab, grow(helpers.air_of(wet_day_with(winds)), 1))
+  camera = camera_on(tab, grow(air_of(wet_day_with(winds)), 1))
   (dark, blotches) = (darker_than(68, high_colors(tab)), Tile.blotched())
   for wind in [-44, 0, 44] {
     opacities = high_points(tab).map(((x, y)) => {
@@ -380,7 +374,7 @@ test "four layers are all listed and painted, and each of the upper two adds to 
     "Cirrus, 9.9 to 10.1 km",
     "Cirrus, 13.9 to 14.1 km",
   ]
-  tab = open_still(address: "/?sky={helpers.windy_noon}_{humidities}")
+  tab = open_still(address: "/?sky={windy_noon}_{humidities}")
   expect tab.texts(css(".caption li")) == layers[..count]
   expect (percent_covered(tab) - percent).abs() <= 3
 }

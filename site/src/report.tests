@@ -1,8 +1,8 @@
 import ./air { Air, Degrees }
 import ./bubble { Bubble, Flight, Reading }
 import ./cloud { Plume, Shape, grow }
-import ./helpers { evenly_humid }
 import ./presets { Preset }
+import ./testing/skies { evenly_humid }
 
 fn kind_in(sample: Air, seed: Int = 1) -> Kind { Report.of(grow(sample, seed)).kind }
 

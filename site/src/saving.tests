@@ -1,65 +1,8 @@
-import test_tabs { BrowserTab, TestFile, becomes_true, css, wait }
-import ./helpers { Change, calm_storm, make, open_page, outline, wait_for_paint }
+import test_tabs { BrowserTab, TestFile, becomes_true, css, open_blank_tab, wait }
+import ./testing/skies { calm_storm, desert_day, stable_evening, stormy_day, wet_day_with }
+import ./testing/steps { Change, make, open_page, outline, wait_for_paint }
 
 with test_tabs
-
-test "saving waits for the finished picture, and gives one file of its size" {
-  tab = open_page()
-  tab.click("Towers")
-  tab.double_click("Save the picture")
-  expect becomes_true(10s, () => tab.downloads().size > 0)
-  expect tab.attribute(css(".picture"), "aria-busy") == "false"
-  wait(1s)
-  [saved] = tab.downloads() else panic("there should be one file")
-  expect saved.name == "Cumulus congestus.png"
-  expect saved.body[1..4] == "PNG".bytes and saved.body.be32(16) == 896
-  expect saved.body.size > 100_000
-}
-
-test "a saved picture has the cloud in it, since it changes when only the cloud does" {
-  set_time_limit(2m)
-  tab = open_page()
-  for saves, button in ["Towers", "New bubbles", "Undo"] {
-    tab.click(button)
-    tab.click("Save the picture")
-    expect becomes_true(10s, () => tab.downloads().size > saves)
-  }
-
-  sizes = tab.downloads().map(file => file.body.size)
-  expect (sizes[0] - sizes[1]).abs() > 1000
-  expect sizes[0] == sizes[2]
-}
-
-test "a saved picture has its layers, and is named for the sky's title" {
-  set_time_limit(2m)
-  tab = open_page(address: "/?sky={helpers.stable_evening}")
-  for saves in 0..2 {
-    if saves == 1 { tab.click("Mackerel sky") }
-    tab.click("Save the picture")
-    expect becomes_true(10s, () => tab.downloads().size > saves)
-  }
-
-  [clear, dappled] = tab.downloads() else panic("there should be two files")
-  expect clear.name == "A clear sky.png" and dappled.name == "Altocumulus.png"
-  expect dappled.body.size > clear.body.size + 100_000
-}
-
-test "a saved picture has the scud, since it changes with a wind that nothing else feels" {
-  set_time_limit(3m)
-
-  // The wind at 4 km is above the heaps and the rain. Under altostratus, it changes nothing.
-  (at_8_km, has_scud) = each((60, true), (59, false))
-  tab = open_page()
-  for saves, wind in [50, -120] {
-    sky = helpers.wet_day_with("20_35_{wind}_60_70_80_70_50_30")
-    tab.visit("/?sky={sky.replace("_100_40_", "_{at_8_km}_40_")}")
-    tab.click("Save the picture")
-    expect becomes_true(10s, () => tab.downloads().size > saves)
-  }
-
-  [steady, turned] = tab.downloads() else panic("there should be two files")
-  expect (steady.body != turned.body) == has_scud
-}
 
 fn wait_for_files(tab: BrowserTab, count: Int) -> List<TestFile> {
   expect becomes_true(20s, () => tab.downloads().size >= count)
@@ -72,6 +15,61 @@ fn save_and_wait(tab: BrowserTab) -> TestFile {
   wait_for_files(tab, count + 1)[count]
 }
 
+// Comparing the files themselves would print a megabyte on a failure.
+fn is_same_file(a: TestFile, b: TestFile) -> Bool { a.name == b.name and a.body == b.body }
+
+test "saving waits for the finished picture, and gives one file of its size" {
+  tab = open_page()
+  tab.click("Towers")
+  tab.double_click("Save the picture")
+  _ = wait_for_files(tab, 1)
+  expect tab.attribute(css(".picture"), "aria-busy") == "false"
+  wait(1s)
+  [saved] = tab.downloads() else panic("there should be one file")
+  expect saved.name == "Cumulus congestus.png"
+  expect saved.body[1..4] == "PNG".bytes and saved.body.be32(16) == 896
+  expect saved.body.size > 100_000
+}
+
+test "a saved picture has the cloud in it, since it changes when only the cloud does" {
+  set_time_limit(2m)
+  tab = open_page()
+  sizes = ["Towers", "New bubbles", "Undo"].map(button => {
+    tab.click(button)
+    save_and_wait(tab).body.size
+  })
+
+  expect (sizes[0] - sizes[1]).abs() > 1000
+  expect sizes[0] == sizes[2]
+}
+
+test "a saved picture has its layers, and is named for the sky's title" {
+  set_time_limit(2m)
+  tab = open_page(address: "/?sky={stable_evening}")
+  clear = save_and_wait(tab)
+  tab.click("Mackerel sky")
+  dappled = save_and_wait(tab)
+  expect tab.downloads().size == 2
+  expect clear.name == "A clear sky.png" and dappled.name == "Altocumulus.png"
+  expect dappled.body.size > clear.body.size + 100_000
+}
+
+test "a saved picture has the scud, since it changes with a wind that nothing else feels" {
+  set_time_limit(3m)
+
+  // The wind at 4 km is above the heaps and the rain. Under altostratus, it changes nothing.
+  (at_8_km, has_scud) = each((60, true), (59, false))
+  tab = open_page()
+  for wind in [50, -120] {
+    sky = wet_day_with("20_35_{wind}_60_70_80_70_50_30")
+    tab.visit("/?sky={sky.replace("_100_40_", "_{at_8_km}_40_")}")
+    _ = save_and_wait(tab)
+  }
+
+  [steady, turned] = tab.downloads() else panic("there should be two files")
+  expect (steady.body != turned.body) == has_scud
+}
+
 fn save_growing_desert_storm(tab: BrowserTab) {
   tab.set_reduced_motion(false)
   tab.set_frame_rate(2)
@@ -80,12 +78,9 @@ fn save_growing_desert_storm(tab: BrowserTab) {
   tab.click("Save the picture")
 }
 
-// Comparing the files themselves would print a megabyte on a failure.
-fn is_same_file(a: TestFile, b: TestFile) -> Bool { a.name == b.name and a.body == b.body }
-
 test "a storm that's saved as it grows is in the file, though the sky has changed since" {
   set_time_limit(6m)
-  tab = open_page(address: "/?sky={helpers.desert_day}")
+  tab = open_page(address: "/?sky={desert_day}")
   storm = save_and_wait(tab)
   tab.click("Thunderhead")
   save_growing_desert_storm(tab)
@@ -184,7 +179,7 @@ test "a double click gives one file, even if the picture is ready at once" {
 
 test "the trails are saved just while they're shown, and are no part of the address or of Undo" {
   set_time_limit(2m)
-  tab = open_page(address: "/?sky={helpers.stormy_day}")
+  tab = open_page(address: "/?sky={stormy_day}")
   address = tab.address()
   plain = save_and_wait(tab)
   for shows_trails in [true, false] {
@@ -196,9 +191,9 @@ test "the trails are saved just while they're shown, and are no part of the addr
 
 test "a picture that's saved during a flash of lightning is the same as one between flashes" {
   set_time_limit(3m)
-  tab = test_tabs.open_blank_tab()
+  tab = open_blank_tab()
   tab.set_frame_rate(4)
-  tab.visit("/?sky={helpers.stormy_day.replace("1065_", "0_")}")
+  tab.visit("/?sky={stormy_day.replace("1065_", "0_")}")
   wait_for_paint(tab)
   expect tab.count(css(".striking")) == 0
   between = save_and_wait(tab)
@@ -209,10 +204,10 @@ test "a picture that's saved during a flash of lightning is the same as one betw
 test "a saved picture has the screen's own pixels, up to 1.8 million of them" {
   set_time_limit(3m)
   (pixel_ratio, width, height) = each((1.0, 896, 744), (2.0, 1472, 1222))
-  tab = test_tabs.open_blank_tab()
+  tab = open_blank_tab()
   tab.set_reduced_motion(true)
   tab.resize(1280, 800, pixel_ratio: pixel_ratio)
-  tab.visit("/?sky={helpers.stormy_day}")
+  tab.visit("/?sky={stormy_day}")
   png = save_and_wait(tab).body
   expect png.be32(16) == u32(width) and png.be32(20) == u32(height)
 }

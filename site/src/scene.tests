@@ -1,8 +1,8 @@
 import random
-import ./checksum { Checksum }
 import ./heading { Heading }
 import ./presets { Preset }
 import ./report { Report }
+import ./testing/checksum { Checksum }
 
 test "the weather changes the billows, and the hour doesn't" {
   var scene = Scene(Weather { air: Preset.thunderhead.air(), seed: 1 }, 900)

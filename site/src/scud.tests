@@ -1,11 +1,11 @@
-import ./helpers { air_of, cold_noon, hidden_storm, rainy_day, wet_day, wet_day_with }
 import ./presets { Preset }
+import ./testing/skies { air_of, hidden_storm, rainy_day, wet_day, wet_day_with }
 
 fn scud_of(code: Str) -> Text {
   scud_in(air_of(code)).map(it => "{it.base}-{it.top} in {it.wind}") else "none"
 }
 
-// The ticket's cases.
+// The scud's base and top in meters, and its wind.
 test scud_of {
   wet_day                                 => "2900-3500 in 44"
   wet_day.replace("_60_100_", "_94_100_") => "1067-1667 in 30"

@@ -1,8 +1,8 @@
 import ../cloud { Billow }
-import ../daylight { Sun }
 import ../layers { Genus }
 import ../paint/camera { Camera }
-import ./studio { Subject, open_studio }
+import ../testing/renderer { lit_studio }
+import ./studio { Subject }
 
 const noon = 12 * 60
 
@@ -21,10 +21,8 @@ fn painted(
   billows: [Billow] = [],
   scud: Scud? = none,
 ) -> List<Pixel> {
-  var studio = open_studio()
-  studio.pose(Subject { billows, base: 1000, stature: 7000, age: 999, layers, scud })
-  studio.light(Sun.at(time))
-  studio.paint(framed, 0, 79)
+  lit_studio(Subject { billows, base: 1000, stature: 7000, age: 999, layers, scud }, time)
+    .paint(framed, 0, 79)
     .chunks(4)
     .list()
     .map(it => Pixel { r: it[0], g: it[1], b: it[2], a: it[3] })

@@ -3,19 +3,13 @@ import shading
 import ../cloud { Shape, grow }
 import ../presets { Preset }
 import ../scud { scud_in }
+import ../testing/renderer { lit_studio, subject_of }
 
 const noon = 12 * 60
 const evening = 18 * 60
 
 fn heap_at(x: Int) -> Billow {
   Billow { shape: :heap, x, height: 2000, z: 0, radius: 700, rise: 700, time: 0 }
-}
-
-fn lit_studio(subject: Subject, time: Int) -> Studio {
-  var studio = open_studio()
-  studio.pose(subject)
-  studio.light(Sun.at(time))
-  studio
 }
 
 // How red the picture is at a point that's level with the middle of the heaps.
@@ -46,8 +40,7 @@ test "no vapor is left below the base, though the billows reach under it" {
   grown = grow(each(Preset.puffs, Preset.desert).air(), 1)
   billows = grown.billows().filter(it => it.height - it.rise < grown.base - 100)
   expect billows.size > 50
-  var studio = open_studio()
-  studio.pose(Subject { billows, base: grown.base, stature: grown.stature, age: 9999 })
+  studio = lit_studio(Subject { ..subject_of(grown, 9999), billows }, noon)
   (offset, is_cloudy) = each((-1, false), (150, true))
   cloudy = billows.count(billow => {
     meters = shading.vec3(F32(billow.x), F32(grown.base + offset), F32(billow.z))
@@ -109,12 +102,8 @@ test "air that's scribbled at random can be painted, at any hour and any age" {
   }
 
   grown = grow(scribbled, dice.below(100))
-  age = grown.age_at(dice.float())
   subject = Subject {
-    billows: grown.billows(),
-    base: grown.base,
-    stature: grown.stature,
-    age,
+    ..subject_of(grown, grown.age_at(dice.float())),
     layers: layers.layers_in(scribbled),
     scud: scud_in(scribbled),
   }

@@ -1,5 +1,5 @@
 // Boils many skies down to one number, so that a test can tell if any of them has changed.
-import ./cloud { Billow }
+import ../cloud { Billow }
 
 pub data Checksum { sum: Int = 0 }
 
