@@ -1,22 +1,24 @@
 import random
 import test_tabs { BoundingBox, BrowserTab, css }
+import ./testing/dots { dot_at, humidity_dot, shifted, temperature_dot, wind_dot }
+import ./testing/pointer {
+  chart, finger_on, humidities, middle_of, mouse_on, temperatures, whole_window,
+}
 import ./testing/skies { cold_noon, gray_day, mackerel_sky, stormy_day, trade_winds, tropical_day }
 import ./testing/steps { open_page }
 
 with test_tabs
 
-const chart = css(".chart")
 const stormy = "30° 14° 1° -12° -26° -41° -48° -48° -50°"
 const lidded = "30° 14° 15° -12° -26° -41° -48° -48° -50°"
 
-fn temperatures(tab: BrowserTab) -> Text { tab.texts(css(".temperature text")).join(" ") }
-
 // Takes hold of the point at 4 km, and pulls it to 15 degrees without letting go.
 fn pull_out_a_lid(tab: BrowserTab) {
-  tab.point_at(chart, 118.0, 266.0)
-  tab.pointer_down()
-  tab.point_at(chart, 138.0, 270.0)
-  tab.point_at(chart, 158.0, 262.0)
+  mouse_on(tab, chart).pull([
+    temperature_dot(1, km: 4),
+    shifted(temperature_dot(8, km: 4), down: 4.0),
+    shifted(temperature_dot(15, km: 4), down: -4.0),
+  ])
   expect temperatures(tab) == lidded
 }
 
@@ -38,7 +40,7 @@ test "a whole drag is one step to undo and redo" {
   tab = open_page()
   pull_out_a_lid(tab)
   tab.pointer_up()
-  tab.point_at(chart, 68.0, 266.0)
+  mouse_on(tab, chart).move_to(temperature_dot(-17, km: 4))
   expect temperatures(tab) == lidded
   tab.click("Undo")
   expect temperatures(tab) == stormy and tab.is_disabled("Undo")
@@ -50,17 +52,15 @@ test "Escape or Undo in the middle of a drag puts the point back, and lets go of
   tab = open_page()
   pull_out_a_lid(tab)
   tab.press(each("escape", "ctrl+z"))
-  tab.point_at(chart, 169.0, 266.0)
+  mouse_on(tab, chart).move_to(temperature_dot(19, km: 4))
   tab.pointer_up()
   expect temperatures(tab) == stormy and tab.is_disabled("Undo")
 }
 
 test "a second finger is ignored, and an interrupted touch changes nothing" {
   tab = open_page()
-  tab.finger_down(chart, 118.0, 266.0)
-  tab.finger_move(chart, 158.0, 266.0)
-  tab.finger_down(chart, 37.0, 110.0, finger: 2)
-  tab.finger_up(finger: 2)
+  finger_on(tab, chart).pull([temperature_dot(1, km: 4), temperature_dot(15, km: 4)])
+  finger_on(tab, chart, number: 2).click(temperature_dot(-68, km: 12))
   expect temperatures(tab) == lidded
   tab.cancel_touch()
   expect temperatures(tab) == stormy and tab.is_disabled("Undo")
@@ -68,9 +68,7 @@ test "a second finger is ignored, and an interrupted touch changes nothing" {
 
 test "a click sets the wind, and the arrow keys move any point" {
   tab = open_page()
-  tab.point_at(chart, 325.0, 149.0)
-  tab.pointer_down()
-  tab.pointer_up()
+  mouse_on(tab, chart).click(wind_dot(-80, km: 10))
   expect tab.attribute("Wind at 10 km", "aria-valuenow") == "-80"
   tab.press_in("Wind at 10 km", "left")
   expect tab.attribute("Wind at 10 km", "aria-valuenow") == "-85"
@@ -102,7 +100,7 @@ test "each arrow points the way that its wind blows, and is as long as the wind 
 test "a point that has been dragged stays put when the drag goes on into a sweep" {
   tab = open_page()
   pull_out_a_lid(tab)
-  tab.point_at(chart, 158.0, 220.0)
+  mouse_on(tab, chart).move_to(shifted(temperature_dot(5, km: 6), down: -7.0))
   tab.pointer_up()
   expect temperatures(tab) == "30° 14° 15° 5° -26° -41° -48° -48° -50°"
 }
@@ -151,12 +149,7 @@ test "in any air, the word Condensation is by its line, inside the chart and unc
   var dice = random.new(1)
   for _ in 0..60 {
     // A base is always under 5 km, so it's the lowest points that come near the word.
-    for y in [344.0, 305.0, 266.0, 227.0] {
-      tab.point_at(chart, F64(dice.between(18, 186)), y)
-      if y == 344.0 { tab.pointer_down() }
-    }
-
-    tab.pointer_up()
+    mouse_on(tab, chart).drag([0, 2, 4, 6].map(km => dot_at(F64(dice.between(18, 186)), km)))
     tab.type("Humidity", "{dice.between(10, 90)}")
     expect not is_condensation_covered(tab)
     (word, line) = (tab.bounding_box(css("text.base")), tab.bounding_box(css("line.base")))
@@ -164,8 +157,6 @@ test "in any air, the word Condensation is by its line, inside the chart and unc
     expect line.x < word.x and word.x + word.width < line.x + line.width
   }
 }
-
-fn humidities(tab: BrowserTab) -> Text { tab.texts(css(".humidity text")).join(" ") }
 
 test "the chart joins the nine humidities, and marks 90%" {
   tab = open_page(address: "/?sky={mackerel_sky}")
@@ -193,9 +184,7 @@ test "the keys move a humidity to the end of its range, and Escape cancels a dra
 
   tab.press_in("Humidity at 2 km", "left")
   expect tab.value("Humidity") == "90"
-  tab.point_at(chart, 248.0, 266.0)
-  tab.pointer_down()
-  tab.point_at(chart, 100.0, 266.0)
+  mouse_on(tab, chart).pull([humidity_dot(55, km: 4), temperature_dot(-6, km: 4)])
   expect humidities(tab) == "90 54 10 55 55 55 55 55 100"
   tab.press("escape")
   tab.pointer_up()
@@ -214,30 +203,11 @@ test "on a phone the whole chart shows, with a pixel or more for each percent" {
   }
 }
 
-// Presses a point of the window, and lets go after a slip of so many pixels.
-fn press_at(tab: BrowserTab, at: (F64, F64), slip: (F64, F64), is_finger: Bool = false) {
-  (window, x, y) = (css("main"), at.0 + slip.0, at.1 + slip.1)
-  if is_finger {
-    tab.finger_down(window, at.0, at.1)
-    if slip != (0.0, 0.0) { tab.finger_move(window, x, y) }
-    tab.finger_up()
-  } else {
-    tab.point_at(window, at.0, at.1)
-    tab.pointer_down()
-    tab.point_at(window, x, y)
-    tab.pointer_up()
-  }
-}
-
-fn middle_of(tab: BrowserTab, target: Str) -> (F64, F64) {
-  area = tab.bounding_box(target)
-  (area.x + area.width / 2.0, area.y + area.height / 2.0)
-}
-
 test "a click or a tap on a number or a word changes nothing, and one on the 90% line still does" {
   set_time_limit(2m)
   (slip, is_finger) = each((0.0, false), (2.0, false), (0.0, true))
   tab = open_page(address: "/?sky={stormy_day}")
+  pointer = if is_finger { finger_on(tab, whole_window) } else { mouse_on(tab, whole_window) }
   address = tab.address()
   words = ["30°", "1°"].map(it => css(".temperature text", text: it)) + [
     css("[aria-label='Wind at 6 km'] text"),
@@ -247,12 +217,13 @@ test "a click or a tap on a number or a word changes nothing, and one on the 90%
     css("text.height", text: "4"),
   ]
   for word in words {
-    press_at(tab, middle_of(tab, word), (slip, 0.0), is_finger: is_finger)
+    at = middle_of(tab, word)
+    if slip == 0.0 { pointer.click(at) } else { pointer.drag([at, shifted(at, right: slip)]) }
     expect tab.address() == address and tab.is_disabled("Undo")
   }
 
-  (x, y) = (middle_of(tab, css("text.cloudy")).0, middle_of(tab, css("line.cloudy")).1)
-  press_at(tab, (x, y), (0.0, 0.0), is_finger: is_finger)
+  (x, y) = (middle_of(tab, css("text.cloudy")).x, middle_of(tab, css("line.cloudy")).y)
+  pointer.click(Point { x, y })
   expect humidities(tab) == "55 55 55 55 90 55 55 55 55"
 }
 
@@ -271,6 +242,7 @@ test "no click on any part of any word changes the air, whatever is drawn over i
   )
   tab = open_page(address: "/?sky={sky}")
   tab.resize(width, 1200)
+  pointer = if is_finger { finger_on(tab, whole_window) } else { mouse_on(tab, whole_window) }
   address = tab.address()
   dots = tab.bounding_boxes(css(".handle circle:not(.halo), .handle path"))
   slips = [(3.0, 0.0), (-3.0, 0.0), (0.0, 3.0), (0.0, -3.0), (2.0, -2.0)]
@@ -279,7 +251,8 @@ test "no click on any part of any word changes the air, whatever is drawn over i
     x = word.x + 1.0 + (word.width - 2.0) * dice.float()
     y = word.y + 1.0 + (word.height - 2.0) * dice.float()
     if dots.any(dot => dot.overlaps(BoundingBox { x, y, width: 1.0, height: 1.0 })) { continue }
-    press_at(tab, (x, y), slips[clicks % slips.size], is_finger: is_finger)
+    (right, down) = slips[clicks % slips.size]
+    pointer.drag([Point { x, y }, Point { x: x + right, y: y + down }])
     clicks += 1
     expect tab.address() == address
   }
@@ -290,21 +263,17 @@ test "no click on any part of any word changes the air, whatever is drawn over i
 test "a move of more than 3 pixels from a number is a drag, even if it comes back, or a sweep" {
   set_time_limit(2m)
   tab = open_page()
-  (x, y) = middle_of(tab, css("[aria-label='Humidity at 6 km'] text"))
-  tab.point_at(css("main"), x, y)
-  tab.pointer_down()
-  for across in [-4.0, 0.0] { tab.point_at(css("main"), x + across, y) }
-  tab.pointer_up()
+  number = middle_of(tab, css("[aria-label='Humidity at 6 km'] text"))
+  mouse_on(tab, whole_window).drag([number, shifted(number, right: -4.0), number])
   expect humidities(tab) == "55 55 55 40 55 55 55 55 55"
-  press_at(tab, middle_of(tab, css("[aria-label='Humidity at 8 km'] text")), (0.0, -80.0))
+  next_number = middle_of(tab, css("[aria-label='Humidity at 8 km'] text"))
+  mouse_on(tab, whole_window).drag([next_number, shifted(next_number, down: -80.0)])
   expect humidities(tab) == "55 55 55 40 40 40 40 55 55"
 }
 
 test "a click on the edge of a dot, or beside it, still moves the dot there" {
   tab = open_page()
-  (x, percent) = each((244.4, 52), (257.6, 63))
-  tab.point_at(chart, x, 227.0)
-  tab.pointer_down()
-  tab.pointer_up()
+  percent = each(52, 63)
+  mouse_on(tab, chart).click(humidity_dot(percent, km: 6))
   expect humidities(tab) == "55 55 55 {percent} 55 55 55 55 55"
 }

@@ -3,6 +3,8 @@ import ./cloud { Cloud, grow }
 import ./paint/camera { Camera }
 import ./painter { pixels_in_a_draft }
 import ./presets { Preset }
+import ./testing/dots { temperature_dot }
+import ./testing/pointer { chart, mouse_on }
 import ./testing/renderer { lit_studio, subject_of }
 import ./testing/steps { open_page, wait_for_paint }
 import ./thermals { whole }
@@ -105,9 +107,7 @@ test "while a point is dragged, the floor is in its place from the draft to the 
   var dragged = Preset.thunderhead.air()
   dragged.set_temperature(0, 35)
   probes = probes_of_floor(tab, grow(dragged, 1), 1.0)
-  tab.point_at(css(".chart"), 144.0, 344.0)
-  tab.pointer_down()
-  tab.point_at(css(".chart"), 158.0, 344.0)
+  mouse_on(tab, chart).pull([temperature_dot(30, km: 0), temperature_dot(35, km: 0)])
 
   // The draft has just replaced the old sky's picture.
   wait(150ms)

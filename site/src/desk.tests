@@ -1,14 +1,13 @@
 // How scrolling the controls gets on with using them.
 import random
 import test_tabs { BrowserTab, css, open_blank_tab, wait }
+import ./plot { Point }
+import ./testing/dots { shifted }
+import ./testing/pointer { chart, finger_on, humidities, middle_of, mouse_on, whole_window }
 import ./testing/skies { stormy_day }
 import ./testing/steps { open_page }
 
 with test_tabs
-
-const chart = css(".chart")
-
-fn humidities(tab: BrowserTab) -> Text { tab.texts(css(".humidity text")).join(" ") }
 
 fn scroll_to_foot(tab: BrowserTab) {
   tab.scroll_by(css(".desk"), 0.0, 5000.0)
@@ -17,23 +16,22 @@ fn scroll_to_foot(tab: BrowserTab) {
 
 fn dot_of(label: Str) -> Text { css("[aria-label='{label}'] circle:not(.halo)") }
 
-// Moves the pointer to a point of the window. `main` fills it, and never scrolls.
-fn move_to(tab: BrowserTab, x: F64, y: F64) { tab.point_at(css("main"), x, y) }
-
 // Presses the middle of a dot, and gives that point of the window.
-fn take_hold(tab: BrowserTab, label: Str) -> (F64, F64) {
+fn take_hold(tab: BrowserTab, label: Str) -> Point {
+  // Hovering scrolls it into view.
   tab.hover(dot_of(label))
-  dot = tab.bounding_box(dot_of(label))
-  tab.pointer_down()
-  (dot.x + dot.width / 2.0, dot.y + dot.height / 2.0)
+  dot = middle_of(tab, dot_of(label))
+  mouse_on(tab, whole_window).press(dot)
+  dot
 }
 
 // Gives the humidities after a dot has been dragged 50 pixels left, a pixel at a time.
 fn after_drag(tab: BrowserTab, label: Str, rise: F64 = 0.0) -> Text {
-  (x, y) = take_hold(tab, label)
+  dot = take_hold(tab, label)
   frame = tab.bounding_box(chart)
   for step in 1..=50 {
-    move_to(tab, x - F64(step), y - rise * F64(step) / 50.0)
+    along = F64(step)
+    mouse_on(tab, whole_window).move_to(shifted(dot, right: -along, down: -rise * along / 50.0))
     expect tab.bounding_box(chart) == frame
   }
 
@@ -67,10 +65,10 @@ fn all_but(tab: BrowserTab, label: Str) -> List<Text> {
 // Takes a dot to the far left, the far right and back, and gives the address at each stop.
 fn swing(tab: BrowserTab, label: Str) -> List<Text> {
   others = all_but(tab, label)
-  (x, y) = take_hold(tab, label)
+  dot = take_hold(tab, label)
   frame = tab.bounding_box(chart)
   addresses = [-100.0, 25.0, -15.0].map(across => {
-    move_to(tab, x + across, y)
+    mouse_on(tab, whole_window).move_to(shifted(dot, right: across))
     expect tab.bounding_box(chart) == frame and all_but(tab, label) == others
     tab.address()
   })
@@ -103,7 +101,7 @@ test "nothing scrolls the chart from under a dot that's held, until it's let go"
   set_time_limit(2m)
   tab = open_page()
   tab.resize(1280, 500)
-  (x, y) = take_hold(tab, "Humidity at 16 km")
+  dot = take_hold(tab, "Humidity at 16 km")
   frame = tab.bounding_box(chart)
   others = all_but(tab, "Humidity at 16 km")
   match each("wheel", "end", "space", "tab") {
@@ -112,7 +110,7 @@ test "nothing scrolls the chart from under a dot that's held, until it's let go"
   }
 
   wait(500ms)
-  move_to(tab, x - 15.0, y)
+  mouse_on(tab, whole_window).move_to(shifted(dot, right: -15.0))
   expect tab.bounding_box(chart) == frame and all_but(tab, "Humidity at 16 km") == others
   tab.pointer_up()
   scroll_to_foot(tab)
@@ -158,9 +156,8 @@ test "a swipe down from the Humidity slider scrolls, and leaves the storm" {
   set_time_limit(2m)
   tab = open_on_phone()
   before = tab.bounding_box(slider)
-  tab.finger_down(slider, 25.0, before.height / 2.0)
-  tab.finger_move(slider, 25.0, before.height / 2.0 + 120.0)
-  tab.finger_up()
+  start = Point { x: 25.0, y: before.height / 2.0 }
+  finger_on(tab, slider).drag([start, shifted(start, down: 120.0)])
   expect tab.bounding_box(slider).y > before.y + 80.0
   expect tab.value("Humidity") == "55" and tab.texts(css(".moisture span")) == ["55%"]
   expect tab.texts(css("h2")) == ["Cumulonimbus incus"] and tab.is_disabled("Undo")
@@ -172,13 +169,14 @@ test "a tap on the slider or a sideways drag sets it, and is one step to undo" {
   track = tab.bounding_box(slider)
   (from, to, percent) =
     each<(F64, F64?, Text)>((track.width - 2.0, none, "90"), (track.width * 45.0 / 80.0, 0.0, "10"))
-  tab.finger_down(slider, from, track.height / 2.0)
+  finger = finger_on(tab, slider)
+  finger.press(Point { x: from, y: track.height / 2.0 })
   if to is some(x) {
-    tab.finger_move(slider, x, track.height / 2.0)
+    finger.move_to(Point { x, y: track.height / 2.0 })
     expect tab.texts(css(".moisture span")) == ["{percent}%"]
   }
 
-  tab.finger_up()
+  finger.lift()
   expect tab.value("Humidity") == percent and tab.texts(css(".moisture span")) == ["{percent}%"]
   tab.tap("Undo")
   expect tab.value("Humidity") == "55" and tab.is_disabled("Undo")
@@ -188,7 +186,7 @@ test "a swipe that scrolls never changes the sky, Undo or Redo, wherever it star
   set_time_limit(6m)
   tab = open_on_phone()
   for button in ["Towers", "Gray day", "Undo"] { tab.click(button) }
-  sky = tab.address()
+  (sky, finger) = (tab.address(), finger_on(tab, whole_window))
   var dice = random.new(3)
   target = each(".presets", ".chart", ".moisture", "#humidity", ".caption", ".tools")
   for slant in [0.0, 0.4, -0.8, 1.0, -1.0] {
@@ -201,13 +199,13 @@ test "a swipe that scrolls never changes the sky, Undo or Redo, wherever it star
     down = if target is ".presets" | ".chart" { -40.0 } else { 40.0 }
 
     // It mustn't change for a moment either, as that would cut short a cloud's growth.
-    tab.finger_down(css("main"), x, y)
+    finger.press(Point { x, y })
     for share in [0.1, 1.0] {
       expect tab.address() == sky
-      tab.finger_move(css("main"), x + slant * down * share, y + down * share)
+      finger.move_to(Point { x: x + slant * down * share, y: y + down * share })
     }
 
-    tab.finger_up()
+    finger.lift()
     expect tab.bounding_box(css(target)).y != area.y
     expect tab.address() == sky and tab.value("Humidity") == "58"
   }
@@ -221,8 +219,7 @@ test "a swipe that scrolls never changes the sky, Undo or Redo, wherever it star
 test "a slide that's interrupted is taken back, and the keys still work the slider" {
   set_time_limit(2m)
   tab = open_on_phone()
-  tab.finger_down(slider, 25.0, 8.0)
-  tab.finger_move(slider, 60.0, 8.0)
+  finger_on(tab, slider).pull([Point { x: 25.0, y: 8.0 }, Point { x: 60.0, y: 8.0 }])
   expect tab.value("Humidity") != "55"
   tab.cancel_touch()
   expect tab.value("Humidity") == "55" and tab.is_disabled("Undo")
@@ -233,11 +230,8 @@ test "a slide that's interrupted is taken back, and the keys still work the slid
 test "a mouse drags the slider's knob, even once it has strayed off the slider" {
   tab = open_page()
   track = tab.bounding_box(slider)
-  tab.point_at(slider, track.width * 45.0 / 80.0, track.height / 2.0)
-  tab.pointer_down()
-  tab.point_at(slider, 60.0, 60.0)
-  tab.point_at(slider, -20.0, 60.0)
-  tab.pointer_up()
+  knob = Point { x: track.width * 45.0 / 80.0, y: track.height / 2.0 }
+  mouse_on(tab, slider).drag([knob, Point { x: 60.0, y: 60.0 }, Point { x: -20.0, y: 60.0 }])
   expect tab.value("Humidity") == "10"
   tab.click("Undo")
   expect tab.value("Humidity") == "55" and tab.is_disabled("Undo")

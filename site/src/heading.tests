@@ -1,5 +1,7 @@
 import test_tabs { BrowserTab, css }
 import ./presets { Preset }
+import ./testing/dots { humidity_dot }
+import ./testing/pointer { chart, humidities, mouse_on }
 import ./testing/skies {
   cold_noon, desert_day, gray_day, hidden_storm, mackerel_sky, rainy_day, stable_evening,
   trade_winds, wet_day, wet_day_with, windy_noon,
@@ -53,15 +55,12 @@ test "under a layer's title, the sentence is the layer's and the figures are the
 test "a layer that's dragged into the storm outlasts the slider and a reload, but not two Undos" {
   set_time_limit(2m)
   tab = open_page()
-  tab.point_at(css(".chart"), 248.0, 227.0)
-  tab.pointer_down()
-  tab.point_at(css(".chart"), 297.2, 227.0)
-  tab.pointer_up()
+  mouse_on(tab, chart).drag([humidity_dot(55, km: 6), humidity_dot(96, km: 6)])
   (names, address) = (names_on(tab), tab.address())
   expect names == "Cumulonimbus incus | Altocumulus, 5.7 to 6.3 km"
   expect tab.texts(css("dd"))[0] == "1.3 km"
   tab.type("Humidity", "70")
-  expect tab.texts(css(".humidity text")).join(" ") == "70 55 55 96 55 55 55 55 55"
+  expect humidities(tab) == "70 55 55 96 55 55 55 55 55"
   tab.click("Undo")
   tab.click("Undo")
   expect tab.texts(css(".presets [aria-pressed=true]")) == ["Thunderhead"]

@@ -1,5 +1,7 @@
 // Steps and questions that the page's tests share.
 import test_tabs { BrowserTab, becomes_true, css, open_blank_tab }
+import ./dots { temperature_dot }
+import ./pointer { chart, mouse_on }
 
 // Opens the page without its animations.
 pub fn open_page(address: Str = "/") -> BrowserTab {
@@ -45,11 +47,7 @@ pub fn make(change: Change, tab: BrowserTab) {
     :key => tab.press_in("Wind at 2 km", "right")
     :undo => tab.click("Undo")
     :redo => tab.click("Redo")
-    :drag => {
-      tab.point_at(css(".chart"), 118.0, 266.0)
-      tab.pointer_down()
-      tab.point_at(css(".chart"), 158.0, 266.0)
-    }
+    :drag => mouse_on(tab, chart).pull([temperature_dot(1, km: 4), temperature_dot(15, km: 4)])
     :cancel => tab.press("escape")
   }
 }
