@@ -3,6 +3,7 @@ import widgets/shortcuts { Command }
 import widgets/toasts { ToastList }
 import widgets/tooltips { Tooltips }
 import ./address
+import ./caption { Caption }
 import ./chart { Chart }
 import ./cloud
 import ./daylight { clock_text, name_of_light }
@@ -11,7 +12,6 @@ import ./gestures
 import ./moisture { Moisture }
 import ./picture { Picture }
 import ./presets { Preset }
-import ./report { kilometers, layer_label, scud_label }
 import ./saving
 import ./state
 import ./tools { Tools }
@@ -111,25 +111,4 @@ view Presets() {
       </button>
     }
   </div>
-}
-
-view Caption() {
-  survey = state.survey
-
-  <section class="caption">
-    <h2 aria-live="polite">{state.headline.title()}</h2>
-    <p>{state.headline.story()}</p>
-    if not state.scene.layers.is_empty() {
-      <ul aria-label="Layers">
-        if state.scene.scud is some(scud) { <li>{scud_label(scud)}</li> }
-        for i, layer in state.scene.layers key i { <li>{layer_label(layer)}</li> }
-      </ul>
-    }
-    <dl>
-      <div><dt>"Condenses"</dt><dd>{kilometers(survey.base)}</dd></div>
-      <div><dt>"Top"</dt><dd>{survey.top.map(kilometers) else "None"}</dd></div>
-      <div><dt>"Spread"</dt><dd>{survey.spread.label()}</dd></div>
-      <div><dt>"Updraft"</dt><dd>"{survey.updraft} km/h"</dd></div>
-    </dl>
-  </section>
 }
