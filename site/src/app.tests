@@ -1,5 +1,6 @@
 import test_tabs { css, open_tab, wait }
-import ./testing/steps { cloud_at, open_page, open_still, outline, wait_for_paint }
+import ./testing/pixels { cloud_at, outline }
+import ./testing/steps { open_page, open_still, wait_for_paint }
 
 with test_tabs
 

@@ -3,12 +3,13 @@ import ./cloud { grow }
 import ./presets { Preset }
 import ./report { Report }
 import ./testing/dots { humidity_dot }
+import ./testing/pixels { cloud_at, outline }
 import ./testing/pointer { chart, humidities, mouse_on }
 import ./testing/skies {
   cold_noon, desert_day, gray_day, hidden_storm, mackerel_sky, rainy_day, stable_evening,
   trade_winds, tropical_day, wet_day, wet_day_with, windy_noon,
 }
-import ./testing/steps { cloud_at, open_page, open_still, outline, wait_for_paint }
+import ./testing/steps { open_page, open_still, wait_for_paint }
 
 with test_tabs
 

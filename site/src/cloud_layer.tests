@@ -4,14 +4,52 @@ import ./paint/camera { Camera }
 import ./painter { pixels_in_a_draft }
 import ./presets { Preset }
 import ./testing/dots { temperature_dot }
+import ./testing/pixels { camera_on, color_of, even }
 import ./testing/pointer { chart, mouse_on }
 import ./testing/renderer { lit_studio, subject_of }
-import ./testing/steps { open_page, wait_for_paint }
+import ./testing/steps { open_page, open_still, wait_for_paint }
 import ./thermals { whole }
+import ./vapor/studio { Subject }
 
 with test_tabs
 
 const layer = css("#cloud")
+
+test "the painted cloud stops at its base" {
+  tab = open_page()
+  tab.click("Desert storm")
+  wait_for_paint(tab)
+
+  // The base is at 3,240 m. It looks lowest at the far edge of the farthest billow.
+  farthest = grow(Preset.desert.air(), 1).billows().map(it => it.z + it.radius).max() else 0
+  expect color_of(tab, "#cloud", :desert, (0, 3500, 0)).a == 255
+  for x in -15_000..=15_000 by 1500 {
+    expect color_of(tab, "#cloud", :desert, (x, 3200, farthest)).a == 0
+  }
+}
+
+test "the canvas has the renderer's own pixels, for this cloud, this base and this hour" {
+  set_time_limit(2m)
+  tab = open_still()
+  grown = grow(Preset.thunderhead.air(), 1)
+  camera = camera_on(tab, grown)
+  studio = lit_studio(Subject { ..subject_of(grown, 9999), base: 1252 }, 17 * 60 + 45)
+
+  // Every 50 m around the base, and then every 500 m. Even pixels each have a ray of their own.
+  heights = List.filled_by(16, i => 700 + 50 * i) + List.filled_by(24, i => 1500 + 500 * i)
+  for height in heights {
+    for x in [-2000, 0, 4000] {
+      spot = camera.project(x, height, 0)
+      (column, row) = (even(spot.0), even(spot.1))
+      pixel = studio.paint(camera, row.to_int_clamped(), 1)[column.to_int_clamped() * 4..]
+      shown = tab.color_at(css("#cloud"), column, row)
+      expect shown.a == pixel[3]
+      if shown.a == 255 {
+        expect shown.r == pixel[0] and shown.g == pixel[1] and shown.b == pixel[2]
+      }
+    }
+  }
+}
 
 test "three seconds into its growth, the storm doesn't hang under its base" {
   set_time_limit(2m)

@@ -1,6 +1,10 @@
-import test_tabs { BrowserTab, css, open_blank_tab, wait }
+import test_tabs { BrowserTab, css, open_blank_tab, open_tab, wait }
+import ./cloud { grow }
+import ./presets { Preset }
+import ./testing/pixels { camera_on, cloud_at, color_of, outline }
+import ./testing/renderer { lit_studio, subject_of }
 import ./testing/skies { mackerel_sky }
-import ./testing/steps { cloud_at, open_still, outline, wait_for_paint }
+import ./testing/steps { open_still, wait_for_paint }
 
 with test_tabs
 
@@ -77,4 +81,36 @@ test "a sky of layers alone is sharp long before its bubbles have finished" {
   tab.click("Watch it grow")
   wait(1s)
   expect outline(tab) == finished and finished.any(opacity => opacity > 200)
+}
+
+test "as the storm grows, its anvil is painted when its sheets are due, and no sooner" {
+  set_time_limit(2m)
+  grown = grow(Preset.thunderhead.air(), 1)
+  reaching = grown.billows().filter(it => it.shape == :sheet and it.x + it.radius > 8000)
+  due = reaching.map(sheet => sheet.time).min() else panic("the anvil should reach 8 km downwind")
+  tab = open_tab("/")
+
+  // The growth plays for 6 s.
+  wait(6s * due / grown.age_at(1.0))
+  expect color_of(tab, "#cloud", :thunderhead, (8000, 11_000, 0)).a == 0
+  wait(800ms)
+  expect color_of(tab, "#cloud", :thunderhead, (8000, 11_000, 0)).a > 100
+}
+
+test "the anvil has spread no further than its bubbles have had time to" {
+  set_time_limit(2m)
+  grown = grow(Preset.thunderhead.air(), 1)
+  tab = open_tab("/")
+  wait(3990ms)
+
+  // Finds the anvil's downwind edge, in the renderer's own picture of that moment.
+  camera = camera_on(tab, grown)
+  studio = lit_studio(subject_of(grown, grown.age_at(3990.0 / 6000.0)), 0)
+  row = camera.project(0, 11_000, 0).1
+  pixels = studio.paint(camera, row.to_int_clamped(), 1)
+  edge = pixels.chunks(4).list().find_last_where(pixel => pixel[3] > 0) else panic("it's clear")
+
+  // A draft's pixels are three times as wide as the canvas's.
+  expect tab.color_at(css("#cloud"), F64(edge + 6), row).a == 0
+  expect tab.color_at(css("#cloud"), F64(edge - 100), row).a > 0
 }

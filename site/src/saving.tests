@@ -1,6 +1,7 @@
 import test_tabs { BrowserTab, TestFile, becomes_true, css, open_blank_tab, wait }
+import ./testing/pixels { outline }
 import ./testing/skies { calm_storm, desert_day, stable_evening, stormy_day, wet_day_with }
-import ./testing/steps { Change, make, open_page, outline, wait_for_paint }
+import ./testing/steps { Change, make, open_page, wait_for_paint }
 
 with test_tabs
 
