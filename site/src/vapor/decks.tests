@@ -1,6 +1,5 @@
 import ../cloud { Billow }
 import ../layers { Genus }
-import ../paint/camera { Camera }
 import ../testing/renderer { lit_studio }
 import ./studio { Subject }
 

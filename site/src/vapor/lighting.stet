@@ -1,7 +1,8 @@
 // How the billows shade one another, and what color that makes them.
 import shading { Rgb, Vec3, mix, saturate, smoothstep, vec3 }
 import ../daylight { Sun }
-import ../paint/palette { Palette }
+import ../layers { Layer }
+import ../paint/palette { Palette, gloom_under }
 import ./grid { Grid }
 import ./vapor { Vapor }
 import ./volume { block }
@@ -18,6 +19,9 @@ const toward_open_sky = [vec3(0, 0.8, -0.6), vec3(-0.85, 0.35, -0.4), vec3(0.85,
 pub type Lighting {
   pub readonly toward_light: Vec3,
 
+  // Under a gray sheet, the light comes from the sheet itself, and casts no shadows on the plain.
+  pub readonly is_overcast: Bool,
+
   // For each block, how much cloud lies between it and the light, and how much of the sky it sees.
   cover: Grid,
   openness: Grid,
@@ -26,12 +30,13 @@ pub type Lighting {
   palettes: List<Palette>,
 }
 
-pub fn Lighting.new(vapor: Vapor, sun: Sun, gloom: F32) -> Lighting {
-  // Under a gray sheet, the light comes from the sheet itself.
-  toward_light = if gloom > 0.0 { vec3(0, 0.98, -0.2) } else { sun.toward_light() }
+pub fn Lighting.new(vapor: Vapor, sun: Sun, layers: [Layer]) -> Lighting {
+  (is_overcast, gloom) = (layers.any(layer => layer.genus.is_gray_sheet()), gloom_under(layers))
+  toward_light = if is_overcast { vec3(0, 0.98, -0.2) } else { sun.toward_light() }
   blocks = vapor.volume.clearance
   Lighting {
     toward_light,
+    is_overcast,
     cover: blocks.mapped((place, clearance) => {
       if clearance > 3.0 { 0.0 } else { vapor.cloud_toward(place * block, toward_light) }
     }),

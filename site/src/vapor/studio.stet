@@ -1,13 +1,14 @@
 // Turns billows, layers and scud into pixels. The page runs this as Wasm, in a worker.
-import shading { smoothstep, transparent }
+import shading { Rgba, Vec3, smoothstep, transparent }
 import ../cloud { Billow }
 import ../daylight { Sun }
 import ../layers { Layer }
 import ../paint/camera { Camera }
-import ../paint/palette { byte, gloom_under }
+import ../paint/palette { byte }
 import ../scud { Scud }
+import ./canopy { Canopy }
 import ./creases { Creases }
-import ./decks { Deck, Patterns, passage_through }
+import ./decks { Sight }
 import ./lighting { Lighting }
 import ./raster { fill_in }
 import ./rays { backed_by, look }
@@ -27,13 +28,13 @@ pub data Subject {
 
 pub unique type Studio {
   vapor: Vapor,
-  decks: List<Deck> = [],
-  scud: Scud? = none,
   lighting: Lighting? = none,
 
-  // These take a while to make, so they wait for the first sky that has a layer.
-  patterns: Patterns? = none,
+  // It takes a while to make, so it waits for the first sky that needs it, and is then kept.
+  canopy: Canopy? = none,
 }
+
+fn Studio.layers(self) -> List<Layer> { @canopy?.layers() else [] }
 
 export fn open_studio() -> Studio {
   Studio { vapor: Vapor { volume: Volume([], 0, 0), creases: Creases(), lump: 1.0 } }
@@ -41,8 +42,8 @@ export fn open_studio() -> Studio {
 
 export fn Studio.pose(edit self, subject: Subject) {
   claim @vapor.volume.corner.y == F32(subject.base)
-  claim @decks.map(deck => deck.layer) == subject.layers
-  claim @scud == subject.scud
+  claim @layers() == subject.layers
+  claim @canopy?.scud() == subject.scud
 
   // No billow is painted before its date, which for a sheet is after its bubble has stalled.
   claim before Volume.add(_, billow, _) {
@@ -51,43 +52,29 @@ export fn Studio.pose(edit self, subject: Subject) {
 
   @vapor.volume = Volume(subject.billows, subject.base, subject.age)
   @vapor.lump = (120.0 + 0.075 * F32(max(subject.stature - subject.base, 0))) / @vapor.volume.cell
-  if @patterns is none and not subject.layers.is_empty() { @patterns = Patterns(@vapor.creases) }
-  @decks = subject.layers.map(layer => Deck(layer, @patterns else panic("they've been made")))
-  @scud = subject.scud
+  needs_canopy = not subject.layers.is_empty() or subject.scud is not none
+  if needs_canopy and @canopy is none { @canopy = Canopy(@vapor.creases) }
+  if edit @canopy is some(canopy) { canopy.hang(subject.layers, subject.scud) }
   @lighting = none
 }
 
 export fn Studio.light(edit self, sun: Sun) {
   // The third rule, in the renderer: light doesn't change any cloud's shape.
-  claim identical(@vapor, old @vapor) and identical(@decks, old @decks)
-  claim @scud == old @scud
+  claim identical(@vapor, old @vapor) and identical(@canopy, old @canopy)
 
-  @lighting = Lighting(@vapor, sun, gloom_under(@decks.map(deck => deck.layer)))
+  @lighting = Lighting(@vapor, sun, @layers())
 }
 
 // The red, green, blue and alpha of each pixel in some rows of the camera's picture.
 export fn Studio.paint(self, camera: Camera, first_row: Int, rows: Int) -> List<u8> {
   lighting = @lighting else panic("a cloud is lit before it's painted")
   eye = @vapor.volume.place_of(camera.eye())
-  is_overcast = @decks.any(deck => deck.layer.genus.is_gray_sheet())
   pixels = fill_in(camera.width, rows, (column, row) => {
     (x, y) = (F64(column) + 0.5, F64(first_row + row) + 0.5)
     if y < camera.horizon() {
-      ray = camera.ray(x, y)
-      var passages = @decks.map(deck => {
-        deck.passage(@patterns else panic("they're made with the decks"), lighting, ray)
-      })
-
-      if @scud is some(scud) {
-        patterns = @patterns else panic("scud hangs under a deck")
-        passages.insert(0, passage_through(scud, patterns, lighting, camera.steady_ray(x, y)))
-      }
-
-      backed_by(passages, look(@vapor, lighting, passages, eye, ray), clearness_at(camera, y))
-    } else if is_overcast {
-      transparent
+      @clouds_on(Sight { camera, x, y, ray: camera.ray(x, y) }, eye, lighting)
     } else {
-      shadow_at(@vapor, camera.ground_at(x, y), lighting.toward_light)
+      @shadow_on(camera, x, y, lighting)
     }
   })
 
@@ -97,6 +84,18 @@ export fn Studio.paint(self, camera: Camera, first_row: Int, rows: Int) -> List<
   }
 
   bytes
+}
+
+// `eye` is a place in the volume.
+inline fn Studio.clouds_on(self, sight: Sight, eye: Vec3, lighting: Lighting) -> Rgba {
+  passages = @canopy?.passages(lighting, sight) else []
+  billows = look(@vapor, lighting, passages, eye, sight.ray)
+  backed_by(passages, billows, clearness_at(sight.camera, sight.y))
+}
+
+inline fn Studio.shadow_on(self, camera: Camera, x: F64, y: F64, lighting: Lighting) -> Rgba {
+  if lighting.is_overcast { return transparent }
+  shadow_at(@vapor, camera.ground_at(x, y), lighting.toward_light)
 }
 
 // The layers are lost in haze just over the far hills, which are on the canvas behind them.
