@@ -53,11 +53,11 @@ pub fn Canvas.wiped(self) -> CanvasRenderingContext2D? {
 
 pub fn Canvas.snapshot(self) -> OffscreenCanvas {
   canvas = @element()
-  sheet = blank_sheet(canvas.width, canvas.height)
-  sheet.draw_image(canvas, 0, 0)
-  sheet.canvas
+  pen = offscreen_pen(canvas.width, canvas.height)
+  pen.draw_image(canvas, 0, 0)
+  pen.canvas
 }
 
-pub fn blank_sheet(width: Int, height: Int) -> OffscreenCanvasRenderingContext2D {
+pub fn offscreen_pen(width: Int, height: Int) -> OffscreenCanvasRenderingContext2D {
   OffscreenCanvas(width, height).get_context("2d") else panic("a new canvas has a 2D context")
 }

@@ -7,13 +7,13 @@ import ./thermals { Seed, least_mixing, whole, within }
 // A bubble that mixes more than this has too little left to spread, and just evaporates.
 const most_mixing_to_spread = 11
 
-const sheets_on_a_side = 14
+const slabs_on_a_side = 14
 
 // How long a billow takes to swell to its full size, in seconds.
 pub const swelling_time = 70
 
-// A climbing bubble leaves heaps behind it, and a spreading one leaves sheets.
-pub type Shape = heap | sheet
+// A climbing bubble leaves heaps behind it, and a spreading one leaves slabs.
+pub type Shape = heap | slab
 
 // A ball of cloud, `radius` meters from its center to its side and `rise` to its top.
 pub data Billow {
@@ -57,7 +57,7 @@ pub spec fn is_all_above_condensation(plume: Plume, air: Air) -> Bool {
 pub spec fn spreads_only_after_cooling(plume: Plume, air: Air) -> Bool {
   peak = plume.flight.peak()
   every billow in plume.billows {
-    if billow.shape == :sheet {
+    if billow.shape == :slab {
       plume.flight.ending is :stalled(_)
         and peak.time < billow.time
         and peak.temperature < air.temperature_at(peak.height)
@@ -68,7 +68,7 @@ pub spec fn spreads_only_after_cooling(plume: Plume, air: Air) -> Bool {
 // A flat top can't be passed off as heaps. Each is round, and is left where its bubble was at the
 // time.
 spec fn is_heaped_along_trail(plume: Plume) -> Bool {
-  every billow in plume.billows { billow.shape == :sheet or is_ball_on(plume.flight, billow) }
+  every billow in plume.billows { billow.shape == :slab or is_ball_on(plume.flight, billow) }
 }
 
 spec fn is_ball_on(flight: Flight, billow: Billow) -> Bool {
@@ -95,7 +95,7 @@ spec fn forms_when_it_should(plume: Plume, air: Air) -> Bool {
     and height >= base
     and flight.bubble.mixing <= most_mixing_to_spread
   (not has_room_for_a_heap(flight, base) or plume.billows.any(billow => billow.shape == :heap))
-    and should_spread == plume.billows.any(billow => billow.shape == :sheet)
+    and should_spread == plume.billows.any(billow => billow.shape == :slab)
 }
 
 // No storm loses its anvil. A bubble from the core that was as warm as the air after it condensed,
@@ -109,7 +109,7 @@ spec fn keeps_its_anvil(plume: Plume, air: Air) -> Bool {
 
   ends_cooler = peak.temperature < air.temperature_at(peak.height)
   if flight.bubble.mixing <= most_mixing_to_spread and was_warm_cloud and ends_cooler {
-    plume.billows.any(billow => billow.shape == :sheet)
+    plume.billows.any(billow => billow.shape == :slab)
   }
 }
 
@@ -158,7 +158,7 @@ fn plume_of(bubble: Bubble, air: Air, edit dice: Rng) -> Plume {
   if flight.ending is :stalled(height)
       and height >= base
       and bubble.mixing <= most_mixing_to_spread {
-    billows.append(sheets(flight, height, air, edit dice))
+    billows.append(slabs(flight, height, air, edit dice))
   }
 
   Plume { flight, billows }
@@ -203,9 +203,9 @@ fn heaps(flight: Flight, base: Int, edit dice: Rng) -> List<Billow> {
 }
 
 // The billows that a stalled bubble leaves as it slides outward and downwind, thinning as it goes.
-fn sheets(flight: Flight, height: Height, air: Air, edit dice: Rng) -> List<Billow> {
+fn slabs(flight: Flight, height: Height, air: Air, edit dice: Rng) -> List<Billow> {
   require height < flight.peak().height
-  claim result.size > 0 and result.all(billow => billow.shape == :sheet)
+  claim result.size > 0 and result.all(billow => billow.shape == :slab)
   claim every billow in result {
     height <= billow.height <= flight.peak().height - billow.rise
       and billow.time > flight.peak().time
@@ -220,14 +220,14 @@ fn sheets(flight: Flight, height: Height, air: Air, edit dice: Rng) -> List<Bill
   roof = min(whole(size * 1.35), room * 3 / 5)
   downwind = reach * F64(air.wind_at(height)) / 170.0
   var billows = List<Billow>()
-  for step in -sheets_on_a_side..=sheets_on_a_side {
-    along = F64(step) / F64(sheets_on_a_side)
+  for step in -slabs_on_a_side..=slabs_on_a_side {
+    along = F64(step) / F64(slabs_on_a_side)
     rise = whole(size * (0.22 + 1.13 * (1.0 - along.abs()).pow(1.5))).clamp(1, room)
     billows.push(Billow {
-      shape: :sheet,
+      shape: :slab,
       x: peak.x + whole(angle.cos() * reach * along + downwind * along.abs()),
 
-      // The sheets thin from below, which keeps their tops level.
+      // The slabs thin from below, which keeps their tops level.
       height: height + max(roof - rise, 0),
       z: flight.bubble.z + whole(angle.sin() * reach * along * 0.2),
       radius: whole(size * within(edit dice, 1.6, 2.4)),

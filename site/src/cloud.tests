@@ -5,8 +5,8 @@ import ./testing/skies { evenly_humid }
 const stormy = Preset.thunderhead.air()
 const heaped_skies = Preset.all.filter(preset => preset != :mackerel)
 
-fn sheets_of(air: Air) -> List<Billow> {
-  grow(air, 1).billows().filter(billow => billow.shape == :sheet)
+fn slabs_of(air: Air) -> List<Billow> {
+  grow(air, 1).billows().filter(billow => billow.shape == :slab)
 }
 
 test "a cloud begins within a stride of the condensation height" {
@@ -20,10 +20,10 @@ test "air that's too dry for any bubble to condense stays clear" {
 }
 
 test "a storm spreads near its top, and wider than its tower" {
-  anvil = sheets_of(stormy)
+  anvil = slabs_of(stormy)
   expect anvil.size > 100
-  expect anvil.all(sheet => 8000 < sheet.height < 12_000)
-  expect anvil.any(sheet => sheet.x > 6000)
+  expect anvil.all(slab => 8000 < slab.height < 12_000)
+  expect anvil.any(slab => slab.x > 6000)
 }
 
 test "nothing spreads while the bubbles stay warmer than the air" {
@@ -35,8 +35,8 @@ test "nothing spreads while the bubbles stay warmer than the air" {
 
 test "the anvil blows downwind" {
   wind = each(-100, 100)
-  anvil = sheets_of(Air { ..stormy, winds: [0, 0, 0, 0, wind, wind, wind, wind, wind] })
-  expect anvil.sum(sheet => sheet.x) / anvil.size * wind.sign() > 2500
+  anvil = slabs_of(Air { ..stormy, winds: [0, 0, 0, 0, wind, wind, wind, wind, wind] })
+  expect anvil.sum(slab => slab.x) / anvil.size * wind.sign() > 2500
 }
 
 test "another seed grows another cloud" {

@@ -83,11 +83,11 @@ test "a sky of layers alone is sharp long before its bubbles have finished" {
   expect outline(tab) == finished and finished.any(opacity => opacity > 200)
 }
 
-test "as the storm grows, its anvil is painted when its sheets are due, and no sooner" {
+test "as the storm grows, its anvil is painted when its slabs are due, and no sooner" {
   set_time_limit(2m)
   grown = grow(Preset.thunderhead.air(), 1)
-  reaching = grown.billows().filter(it => it.shape == :sheet and it.x + it.radius > 8000)
-  due = reaching.map(sheet => sheet.time).min() else panic("the anvil should reach 8 km downwind")
+  reaching = grown.billows().filter(it => it.shape == :slab and it.x + it.radius > 8000)
+  due = reaching.map(slab => slab.time).min() else panic("the anvil should reach 8 km downwind")
   tab = open_tab("/")
 
   // The growth plays for 6 s.

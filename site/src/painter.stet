@@ -29,26 +29,26 @@ pub fn Painter.draft(edit self, job: Job) -> OffscreenCanvas {
   await @studio.run((edit it) => it.light(sun))
   @drafted = order
   camera = order.camera.shrunk_to(pixels_in_a_draft)
-  sheet = canvases.blank_sheet(camera.width, camera.height)
-  await @paint_rows(sheet, camera, 0, camera.height)
-  sheet.canvas
+  pen = canvases.offscreen_pen(camera.width, camera.height)
+  await @paint_rows(pen, camera, 0, camera.height)
+  pen.canvas
 }
 
 // The sharp picture of the last draft, or none if that stops being needed on the way.
 pub fn Painter.finish(edit self, is_needed: fn(Order) -> Bool) -> OffscreenCanvas? {
   order = @drafted else panic("a picture is drafted before it's finished")
   camera = order.camera
-  sheet = canvases.blank_sheet(camera.width, camera.height)
+  pen = canvases.offscreen_pen(camera.width, camera.height)
 
   // The renderer gives rays of their own to every other row of a strip, from its first, and blends
   // the rest. With an even number in each strip, those are the even rows of the whole picture.
   rows = 2 * pixels_in_a_strip.ceil_div(2 * camera.width)
   for first_row in 0..camera.height by rows {
     if not is_needed(order) { return none }
-    await @paint_rows(sheet, camera, first_row, min(rows, camera.height - first_row))
+    await @paint_rows(pen, camera, first_row, min(rows, camera.height - first_row))
   }
 
-  sheet.canvas
+  pen.canvas
 }
 
 fn pose(sitting: Sitting, edit studio: Kept<Studio>) {
@@ -61,11 +61,11 @@ fn pose(sitting: Sitting, edit studio: Kept<Studio>) {
 
 fn Painter.paint_rows(
   edit self,
-  sheet: OffscreenCanvasRenderingContext2D,
+  pen: OffscreenCanvasRenderingContext2D,
   camera: Camera,
   first_row: Int,
   rows: Int,
 ) {
   bytes = await @studio.run((edit it) => it.paint(camera, first_row, rows))
-  sheet.put_image_data(ImageData(Uint8ClampedArray(bytes), camera.width), 0, first_row)
+  pen.put_image_data(ImageData(Uint8ClampedArray(bytes), camera.width), 0, first_row)
 }

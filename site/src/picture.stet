@@ -1,7 +1,7 @@
 // The painting, as a stack of canvases. Each is repainted only when what it shows has changed.
 import browser
 import ./canvases { Canvas }
-import ./cloud_layer { CloudLayer }
+import ./cloud_canvas { CloudCanvas }
 import ./daylight { Sun, clock_text }
 import ./paint/brush { Brush }
 import ./paint/foreground { paint_foreground }
@@ -18,11 +18,11 @@ live colors = Palette.at(@sun.elevation).dulled(gloom_under(state.scene.layers))
 live description = "{state.headline.title()} over a plain, at {clock_text(state.scene.time)}"
 
 pub view Picture() {
-  <div class="picture" aria-busy={cloud_layer.is_busy} on.mount={canvases.follow_size_of(element)}>
+  <div class="picture" aria-busy={cloud_canvas.is_busy} on.mount={canvases.follow_size_of(element)}>
     for canvas in Canvas.all {
       match canvas {
         :backdrop => <canvas id={canvas.name} role="img" aria-label={@description}></canvas>
-        :cloud => <CloudLayer/>
+        :cloud => <CloudCanvas/>
         :lightning => <canvas id={canvas.name} class.striking={strike.running}></canvas>
         else => <canvas id={canvas.name}></canvas>
       }
@@ -57,7 +57,7 @@ task repaint_rain {
 }
 
 task strike_now_and_then {
-  run while cloud_layer.is_finished and state.survey.is_storm() and @sun.elevation < 3.0
+  run while cloud_canvas.is_finished and state.survey.is_storm() and @sun.elevation < 3.0
 
   loop {
     await sleep(3s + 1s * Random.below(5))

@@ -41,11 +41,11 @@ pub fn Report.of(cloud: Cloud) -> Report {
   claim if result.top is some(top) { suits_top(result.kind.title, top) }
 
   // The caption tells of spreading just when a bubble has spread.
-  spec sheets = cloud.billows().filter(billow => billow.shape == :sheet)
-  claim (result.spread != :absent) == cloud.billows().any(billow => billow.shape == :sheet)
+  spec slabs = cloud.billows().filter(billow => billow.shape == :slab)
+  claim (result.spread != :absent) == cloud.billows().any(billow => billow.shape == :slab)
 
   // It gives a width just when the cloud is flat, whatever its name.
-  claim if result.top is some(top) and width_of(sheets) is some(width) {
+  claim if result.top is some(top) and width_of(slabs) is some(width) {
     result.spread == if width * 10 > (top - cloud.base) * 9 { :flat(width) } else { :slight }
   }
 
@@ -95,7 +95,7 @@ table kind_of(depth: Int, top: Int, is_icy: Bool, is_flat: Bool) -> Kind {
 pub fn Report.is_storm(self) -> Bool { @kind is :bald_storm | :anvil_storm }
 
 fn spread_of(billows: [Billow], depth: Int) -> Spread {
-  width = width_of(billows.filter(billow => billow.shape == :sheet)) else return :absent
+  width = width_of(billows.filter(billow => billow.shape == :slab)) else return :absent
   if width * 10 > depth * 9 { :flat(width) } else { :slight }
 }
 

@@ -17,19 +17,19 @@ test "a cloud is measured to the edges of its billows" {
   ]
   flight = Flight { bubble: Bubble { radius: 1, warmth: 1, mixing: 1 }, trail, ending: :escaped }
   billows: List<Billow> = [
-    billow_at(:heap, -9000, 8800), billow_at(:sheet, -2000, 8000), billow_at(:sheet, 6000, 8000),
+    billow_at(:heap, -9000, 8800), billow_at(:slab, -2000, 8000), billow_at(:slab, 6000, 8000),
   ]
   expect Report.of(Cloud { base: 1000, stature: 9500, plumes: [Plume { flight, billows }] })
     == Report { kind: :anvil_storm, base: 1000, top: 9000, spread: :flat(9000), updraft: 90 }
 }
 
 // A cloud of one billow, whose bubble ends at `temperature`. With a `spread`, that billow is a
-// sheet.
+// slab.
 fn report_on(depth: Int, temperature: Int, spread: Int, base: Int = 1000) -> Report {
   trail: List<Reading> = [Reading { time: 0, x: 0, height: base + depth, temperature, speed: 0 }]
   flight = Flight { bubble: Bubble { radius: 1, warmth: 1, mixing: 1 }, trail, ending: :escaped }
   heap = billow_at(:heap, 0, base + depth - 200)
-  billow = if spread == 0 { heap } else { Billow { ..heap, shape: :sheet, radius: spread / 2 } }
+  billow = if spread == 0 { heap } else { Billow { ..heap, shape: :slab, radius: spread / 2 } }
   Report.of(Cloud { base, stature: base + depth, plumes: [Plume { flight, billows: [billow] }] })
 }
 

@@ -2,7 +2,7 @@
 import browser
 import widgets/toasts
 import ./canvases { Canvas }
-import ./cloud_layer
+import ./cloud_canvas
 import ./commissions
 import ./growth
 import ./order { Job, Order }
@@ -43,7 +43,7 @@ action save(shot: Shot) {
     return
   }
 
-  pen = canvases.blank_sheet(shot.order.camera.width, shot.order.camera.height)
+  pen = canvases.offscreen_pen(shot.order.camera.width, shot.order.camera.height)
   for copied in copies { pen.draw_image(copied else cloud, 0, 0) }
   picture = await pen.canvas.convert_to_blob(type: "image/png")
   Files.download(File([picture], "{title}.png", type: "image/png"))
@@ -52,9 +52,9 @@ action save(shot: Shot) {
 // The full-grown cloud of the sky that's on the page at this call, however that changes during the
 // wait. It's none if the renderer couldn't be loaded.
 fn finished_cloud() -> OffscreenCanvas? {
-  if cloud_layer.is_finished { return Canvas.cloud.snapshot() }
+  if cloud_canvas.is_finished { return Canvas.cloud.snapshot() }
   job = Job(state.scene, 1.0, try canvases.framing)
   picture = commissions.add(job)
-  await until cloud_layer.has_no_worker or not commissions.is_waiting(job.order)
-  if cloud_layer.has_no_worker { none } else { picture }
+  await until cloud_canvas.has_no_worker or not commissions.is_waiting(job.order)
+  if cloud_canvas.has_no_worker { none } else { picture }
 }

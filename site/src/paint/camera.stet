@@ -16,9 +16,9 @@ pub data Camera { width: Int, height: Int, x: F64, distance: F64, scale: F64 }
 pub fn Camera.framing(cloud: Cloud, width: Int, height: Int) -> Camera {
   meters_of_sky = 2400.0 + 1.02 * F64(height_to_fit(cloud))
   var left = -0.6 * meters_of_sky, right = 0.6 * meters_of_sky
-  for sheet in cloud.billows().filter(billow => billow.shape == :sheet) {
-    left = min(left, F64(sheet.x - sheet.radius))
-    right = max(right, F64(sheet.x + sheet.radius))
+  for slab in cloud.billows().filter(billow => billow.shape == :slab) {
+    left = min(left, F64(slab.x - slab.radius))
+    right = max(right, F64(slab.x + slab.radius))
   }
 
   Camera {

@@ -18,7 +18,7 @@ test "the anvil is in the picture, on a wide screen or a tall one" {
   grown = grow(each(Preset.all).air(), 1)
   (width, height) = each((1600, 700), (390, 450))
   framed = Camera.framing(grown, width, height)
-  for billow in grown.billows().filter(it => it.shape == :sheet) {
+  for billow in grown.billows().filter(it => it.shape == :slab) {
     (x, y) = framed.project(billow.x, billow.height, billow.z)
     expect 0.0 < x < F64(width) and 0.0 < y < framed.horizon()
   }

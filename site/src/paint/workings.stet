@@ -59,8 +59,8 @@ fn spot_of(reading: Reading, plume: Plume, camera: Camera) -> (F64, F64) {
 
 fn draw_spread(pen: CanvasRenderingContext2D, camera: Camera, plume: Plume, age: Int) {
   pen.fill_style = cooler_ink
-  for sheet in plume.billows.filter(it => it.shape == :sheet and it.time <= age) {
-    (x, y) = camera.project(sheet.x, sheet.height, sheet.z)
+  for slab in plume.billows.filter(it => it.shape == :slab and it.time <= age) {
+    (x, y) = camera.project(slab.x, slab.height, slab.z)
     pen.begin_path()
     pen.arc(x, y, 2.2 * unit_of(camera), 0, tau)
     pen.fill()

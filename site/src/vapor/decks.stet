@@ -6,7 +6,7 @@ import ../layers { Layer }
 import ../paint/camera { Camera }
 import ../paint/palette { Palette }
 import ../scud { Scud }
-import ./cover { Cover }
+import ./thresholds { Thresholds }
 import ./creases { Creases }
 import ./fleece { Fleece }
 import ./ice { Ice }
@@ -22,7 +22,7 @@ const sight_into_a_layer = 700
 const faintest_cloud: F32 = 0.22
 
 // A layer or the scud, by the way that it's painted. Only one with gaps is thinned to its cover.
-pub type Deck = scraps(Scud) | gray_sheet(Layer) | veil(Layer) | broken(Layer, Texture, Cover)
+pub type Deck = scraps(Scud) | gray_sheet(Layer) | veil(Layer) | broken(Layer, Texture, Thresholds)
 
 pub type Texture = dapples | rolls | streaks
 
@@ -77,11 +77,11 @@ pub fn Deck.of(layer: Layer, patterns: Patterns) -> Deck {
 
   // Where the cloud is doesn't depend on the light, so any light will do.
   colors = Palette.at(90)
-  cover = Cover(layer.cover, (ray, threshold) => {
+  thresholds = Thresholds(layer.cover, (ray, threshold) => {
     patterns.look(layer, texture, ray, threshold, colors, vec3(0, 1, 0)).a > faintest_cloud
   })
 
-  :broken(layer, texture, cover)
+  :broken(layer, texture, thresholds)
 }
 
 pub fn Deck.layer(self) -> Layer? {
@@ -138,8 +138,8 @@ fn Deck.look(self, patterns: Patterns, ray: Vec3, colors: Palette, toward_light:
     :scraps(scud) => scraps_on(ray, scud.wind, patterns.blotches, colors)
     :gray_sheet(layer) => sheet_color(layer.genus, patterns.blotches, colors, ray).opaque()
     :veil(layer) => patterns.ice.veil(ray, strand_of(layer), layer.wind, colors)
-    :broken(layer, texture, cover) =>
-      patterns.look(layer, texture, ray, cover.threshold_on(ray), colors, toward_light)
+    :broken(layer, texture, thresholds) =>
+      patterns.look(layer, texture, ray, thresholds.along(ray), colors, toward_light)
   }
 }
 

@@ -121,17 +121,17 @@ pub fn Fleece.look(
   toward_light: Vec3,
 ) -> Rgba {
   // The fleece curves down a little with the earth, so a level ray doesn't stay in it for ever.
-  heading = vec3(ray.x, ray.y + 0.05, ray.z)
+  direction = vec3(ray.x, ray.y + 0.05, ray.z)
   middle =
-    vec3(ray.x, 0, ray.z) * (@style.altitude / heading.y) + vec3(56, 0, 86.5) * (strand - 1.0)
-  edge = threshold - @unevenness_at(middle, heading)
-  exit = @style.rise / heading.y
+    vec3(ray.x, 0, ray.z) * (@style.altitude / direction.y) + vec3(56, 0, 86.5) * (strand - 1.0)
+  edge = threshold - @unevenness_at(middle, direction)
+  exit = @style.rise / direction.y
   var along = -exit, unblocked: F32 = 1, color = black
 
   // As for the billows, a color is worked out once for each share of the ray that's stopped.
   var share: F32 = 0, moment: F32 = 0
   while along < exit and unblocked > 0.0 {
-    place = middle + heading * along
+    place = middle + direction * along
     body = @body_at(place) - edge
     depth = if body > 0.0 { max(body - @crease_at(place), 0.0) } else { 0.0 }
     stopped = min((unblocked + 0.04) * (1.0 - fade(depth * @style.density)), unblocked)
@@ -140,7 +140,7 @@ pub fn Fleece.look(
     moment += stopped * along
     along += max(@style.stride, -0.25 * body)
     if share > 0.0 and (depth == 0.0 or unblocked == 0.0 or along >= exit) {
-      color += @color_at(middle + heading * (moment / share), edge, colors, toward_light) * share
+      color += @color_at(middle + direction * (moment / share), edge, colors, toward_light) * share
       (share, moment) = (0.0, 0.0)
     }
   }
@@ -149,11 +149,11 @@ pub fn Fleece.look(
   (color / (1.0 - unblocked)).with_alpha(1.0 - unblocked)
 }
 
-fn Fleece.unevenness_at(self, middle: Vec3, heading: Vec3) -> F32 {
+fn Fleece.unevenness_at(self, middle: Vec3, direction: Vec3) -> F32 {
   patch = @blotches.at(middle.xz() / @style.altitude * vec2(0.17, 0.11) + 0.2)
   fray = @blotches.at(middle.xz() * vec2(0.3, 0.16))
   gathering = if patch < 0.0 { @style.thinning } else { @style.thickening }
-  gathering * patch + @style.fraying * fray * smoothstep(0.08, 0.3, heading.y)
+  gathering * patch + @style.fraying * fray * smoothstep(0.08, 0.3, direction.y)
 }
 
 fn Fleece.color_at(self, place: Vec3, edge: F32, colors: Palette, toward_light: Vec3) -> Rgb {
@@ -161,9 +161,9 @@ fn Fleece.color_at(self, place: Vec3, edge: F32, colors: Palette, toward_light: 
   crease = @crease_at(place)
   slope = @body_at(place) - crease - (@body_at(near) - @crease_at(near))
   facing = mix(1.0 - 0.6 * @style.heaviness, 1, smoothstep(-0.2, 0.3, slope))
-  cover = max(@body_at(place + toward_light * 0.25) - edge, 0.0)
+  obstruction = max(@body_at(place + toward_light * 0.25) - edge, 0.0)
   overhang = saturate(@body_at(vec3(place.x, 0, place.z)) - edge) * smoothstep(0.25, -0.2, place.y)
   skylight = 1.1 - @style.heaviness * (0.3 * overhang + 0.7 * crease)
-  sunlight = facing * fade((cover + overhang) * @style.heaviness)
+  sunlight = facing * fade((obstruction + overhang) * @style.heaviness)
   colors.on_cloud(skylight, sunlight).mix(colors.shining(), smoothstep(0.6, 0.95, sunlight))
 }

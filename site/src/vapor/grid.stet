@@ -4,31 +4,31 @@ import shading { Vec3, floor, mix, saturate, vec3 }
 pub type Grid {
   pub readonly columns: Int,
   pub readonly rows: Int,
-  pub readonly layers: Int,
+  pub readonly slices: Int,
   far_corner: Vec3,
   strides: Vec3,
   cells: List<F32>,
 }
 
-pub fn Grid.new(columns: Int, rows: Int, layers: Int, value: F32) -> Grid {
-  require columns >= 2 and rows >= 2 and layers >= 2
+pub fn Grid.new(columns: Int, rows: Int, slices: Int, value: F32) -> Grid {
+  require columns >= 2 and rows >= 2 and slices >= 2
 
   // An F32 has to hold each position exactly.
-  require columns * rows <= (1 << 24) / layers
+  require columns * rows <= (1 << 24) / slices
 
   Grid {
     columns,
     rows,
-    layers,
-    far_corner: vec3(F32(columns), F32(rows), F32(layers)) - 1.0,
-    strides: vec3(F32(layers), F32(columns * layers), 1),
-    cells: List.filled(columns * rows * layers, value),
+    slices,
+    far_corner: vec3(F32(columns), F32(rows), F32(slices)) - 1.0,
+    strides: vec3(F32(slices), F32(columns * slices), 1),
+    cells: List.filled(columns * rows * slices, value),
   }
 }
 
 // Rays mostly run along z, so those cells lie side by side.
 inline fn Grid.position(self, x: Int, y: Int, z: Int) -> Int {
-  (y *% @columns +% x) *% @layers +% z
+  (y *% @columns +% x) *% @slices +% z
 }
 
 pub inline fn Grid.get(self, x: Int, y: Int, z: Int) -> F32 { @cells[@position(x, y, z)] }
@@ -42,7 +42,7 @@ pub fn Grid.change_around(edit self, center: Vec3, reach: Vec3, change: fn(Vec3,
   (low, high) = ((center - reach).map(F32.ceil), center + reach + 1.0)
   for y in low.y.to_int_clamped(0, @rows)..high.y.to_int_clamped(0, @rows) {
     for x in low.x.to_int_clamped(0, @columns)..high.x.to_int_clamped(0, @columns) {
-      for z in low.z.to_int_clamped(0, @layers)..high.z.to_int_clamped(0, @layers) {
+      for z in low.z.to_int_clamped(0, @slices)..high.z.to_int_clamped(0, @slices) {
         @set(x, y, z, change(vec3(F32(x), F32(y), F32(z)) - center, @get(x, y, z)))
       }
     }
@@ -81,11 +81,11 @@ pub inline fn Grid.sample(self, point: Vec3) -> F32 {
   corner = inside.map(floor)
   past = inside - corner
   first = @position_of(corner)
-  mix(@on_row(first, past), @on_row(first +% @columns *% @layers, past), past.y)
+  mix(@on_row(first, past), @on_row(first +% @columns *% @slices, past), past.y)
 }
 
 inline fn Grid.on_row(self, left: Int, past: Vec3) -> F32 {
-  right = left +% @layers
+  right = left +% @slices
   mix(
     mix(@cells[left], @cells[left +% 1], past.z),
     mix(@cells[right], @cells[right +% 1], past.z),

@@ -23,7 +23,7 @@ pub type Lighting {
   pub readonly is_overcast: Bool,
 
   // For each block, how much cloud lies between it and the light, and how much of the sky it sees.
-  cover: Grid,
+  obstruction: Grid,
   openness: Grid,
 
   // The paints for each band of height.
@@ -37,7 +37,7 @@ pub fn Lighting.new(vapor: Vapor, sun: Sun, layers: [Layer]) -> Lighting {
   Lighting {
     toward_light,
     is_overcast,
-    cover: blocks.mapped((place, clearance) => {
+    obstruction: blocks.mapped((place, clearance) => {
       if clearance > 3.0 { 0.0 } else { vapor.cloud_toward(place * block, toward_light) }
     }),
     openness: blocks.mapped((place, clearance) => {
@@ -84,7 +84,7 @@ fn Lighting.sunlight_at(self, vapor: Vapor, place: Vec3, softness: F32) -> F32 {
     nearby += vapor.density_at(point, softness) * stride * vapor.lump
   }
 
-  far = @cover.sample(point / block)
+  far = @obstruction.sample(point / block)
 
   // Some light comes straight, and is soon stopped. The rest is scattered, and soaks in further.
   straight = fade(nearby * 0.5 + far * mix(2.5, 0.8, softness))

@@ -45,7 +45,7 @@ export fn Studio.pose(edit self, subject: Subject) {
   claim @layers() == subject.layers
   claim @canopy?.scud() == subject.scud
 
-  // No billow is painted before its date, which for a sheet is after its bubble has stalled.
+  // No billow is painted before its date, which for a slab is after its bubble has stalled.
   claim before Volume.add(_, billow, _) {
     subject.billows.has(billow) and billow.time < subject.age
   }

@@ -62,7 +62,7 @@ test "a billow that reaches under the base is painted down to it, and no lower" 
   expect lowest / camera.width == 135
 }
 
-test "a heap or a sheet shows only after its date, and then swells for 70 seconds" {
+test "a heap or a slab shows only after its date, and then swells for 70 seconds" {
   set_time_limit(2m)
   camera = Camera { width: 40, height: 80, x: 0.0, distance: 20_000.0, scale: 0.02 }
   billow = Billow { ..heap_at(0), shape: each(Shape.all), time: 500 }

@@ -11,7 +11,7 @@ pub data Vapor {
   lump: F32,
 }
 
-// Sheets are soft, and so is the thin new cloud just above the base.
+// Slabs are soft, and so is the thin new cloud just above the base.
 pub inline fn Vapor.softness_at(self, place: Vec3) -> F32 {
   max(@volume.softness.sample(place / block), 0.35 - place.y * @volume.cell / 2500.0)
 }
@@ -27,7 +27,7 @@ pub fn Vapor.depth_at(self, place: Vec3, softness: F32) -> F32 {
   var depth = min(@volume.depth.sample(place), place.y + 0.16 * @lump)
   var point = place / @lump
 
-  // The wind combs a sheet into fibers.
+  // The wind combs a slab into fibers.
   if softness > 0.5 {
     depth -= (softness - 0.5) * 0.6 * @lump * @creases.at(point * vec3(0.2, 1.6, 1))
   }
@@ -44,7 +44,7 @@ pub fn Vapor.depth_at(self, place: Vec3, softness: F32) -> F32 {
 }
 
 // How much light a cell's length of cloud stops, at this depth. A heap has a crisp edge, and a
-// sheet of ice fades in gently.
+// slab of ice fades in gently.
 pub inline fn Vapor.density_of(self, depth: F32, softness: F32) -> F32 {
   saturate(depth / (@lump * mix(0.08, 0.5, softness))) * mix(22, 4, softness) / @lump
 }

@@ -17,7 +17,7 @@ pub type Volume {
   // How far inside the billows each cell is. It's negative outside them.
   pub readonly depth: Grid,
 
-  // For each block, how much it's like a sheet and not a heap, from 0 to 1.
+  // For each block, how much it's like a slab and not a heap, from 0 to 1.
   pub readonly softness: Grid,
 
   // For each block, how many steps along the axes it takes to reach a block that has cloud in it.
@@ -89,7 +89,7 @@ fn Volume.add(edit self, billow: Billow, swelling: F32) {
   center = @place_of(center_of(billow))
   radii = radii_of(billow) * (swelling / @cell)
   squash = vec3(radii.y / radii.x, 1, radii.y / radii.z)
-  melting: F32 = if billow.shape == :sheet { 0.9 } else { 0.5 }
+  melting: F32 = if billow.shape == :slab { 0.9 } else { 0.5 }
   @depth.change_around(center, radii + 1.5, (offset, depth) => {
     smooth_max(depth, radii.y - (offset * squash).length(), melting)
   })
@@ -99,7 +99,7 @@ fn Volume.add(edit self, billow: Billow, swelling: F32) {
     if (offset / reach).length_squared() < 1.0 { 0.0 } else { clearance }
   })
 
-  if billow.shape == :sheet {
+  if billow.shape == :slab {
     @softness.change_around(center / block, reach, (offset, softness) => {
       max(softness, saturate(2.5 * (1.0 - (offset / reach).length_squared())))
     })
@@ -116,13 +116,13 @@ inline fn smooth_max(a: F32, b: F32, rounding: F32) -> F32 {
 fn measure_clearance(edit grid: Grid) {
   for y in 0..grid.rows {
     for x in 0..grid.columns {
-      for z in 0..grid.layers { relax(edit grid, x, y, z, from: -1) }
+      for z in 0..grid.slices { relax(edit grid, x, y, z, from: -1) }
     }
   }
 
   for y in reverse 0..grid.rows {
     for x in reverse 0..grid.columns {
-      for z in reverse 0..grid.layers { relax(edit grid, x, y, z, from: 1) }
+      for z in reverse 0..grid.slices { relax(edit grid, x, y, z, from: 1) }
     }
   }
 }
@@ -130,7 +130,7 @@ fn measure_clearance(edit grid: Grid) {
 inline fn relax(edit grid: Grid, x: Int, y: Int, z: Int, from: Int) {
   beside = grid.get((x + from).clamp(0, grid.columns - 1), y, z)
   above = grid.get(x, (y + from).clamp(0, grid.rows - 1), z)
-  behind = grid.get(x, y, (z + from).clamp(0, grid.layers - 1))
+  behind = grid.get(x, y, (z + from).clamp(0, grid.slices - 1))
   grid.set(x, y, z, min(grid.get(x, y, z), min(beside, min(above, behind)) + 1.0))
 }
 

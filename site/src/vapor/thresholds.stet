@@ -7,11 +7,11 @@ const band_height: F32 = 0.085
 const lowest_sight: F32 = 0.05
 const rays_in_a_band = 160
 
-pub type Cover { thresholds: List<F32> }
+pub type Thresholds { by_band: List<F32> }
 
 // `is_cloudy` says whether a ray meets cloud, for a threshold.
-pub fn Cover.new(tenths: Int, is_cloudy: fn(Vec3, F32) -> Bool) -> Cover {
-  thresholds = List.filled_by(bands, band => {
+pub fn Thresholds.new(tenths: Int, is_cloudy: fn(Vec3, F32) -> Bool) -> Thresholds {
+  by_band = List.filled_by(bands, band => {
     rays = List.filled_by(rays_in_a_band, number => ray_in(band, number))
     var threshold: F32 = 0, change: F32 = 2
     for _ in 0..9 {
@@ -23,7 +23,7 @@ pub fn Cover.new(tenths: Int, is_cloudy: fn(Vec3, F32) -> Bool) -> Cover {
     threshold
   })
 
-  Cover { thresholds }
+  Thresholds { by_band }
 }
 
 // Steps of the golden ratio scatter the rays evenly across the view.
@@ -34,8 +34,8 @@ fn ray_in(band: Int, number: Int) -> Vec3 {
 }
 
 // The pattern is cloud where it's thicker than this.
-pub fn Cover.threshold_on(self, ray: Vec3) -> F32 {
+pub fn Thresholds.along(self, ray: Vec3) -> F32 {
   place = (ray.y - lowest_sight) / band_height - 0.5
   band = place.to_int_clamped(0, bands - 2)
-  mix(@thresholds[band], @thresholds[band + 1], saturate(place - F32(band)))
+  mix(@by_band[band], @by_band[band + 1], saturate(place - F32(band)))
 }

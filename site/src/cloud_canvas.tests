@@ -13,7 +13,7 @@ import ./vapor/studio { Subject }
 
 with test_tabs
 
-const layer = css("#cloud")
+const canvas = css("#cloud")
 
 test "the painted cloud stops at its base" {
   tab = open_page()
@@ -58,7 +58,7 @@ test "three seconds into its growth, the storm doesn't hang under its base" {
 
   // The horizon is at row 588.
   rows = List.filled_by(50, i => 530 + i)
-  expect rows.last_where(row => tab.color_at(layer, 400.0, F64(row)).a > 200) == 551
+  expect rows.last_where(row => tab.color_at(canvas, 400.0, F64(row)).a > 200) == 551
 }
 
 // A point of the page's picture that has to be solid cloud, or else clear sky.
@@ -112,9 +112,9 @@ fn probes_of_floor(
 
 fn misses(tab: BrowserTab, probes: [Probe]) -> List<Probe> {
   // A style could move the canvas itself.
-  expect tab.bounding_box(layer) == tab.bounding_box(css(".picture"))
+  expect tab.bounding_box(canvas) == tab.bounding_box(css(".picture"))
   probes.filter(probe => {
-    opacity = tab.color_at(layer, probe.x, probe.y).a
+    opacity = tab.color_at(canvas, probe.x, probe.y).a
     if probe.is_solid { opacity < 190 } else { opacity > 10 }
   })
 }

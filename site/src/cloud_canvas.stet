@@ -22,7 +22,7 @@ pub var has_no_worker = false
 pub live is_finished = @finished is not none and @finished == @wanted and growth.stage == 1.0
 pub live is_busy = not @is_finished and not @has_no_worker
 
-pub view CloudLayer() {
+pub view CloudCanvas() {
   <canvas id={Canvas.cloud.name}></canvas>
   if @has_no_worker {
     <p class="alert danger" role="alert">"The cloud couldn't be loaded. Try reloading the page."</p>
