@@ -26,7 +26,7 @@ pub type Temperature = Int
 pub type Wind = Int where -strongest_wind <= it <= strongest_wind
 
 // The relative humidity at the ground, in percent.
-pub type Humidity = Int where driest <= it <= 90
+pub type GroundHumidity = Int where driest <= it <= 90
 
 // The same at a higher level, where the air can be saturated.
 pub type HumidityAloft = Int where driest <= it <= 100
@@ -34,7 +34,7 @@ pub type HumidityAloft = Int where driest <= it <= 100
 pub data Air {
   temperatures: [Degrees; level_count],
   winds: [Wind; level_count],
-  humidity: Humidity,
+  ground_humidity: GroundHumidity,
 
   // From level 1 up.
   humidities_aloft: [HumidityAloft; levels_aloft],
@@ -58,16 +58,16 @@ pub fn Air.set_wind(edit self, level: Level, wind: Int) {
 
 pub fn Air.set_humidity(edit self, level: Level, percent: Int) {
   allowed = percent.clamp(driest, wettest(level))
-  if level == 0 { @humidity = allowed } else { @humidities_aloft[level - 1] = allowed }
+  if level == 0 { @ground_humidity = allowed } else { @humidities_aloft[level - 1] = allowed }
 }
 
 pub fn Air.humidity_of(self, level: Level) -> Int {
-  if level == 0 { @humidity } else { @humidities_aloft[level - 1] }
+  if level == 0 { @ground_humidity } else { @humidities_aloft[level - 1] }
 }
 
 // The air of an old link, which has the ground's humidity at every height.
 pub spec fn Air.is_evenly_humid(self) -> Bool {
-  every level in 0..levels_aloft { @humidities_aloft[level] == @humidity }
+  every level in 0..levels_aloft { @humidities_aloft[level] == @ground_humidity }
 }
 
 pub fn Air.temperature_at(self, height: Height) -> Temperature {
@@ -101,7 +101,7 @@ pub fn Air.humidity_at(self, height: Height) -> Int {
   }
 
   // An old link's bubbles meet exactly the humidity that they always did.
-  claim if @is_evenly_humid() { result == @humidity * 100 }
+  claim if @is_evenly_humid() { result == @ground_humidity * 100 }
 
   below = level_below(height)
   between(@humidity_of(below) * 100, @humidity_of(below + 1) * 100, height)
@@ -116,7 +116,7 @@ fn between(lower: Int, upper: Int, height: Height) -> Int {
 // The temperature at which the ground's air would fog, by the Magnus formula.
 pub fn Air.dew_point(self) -> Temperature {
   ground = F64(@temperatures[0])
-  vapor = (F64(@humidity) / 100.0).ln() + 17.625 * ground / (243.04 + ground)
+  vapor = (F64(@ground_humidity) / 100.0).ln() + 17.625 * ground / (243.04 + ground)
   (100.0 * 243.04 * vapor / (17.625 - vapor)).round().to_int_clamped(-20_000, 4500)
 }
 

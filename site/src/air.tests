@@ -14,7 +14,7 @@ test "dew points agree with published tables" {
   (degrees, humidity, published) = each((30, 50, 1840), (20, 80, 1640), (10, 40, -300))
   var sample = Preset.puffs.air()
   sample.set_temperature(0, degrees)
-  sample.humidity = humidity
+  sample.ground_humidity = humidity
   expect (sample.dew_point() - published).abs() <= 10
 }
 
@@ -34,7 +34,12 @@ fn height_by_bolton(degrees: Int, humidity: Int) -> F64 {
 test "every condensation height that can be ordered is close to Bolton's" {
   for degrees in coldest(0)..=warmest(0) {
     for humidity in 10..=90 {
-      sample = Air { ..Preset.trades.air(), temperatures: [degrees; level_count], humidity }
+      sample = Air {
+        ..Preset.trades.air(),
+        temperatures: [degrees; level_count],
+        ground_humidity: humidity,
+      }
+
       ratio = F64(sample.condensation_height()) / height_by_bolton(degrees, humidity)
       expect ratio.is_near(1.0, if degrees >= 5 and humidity >= 30 { 0.035 } else { 0.065 })
     }
@@ -42,7 +47,7 @@ test "every condensation height that can be ordered is close to Bolton's" {
 }
 
 test "moister air condenses lower, but always above the ground" (sample: Air) {
-  moistest = Air { ..sample, humidity: 90 }
+  moistest = Air { ..sample, ground_humidity: 90 }
   expect 0 < moistest.condensation_height() <= sample.condensation_height()
 }
 
@@ -57,7 +62,8 @@ test "a setting stops at the end of its range" {
 test "humidity runs from 10 to 90 at the ground, and to 100 aloft" {
   var sample = Preset.puffs.air()
   for level, percent in [101, 101, 9] { sample.set_humidity(level, percent) }
-  expect sample.humidity == 90 and sample.humidities_aloft == [100, 10, 52, 52, 52, 52, 52, 52]
+  expect sample.ground_humidity == 90
+    and sample.humidities_aloft == [100, 10, 52, 52, 52, 52, 52, 52]
   expect [0, 100, 3000, ceiling].map(it => sample.humidity_at(it)) == [9000, 9050, 5500, 5200]
 }
 

@@ -3,11 +3,11 @@ import ./report { kilometers, layer_label, scud_label }
 import ./state
 
 pub view Caption() {
-  survey = state.survey
+  report = state.report
 
   <section class="caption">
-    <h2 aria-live="polite">{state.headline.title()}</h2>
-    <p>{state.headline.story()}</p>
+    <h2 aria-live="polite">{state.heading.title()}</h2>
+    <p>{state.heading.story()}</p>
     if not state.scene.layers.is_empty() {
       <ul aria-label="Layers">
         if state.scene.scud is some(scud) { <li>{scud_label(scud)}</li> }
@@ -15,10 +15,10 @@ pub view Caption() {
       </ul>
     }
     <dl>
-      <div><dt>"Condenses"</dt><dd>{kilometers(survey.base)}</dd></div>
-      <div><dt>"Top"</dt><dd>{survey.top.map(kilometers) else "None"}</dd></div>
-      <div><dt>"Spread"</dt><dd>{survey.spread.label()}</dd></div>
-      <div><dt>"Updraft"</dt><dd>"{survey.updraft} km/h"</dd></div>
+      <div><dt>"Condenses"</dt><dd>{kilometers(report.base)}</dd></div>
+      <div><dt>"Top"</dt><dd>{report.top.map(kilometers) else "None"}</dd></div>
+      <div><dt>"Spread"</dt><dd>{report.spread.label()}</dd></div>
+      <div><dt>"Updraft"</dt><dd>"{report.updraft} km/h"</dd></div>
     </dl>
   </section>
 }

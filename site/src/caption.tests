@@ -15,11 +15,11 @@ with test_tabs
 
 test "the caption names and measures the cloud that was ordered" {
   tab = open_page()
-  survey = Report.of(grow(Preset.thunderhead.air(), 1))
-  top = kilometers(survey.top else 0)
+  report = Report.of(grow(Preset.thunderhead.air(), 1))
+  top = kilometers(report.top else 0)
   expect tab.texts(css("h2")) == ["Cumulonimbus incus"]
   expect tab.texts(css("dt")) == ["Condenses", "Top", "Spread", "Updraft"]
-  expect tab.texts(css("dd")) == ["1.3 km", top, "18.9 km", "{survey.updraft} km/h"]
+  expect tab.texts(css("dd")) == ["1.3 km", top, "18.9 km", "{report.updraft} km/h"]
   expect tab.name_of(css("#backdrop")) == "Cumulonimbus incus over a plain, at 5:45 pm"
 }
 

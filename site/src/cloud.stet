@@ -2,7 +2,8 @@
 import random { Rng }
 import ./air { Air, Height }
 import ./bubble { Bubble, Flight, fly }
-import ./thermals { Seed, least_mixing, whole, within }
+import ./numbers { whole, within }
+import ./thermals { Seed, least_mixing }
 
 // A bubble that mixes more than this has too little left to spread, and just evaporates.
 const most_mixing_to_spread = 11

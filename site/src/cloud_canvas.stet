@@ -12,7 +12,7 @@ import ./vapor/studio { Studio }
 const frames_in_a_dissolve = 6
 
 // With no billows nothing grows, so the layers needn't wait as a draft.
-live painted_stage = if state.survey.kind == :clear { 1.0 } else { growth.stage }
+live painted_stage = if state.report.kind == :clear { 1.0 } else { growth.stage }
 
 live wanted = canvases.framing.map(camera => Order.of(state.scene, @painted_stage, camera))
 

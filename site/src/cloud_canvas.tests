@@ -1,5 +1,6 @@
 import test_tabs { BrowserTab, css, open_tab, wait }
 import ./cloud { Cloud, grow }
+import ./numbers { whole }
 import ./paint/camera { Camera }
 import ./painter { pixels_in_a_draft }
 import ./presets { Preset }
@@ -8,7 +9,6 @@ import ./testing/pixels { camera_on, color_of, even }
 import ./testing/pointer { chart, mouse_on }
 import ./testing/renderer { lit_studio, subject_of }
 import ./testing/steps { open_page, open_still, wait_for_paint }
-import ./thermals { whole }
 import ./vapor/studio { Subject }
 
 with test_tabs

@@ -1,7 +1,7 @@
 // Turns what pointers do on the chart and the Humidity slider into changes of the air. On either,
 // a change is tried out while the grip counts, settled when it's lifted, and taken back if the
 // browser cancels it.
-import ./air { Humidity }
+import ./air { GroundHumidity }
 import ./grip { Grip }
 import ./plot { Point }
 import ./state
@@ -12,7 +12,7 @@ var on_slider = Grip.free
 
 // The browser moves the slider's knob as soon as a finger lands, and may go on moving it as that
 // finger scrolls. So the knob's place waits here until the grip counts.
-var knob: Humidity? = none
+var knob: GroundHumidity? = none
 
 // A finger or a pen on the chart may be about to scroll the controls, but a mouse never is.
 pub live is_held_by_mouse = state.is_drawing and @on_chart.is_by_mouse()
@@ -67,7 +67,7 @@ pub fn end_touch_on_slider() {
 }
 
 // The keys move the knob too, and each of their moves ends with `rest_knob`.
-pub fn move_knob(humidity: Humidity) {
+pub fn move_knob(humidity: GroundHumidity) {
   @knob = humidity
   follow_knob()
 }

@@ -21,7 +21,7 @@ test "there's room for Condensation at every base, though the air zigzags from e
     }
 
     for humidity in 10..=90 {
-      sample.humidity = humidity
+      sample.ground_humidity = humidity
       label = condensation_label(sample, ending)
       word = label.area()
       expect plot_left < word.left and word.right < plot_right and word.bottom < y_of(0)

@@ -1,5 +1,5 @@
 // Writes a sky as a short code for a link, and reads one back.
-import ./air { Air, Humidity, level_count, levels_aloft }
+import ./air { Air, GroundHumidity, level_count, levels_aloft }
 import ./daylight { TimeOfDay }
 import ./scene { Weather }
 import ./thermals { Seed }
@@ -10,7 +10,7 @@ const numbers_in_an_old_link = 3 + 2 * level_count
 // The time, the seed and the ground's humidity, then the temperatures, the winds and the humidities
 // aloft.
 pub fn code_of(weather: Weather, time: TimeOfDay) -> Text {
-  var numbers: List<Int> = [time, weather.seed, weather.air.humidity]
+  var numbers: List<Int> = [time, weather.seed, weather.air.ground_humidity]
   for degrees in weather.air.temperatures { numbers.push(degrees) }
   for wind in weather.air.winds { numbers.push(wind) }
   for percent in weather.air.humidities_aloft { numbers.push(percent) }
@@ -26,7 +26,7 @@ pub fn read_code(given: Str) -> (Weather, TimeOfDay)? {
   var ordered = Air {
     temperatures: [0; level_count],
     winds: [0; level_count],
-    humidity: try Humidity.of(numbers[2]),
+    ground_humidity: try GroundHumidity.of(numbers[2]),
     humidities_aloft: [air.driest; levels_aloft],
   }
 

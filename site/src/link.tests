@@ -51,7 +51,8 @@ test "old links keep exactly their billows, and have no layer" {
 }
 
 test "an old link has the ground's humidity at every height" {
-  expect air_of(tropical_day).humidity == 75 and air_of(tropical_day).humidities_aloft == [75; 8]
+  expect air_of(tropical_day).ground_humidity == 75
+    and air_of(tropical_day).humidities_aloft == [75; 8]
 }
 
 test "a link ends with its humidities from 2 km up" {

@@ -3,7 +3,7 @@ import ./gestures
 import ./state
 
 pub view Moisture() {
-  humidity = state.scene.weather.air.humidity
+  humidity = state.scene.weather.air.ground_humidity
 
   // On the slider itself, `on.pointermove` would capture the mouse away from the knob.
   <div class="moisture" on.pointermove={gestures.move_on_slider(event)}>

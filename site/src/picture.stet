@@ -15,7 +15,7 @@ import ./state
 
 live sun = Sun.at(state.scene.time)
 live colors = Palette.at(@sun.elevation).dulled(gloom_under(state.scene.layers))
-live description = "{state.headline.title()} over a plain, at {clock_text(state.scene.time)}"
+live description = "{state.heading.title()} over a plain, at {clock_text(state.scene.time)}"
 
 pub view Picture() {
   <div class="picture" aria-busy={cloud_canvas.is_busy} on.mount={canvases.follow_size_of(element)}>
@@ -49,7 +49,7 @@ task repaint_rain {
     paint_steady_rain(pen, camera, state.scene.weather.air, @colors)
   }
 
-  if not state.survey.is_storm() { return }
+  if not state.report.is_storm() { return }
 
   // It sets in once the tower has reached its height.
   pen.global_alpha = ((growth.stage - 0.55) * 3.0).clamp(0.0, 1.0)
@@ -57,7 +57,7 @@ task repaint_rain {
 }
 
 task strike_now_and_then {
-  run while cloud_canvas.is_finished and state.survey.is_storm() and @sun.elevation < 3.0
+  run while cloud_canvas.is_finished and state.report.is_storm() and @sun.elevation < 3.0
 
   loop {
     await sleep(3s + 1s * Random.below(5))

@@ -1,6 +1,6 @@
 // Where things lie on the chart, and what a stroke of the pointer does to the air.
 import ./air { Air, Level, Temperature, level_count, level_spacing }
-import ./thermals { whole }
+import ./numbers { whole }
 
 pub const chart_width = 380.0
 pub const chart_height = 366.0

@@ -63,7 +63,7 @@ test "a sweep up the humidity's right edge stops at 90 on the ground, and at 100
   (foot, head) = (humidity_dot(100, km: 0), humidity_dot(100, km: 4))
   swept = after_stroke([shifted(foot, right: 2.0), shifted(head, right: 2.0, down: -6.0)])
   expect swept
-    == Air { ..stormy, humidity: 90, humidities_aloft: [100, 100, 55, 55, 55, 55, 55, 55] }
+    == Air { ..stormy, ground_humidity: 90, humidities_aloft: [100, 100, 55, 55, 55, 55, 55, 55] }
 }
 
 test "a point at the edge of its column is picked up from anywhere in its halo" {

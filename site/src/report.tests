@@ -105,9 +105,9 @@ test "each preset grows what its label says, whichever bubbles rise" {
 }
 
 test "the advice for a clear sky and for puffs works" {
-  var sample = Air { ..Preset.puffs.air(), humidity: 20 }
+  var sample = Air { ..Preset.puffs.air(), ground_humidity: 20 }
   expect kind_in(sample) == :clear
-  sample.humidity = 52
+  sample.ground_humidity = 52
   expect kind_in(sample) == :puffs
   sample.set_temperature(2, -5)
   expect kind_in(sample) == :towers
@@ -130,7 +130,8 @@ test "a storm with nothing to stop it has no anvil, until the air near its top i
 
 test "a winter tower that's icy, but too shallow for a storm, isn't said to stop before it freezes" {
   temperatures: [Degrees; 9] = [0, -18, -27, -35, -45, -55, -55, -55, -55]
-  grown = grow(Air { temperatures, winds: [0; 9], humidity: 70, humidities_aloft: [70; 8] }, 1)
+  grown =
+    grow(Air { temperatures, winds: [0; 9], ground_humidity: 70, humidities_aloft: [70; 8] }, 1)
   kind = Report.of(grown).kind
   expect kind == :towers and grown.plumes[0].flight.peak().temperature < freezing_top
   expect kind.story == "The bubbles climb for kilometers, but stop short of building a storm."
@@ -138,7 +139,8 @@ test "a winter tower that's icy, but too shallow for a storm, isn't said to stop
 
 test "a storm whose bubbles stall under 16 km isn't said to reach above it" {
   temperatures: [Degrees; 9] = [37, -7, -11, 7, -17, -52, -28, -72, -36]
-  grown = grow(Air { temperatures, winds: [0; 9], humidity: 90, humidities_aloft: [90; 8] }, 18)
+  grown =
+    grow(Air { temperatures, winds: [0; 9], ground_humidity: 90, humidities_aloft: [90; 8] }, 18)
   expect grown.stature == 15_800
   expect Report.of(grown).top is some(top) and 15_000 < top <= 15_800
 }

@@ -30,7 +30,7 @@ action save(shot: Shot) {
 
   // This lets the rain and the workings catch up with the growth, but lets no change in.
   await next_draw()
-  title = state.headline.title()
+  title = state.heading.title()
 
   // The cloud's canvas may have only a draft so far, so its place is left empty.
   copies = Canvas.all

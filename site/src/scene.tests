@@ -20,15 +20,15 @@ test "wet skies keep exactly their billows, layers, title and figures" {
     var air = Preset.all[dice.below(9)].air()
     for level in 1..9 { air.set_humidity(level, dice.between(70, 130)) }
     scene = Scene(Weather { air, seed }, 720)
-    survey = Report.of(scene.cloud)
-    checksum.add_text("{Heading.of(survey, scene.layers).title()} {survey.spread.label()}")
-    checksum.add([survey.base, survey.top else 0, survey.updraft])
+    report = Report.of(scene.cloud)
+    checksum.add_text("{Heading.of(report, scene.layers).title()} {report.spread.label()}")
+    checksum.add([report.base, report.top else 0, report.updraft])
     for it in scene.layers {
       checksum.add([Int(it.genus), it.base, it.top, it.cover, it.wind])
     }
 
     checksum.add_billows(scene.cloud.billows())
-    if scene.layers.any(it => it.genus == :nimbostratus and it.base > survey.base) { rainy += 1 }
+    if scene.layers.any(it => it.genus == :nimbostratus and it.base > report.base) { rainy += 1 }
   }
 
   expect rainy == 40

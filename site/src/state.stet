@@ -1,6 +1,6 @@
 // What the page knows, and every way in which a person can change it.
 import extra/undo { History }
-import ./air { Air, Humidity, Level }
+import ./air { Air, GroundHumidity, Level }
 import ./daylight { TimeOfDay }
 import ./growth
 import ./heading { Heading }
@@ -22,8 +22,8 @@ var stroke: Stroke? = none
 // The weather after the last finished change. The scene's differs from it during a drag.
 var settled = first_weather
 
-pub live survey = Report.of(@scene.cloud)
-pub live headline = Heading.of(@survey, @scene.layers)
+pub live report = Report.of(@scene.cloud)
+pub live heading = Heading.of(@report, @scene.layers)
 pub live can_undo = @history.can_undo()
 pub live can_redo = @history.can_redo()
 pub live is_drawing = @stroke is not none
@@ -65,7 +65,9 @@ pub fn nudge(curve: Curve, level: Level, by: Int) {
 }
 
 // A slide or a stroke is only tried out, until `settle` or `take_back` ends it.
-pub fn slide_humidity(humidity: Humidity) { try_out(Air { ..@scene.weather.air, humidity }) }
+pub fn slide_humidity(humidity: GroundHumidity) {
+  try_out(Air { ..@scene.weather.air, ground_humidity: humidity })
+}
 
 pub fn begin_stroke(at: Point) {
   settle()

@@ -2,6 +2,7 @@
 import random { Rng }
 import ./air { Air }
 import ./bubble { Bubble, Flight, fly }
+import ./numbers { whole, within }
 
 pub const tower_bubbles = 44
 const huddles = 38
@@ -95,10 +96,4 @@ fn huddle(site: (F64, F64), depth: F64, edit dice: Rng) -> List<Bubble> {
   }
 
   bubbles
-}
-
-pub fn within(edit dice: Rng, low: F64, high: F64) -> F64 { low + (high - low) * dice.float() }
-
-pub fn whole(number: F64) -> Int {
-  number.round().to_int() else panic("a sky's sizes are finite")
 }

@@ -2,7 +2,7 @@
 import browser
 import math { tau }
 import random { Rng }
-import ../thermals { within }
+import ../numbers { within }
 import ./brush { Brush, bottom }
 import ./palette { paint }
 import ./plain { roll }

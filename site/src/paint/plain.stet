@@ -1,7 +1,7 @@
 // Paints the land under the clouds: far hills, a patchwork of fields, and a river.
 import random { Rng }
 import shading { noise, vec2 }
-import ../thermals { within }
+import ../numbers { within }
 import ./brush { Brush, bottom, horizon }
 
 const crops: [u32; 7] = [0x86a04c, 0x6a8c45, 0xa9b25a, 0xd6bf6c, 0x587c44, 0xc2ab5e, 0x7d9a52]

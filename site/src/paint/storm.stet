@@ -3,7 +3,8 @@ import browser
 import random { Rng }
 import ../air { Air }
 import ../cloud { Billow, Cloud }
-import ../thermals { tower_bubbles, whole, within }
+import ../numbers { whole, within }
+import ../thermals { tower_bubbles }
 import ./camera { Camera }
 import ./palette { Palette, css_color }
 

@@ -16,8 +16,9 @@ test "rain and lightning come from the cloud's base, however few bubbles get thr
   var storms = 0
   for seed in 0..60 {
     var sample = Preset.thunderhead.air()
-    sample.humidity = dice.between(42, 55)
-    sample.humidities_aloft = [if seed < 40 { sample.humidity } else { dice.between(10, 100) }; 8]
+    sample.ground_humidity = dice.between(42, 55)
+    sample.humidities_aloft =
+      [if seed < 40 { sample.ground_humidity } else { dice.between(10, 100) }; 8]
     sample.set_temperature(1, dice.between(14, 17))
     sample.winds = [dice.between(-120, 120); 9]
     grown = grow(sample, seed)

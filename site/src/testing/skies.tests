@@ -1,5 +1,5 @@
 // The skies that the tests share.
-import ../air { Air, Humidity }
+import ../air { Air, GroundHumidity }
 import ../link { read_code }
 
 const noon_winds = "20_35_50_60_70_80_70_50_30"
@@ -30,8 +30,8 @@ pub fn wet_day_with(winds: Str) -> Text {
 }
 
 // The same air, with one humidity at every height.
-pub fn evenly_humid(air: Air, humidity: Humidity) -> Air {
-  Air { ..air, humidity, humidities_aloft: [humidity; 8] }
+pub fn evenly_humid(air: Air, humidity: GroundHumidity) -> Air {
+  Air { ..air, ground_humidity: humidity, humidities_aloft: [humidity; 8] }
 }
 
 pub fn air_of(code: Str) -> Air { (read_code(code) else panic("it's a good link")).0.air }

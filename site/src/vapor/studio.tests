@@ -94,7 +94,7 @@ test "air that's scribbled at random can be painted, at any hour and any age" {
   set_time_limit(2m)
   var dice = random.new(each(0..16))
   var scribbled = Preset.thunderhead.air()
-  scribbled.humidity = dice.between(10, 90)
+  scribbled.ground_humidity = dice.between(10, 90)
   for level in 0..9 {
     scribbled.set_temperature(level, scribbled.temperatures[level] + dice.between(-25, 25))
     scribbled.set_wind(level, dice.between(-150, 150))
