@@ -1,156 +1,171 @@
 # An Afternoon Thunderhead
 
-Order a sky, and watch it grow. The page releases 310 bubbles of warm air over a plain. They cool
-as they rise, turn to cloud at the condensation height, and spread out when they can climb no more.
-Their trails are painted as billows that shade one another, from small puffs to an anvil storm.
-Wet air adds layers around them, from mares' tails to a gray sheet with scud under its rain.
+This is a web page for cloud watchers. You set the temperature, humidity and wind at each height, and
+it paints the sky that grows in that air, at any hour of the day.
 
-It's written in Stet, whose pages are experimental. It has been tried only in Chromium.
+The page releases 310 bubbles of warm air over a plain. They cool as they rise, turn to cloud at the
+condensation height, and spread out when they can climb no more. Their trails become billows that
+shade one another, from small puffs to an anvil storm. Wet air adds layers of cloud around them.
 
-    stet run --watch    # serves it at http://127.0.0.1:8080, and needs Node 22.15 or later
+## Running it
+
+The page is written in Stet, whose pages are experimental. It needs Node 22.15 or later.
+
+    stet run --watch    # serves it at http://127.0.0.1:8080
     stet prove          # proves the claims
     stet test --scripts # runs the tests, many of which need Chromium
     stet release        # writes the site to site/dist
 
-## Using it
+## Ordering a sky
 
-- **Drag the dots** to set the temperature and humidity at each height, and **the arrows** to set the
-  wind. Sweep a mouse up or down to draw a whole curve. The arrow keys work too, and Escape cancels a
-  drag.
-- A click on a dot, an arrow or a blank part of the chart sets the nearest value. A click or tap on one
-  of its numbers or words changes nothing, even if it slips by 3 pixels. A longer move is a drag.
-- A finger's swipe up or down scrolls the controls, and changes nothing, wherever among them it starts.
-  So on the chart or the Humidity slider, a finger counts once it has set off sideways by 8 pixels, or
-  when it's lifted without having scrolled.
-- The chart stays still during a drag, and while a mouse holds it, the wheel and the keys don't scroll.
-  If the caption shortens while the controls are scrolled, it leaves a gap until they're scrolled back.
-- The dashed curve is the tower's strongest bubble. It gains energy where the gap is red, and loses
-  it where it's blue. As on a forecaster's chart, the lines of equal temperature lean to the right.
-- The word "Condensation" is at the left end of its line, or at the right if a temperature's dot or
-  label is in the way. A label that's level with it keeps to its own half of the plot.
-- Dry air aloft starves a tower, since the humidity at a bubble's own height decides how much
-  evaporation chills it. Air that's over 90% makes a layer of cloud. Humidity runs from 10 to 100
-  aloft, and from 10 to 90 at the ground.
-- **The Humidity slider** moves just the ground's, and with it the cloud's base. **The strip under the
-  picture** sets the hour. Try a storm at about 7:15 pm, and stay for the lightning.
+Start from one of the nine ready-made skies, and then change it on the chart.
+
+- **Drag the dots** to set the temperature and humidity, and **the arrows** to set the wind. Sweep a
+  mouse up or down to draw a whole curve, or click to set the nearest value. The arrow keys work too,
+  and Escape cancels a drag.
+- **Cold air aloft builds a tower.** The dashed curve is its strongest bubble, which gains energy where
+  the gap is red and loses it where it's blue. As on a forecaster's chart, the lines of equal
+  temperature lean to the right.
+- **Dry air aloft starves a tower, and air over 90% makes a layer.** Humidity runs from 10 to 100
+  aloft, and from 10 to 90 at the ground. The Humidity slider moves just the ground's, and with it the
+  cloud's base.
+- **The strip under the picture** sets the hour. Try a storm at 7:15 pm, and stay for the lightning.
 - **New bubbles** grows another cloud in the same air. The buttons beside it replay the growth, show
-  the bubbles' trails, undo, redo, copy a link and save the picture. The address follows the
-  sky, so a bookmark keeps it. Undo covers the weather, and not the hour.
-- **Save the picture** gives the finished picture of the air, bubbles, hour and trails that were on the
-  page at the press, under that sky's title. The page says "Saving the picture…" until the file comes,
-  and a change that's made meanwhile is painted after it. Saving another sky meanwhile gives a second
-  file. A double click gives one, and so does saving a picture that's already waiting.
-- A link ends with the eight humidities from 2 km up. An older link has none, and gets the ground's
-  humidity at every height, as the first six ready-made skies do. Any other count is refused.
+  the bubbles' trails, undo, redo, copy a link and save the picture. Undo covers the air and the
+  bubbles, and not the hour or the trails.
 
-## The rules
+### An example
+
+The address follows the sky, so a link or a bookmark keeps it. With the page running, open this one.
+
+    http://127.0.0.1:8080/?sky=1065_1_55_30_14_1_-12_-26_-41_-48_-48_-50_-10_0_10_20_30_45_55_40_25_55_55_96_55_55_55_55_55
+
+| Numbers | What they mean |
+|-|-|
+| `1065` | The hour is 5:45 pm, counted in minutes after midnight. |
+| `1` | This picks the set of bubbles, from 0 to 9999. |
+| `55` | The humidity at the ground is 55%. |
+| `30_14_1_-12_-26_-41_-48_-48_-50` | These are the temperatures in °C, every 2 km from the ground to 16 km. |
+| `-10_0_10_20_30_45_55_40_25` | These are the winds at those heights, in km/h toward the right. |
+| `55_55_96_55_55_55_55_55` | These are the humidities from 2 km up, so the air at 6 km is wet. |
+
+It gives a storm that rises through a layer of dapples, with this caption.
+
+    Cumulonimbus incus
+    The bubbles freeze, turn cooler than the air around them, and spread into an anvil.
+    Altocumulus, 5.7 to 6.3 km
+    Condenses 1.3 km    Top 12.5 km    Spread 18.6 km    Updraft 122 km/h
+
+An old link stops after the winds, and gets the ground's humidity at every height. A link with any
+other count of numbers, or with one that's out of range, is refused as damaged.
+
+## What's proved and what's only tested
 
 The proofs hold for any air and any set of bubbles, and no rule relies on a check at run time. They
 don't rule out a crash or a hang, and those about the page rest on Stet's experimental model of one.
 
-They're about the clouds that are worked out, and not the finished picture. It's proved that a sky
-reaches the renderer, which paints it, with just its own billows, layers, scud and condensation height.
-It's only tested that the page sends the new sky after each change, that the renderer's pixels are
-right and reach the screen, and that the caption prints what was worked out.
+They stop short of the finished picture. It's proved that a sky reaches the renderer with just its own
+billows, layers, scud and condensation height. It's only tested that the page sends the new sky after
+each change, that the right pixels reach the screen, and that the caption prints what was worked out.
 
-**1. No cloud forms below the computed condensation height.**
+**1. No cloud forms below the condensation height.** None is shown there either, beyond the blur of a
+rough draft. After a change, the last picture stays until a draft of the new one dissolves over it.
 
-None is shown there either, growing or finished, beyond the blur of a rough draft's own pixels. After
-a change, the last sky's picture stays until a draft of the new one has dissolved over it. Any skies
-that are waiting to be saved are shown first.
+It's proved that every billow's center, every layer and the scud are at or above that height, and that
+the renderer cuts the billows off flat there. The height's own formula is only tested, against
+Bolton's, and so is where the cloud's floor lies on the screen.
 
-- *Proved:* every billow's center, every layer and the scud are at or above it. The renderer puts its
-  floor there and finds no billow under the floor, which is what cuts the lowest ones off flat.
-- *Only tested:* the height's own formula, which is compared with Bolton's for every temperature and
-  humidity that can be ordered. Also that the floor on the screen is within one of a draft's pixels of
-  the renderer's: as a cloud grows in three sizes of window, during a drag, and during a dissolve.
+**2. A bubble spreads into a flat top only after it becomes cooler than the air around it.** The air
+ends at 16 km, and a bubble that gets there can spread only if it's strictly cooler than the air.
 
-**2. A bubble spreads into a flat top only after it becomes cooler than the air around it.**
+It's proved that a bubble cools all the way up, and stalls just when it ends its climb cooler than the
+air. Every billow of a flat top forms after its own bubble has stalled. Every other billow is round,
+and forms where its bubble is, give or take the bubble's radius. No billow reaches higher than its
+bubble went, or is painted before its time, and the growth's stages never run ahead of the bubbles.
 
-The air ends at 16 km. A bubble that gets there strictly cooler than the air stalls there, and settles
-and spreads like any other. One that's as warm as the air there, or warmer, doesn't spread.
+An empty sky would keep this rule, so it's also proved that clouds do form. A bubble of at least 2 m in
+radius leaves a billow if it climbs that far after it condenses. It spreads just when it mixes little
+enough, and stalls and settles at or above the condensation height, even if it stalls at 16 km.
+The first bubble starts as warm as the chart's, and mixes as little.
 
-- *Proved:* every billow of a flat top forms after its own bubble has climbed through the air that was
-  set, and has stalled cooler than that air. Every other billow is round, and forms where its bubble
-  is at the time, give or take the bubble's radius to each side. The renderer adds no billow before
-  its time. The growth is shown in stages, which never run ahead of the bubbles.
-- *Only tested:* that a bubble settles just where it was last as warm as the air, how far a flat top
-  reaches, how a billow swells, and that the page paints the right stage as the growth plays.
+It's only tested that any bubble gets that far, that the first follows the chart's curve, and that no
+other goes higher. So are where a bubble settles, how far a flat top reaches, how a billow swells, and
+that the page paints the right stage of the growth.
 
 **3. Changing the light leaves the billows, the layers and the scud exactly as they were.**
 
-- *Proved:* setting the hour changes none of them, and nor does lighting them in the renderer. They
-  depend only on the air and the set of bubbles. The compiler checks that, once the page has started,
-  nothing can grow a cloud but a link, the presets, the chart, the humidity, the row of buttons and
-  the shortcuts.
-- *Only tested:* that the painted outline of a storm, and of each dapple and scrap, stays the same.
+It's proved that they depend only on the air and the set of bubbles, and that neither setting the hour
+nor lighting them changes them. The compiler checks that the hour's strip can't grow a cloud. It's only
+tested that their painted outlines stay the same.
 
 **4. Layers lie at just those heights, from the condensation height up, where humidity is over 90%.**
-
 Each unbroken stretch is one layer, with its ends to the nearest meter, and a dot at exactly 90 parts
-two. None is painted below the condensation height.
+two. A layer covers about a tenth of the sky for each point by which its stretch's wettest dot passes
+90, even if that dot is under the condensation height.
 
-- *Proved:* every meter of a layer is wet and at or above that height, and every such meter is in a
-  layer. The layers come lowest first, and touch only at a dot that isn't over 90.
-- *Only tested:* that a layer is painted at all, that it hides nothing under its own base, such as a
-  tower's foot, and that what's above shows only through gaps or a veil.
+The layers' heights are proved, and so is their order, lowest first. It's only tested how much a layer
+covers, that it hides nothing under its own base, and that what's above shows only through gaps or a
+veil.
 
-**5. Old links and the first six ready-made skies keep exactly their billows, and have no layer.**
+**5. Old links keep exactly their billows, and have no layer.** So do the first six ready-made skies.
 
-- *Proved:* air with the ground's humidity at every dot has just that at every height, and no layer.
-- *Only tested:* that an old link is read as such air, and that its billows are the same. The six old
-  ready-made skies and 100 random old links are compared with checksums from before humidity aloft.
+It's proved that air with the ground's humidity at every dot has just that at every height, and no
+layer. It's only tested that an old link is read as such air. The billows are compared with checksums,
+for those six skies and 100 random old links.
 
-**6. There's scud only under nimbostratus, and never more than 600 m beneath its base.**
+**6. Scud hangs only under nimbostratus, from its base down 600 m or to the condensation height.** It
+stops at whichever comes first, so a sheet that starts at the condensation height has none. Scud isn't
+a layer, so its air needn't be wet, and it never takes the title. The caption lists it as "Pannus",
+just before the nimbostratus.
 
-It hangs from that base down 600 m, or to the condensation height if that comes first. It never hangs
-under that height, so a sheet that starts right there has none, as in Gray day with 100 at 4 km. Scud
-isn't a layer, so its air needn't be wet.
+It's painted as dark, separate scraps over about two tenths of the sky, however thin it is, and the
+wind halfway up tears them out along its direction. The scraps keep their places whatever the hour, the
+bubbles or the view. Any lower part of a heap stands in front of them, and rain falls in front of both.
 
-- *Proved:* a sky has scud just when it has nimbostratus with room beneath it. The scud spans just
-  those heights, is under every layer, and has the wind halfway up it.
-- *Only tested:* which layers are nimbostratus, and the wind between two arrows. Also that scraps are
-  painted, how much they cover, how dark they are, which way and how far they stream, that they hide
-  no part of a heap that's lower, and that they're in the growth and a saved picture.
+It's proved when there's scud, which heights it spans, that it has the wind halfway up, and that it
+never takes the title. How it's painted is only tested, as is the wind between two arrows.
 
-**7. Scud changes no sky's billows, layers, title or four figures.**
+**7. The caption names and measures the clouds that are there,** by the tables under "The names". It
+lists the layers lowest first, and its four figures describe only the bubbles. The lowest layer gets
+the title if there are no billows, or if it's stratus or nimbostratus and the bubbles make no
+cumulonimbus. Spread gives a width if the cloud is flat. Otherwise it's "Slight" if a bubble has
+spread, and "None" if none has. Kilometers are rounded to the nearest tenth, with an exact half going
+up, but names go by the heights before rounding.
 
-- *Proved:* scud never takes the title, which goes to the bubbles or the lowest layer.
-- *Only tested:* the rule itself. 100 random wet skies, 40 of them with scud, are compared with a
-  checksum from before there was scud.
+It's proved which cloud gets the title, and that the sky is called clear just when it has no billows
+and no layers. So are the base, the top and which form Spread takes. The bubbles' name is proved to
+suit their depth, and to tell of a flat top only if they're flat. A cumulogenitus is proved to suit
+the height of its top. The choice among the names that this leaves is only tested, on both sides of
+each edge, as are the layers' names. The width, the updraft and the rounding are only tested too.
 
-**8. Scrolling the controls, or clicking a number or word in the chart, never changes the sky. A level
-drag changes only the dot that was taken hold of.**
+**8. A saved picture is the finished picture of what was on the page when Save was pressed.** It has
+that air, those bubbles, that hour and any trails, but no lightning, and it's named for that sky's
+title. The page says "Saving the picture…" until the file comes, and paints any change afterward.
+Saving another sky meanwhile gives a second file. A double click gives one, and so does saving a
+picture that's already waiting.
 
-- *Only tested:* swipes from every part of the controls, clicks on every word of three skies' charts,
-  and drags in five sizes of window, scrolled and not. Touch is Chromium's emulation of it.
+This is only tested. Each kind of change is made while a save waits, and the file is compared byte for
+byte with one that was left alone.
 
-**9. A saved picture is of the sky and hour on which Save was pressed.**
+**9. Scrolling the controls or clicking the chart's words never changes the sky, and a level drag
+changes only the dot that was taken hold of.** On the chart or the Humidity slider, a finger counts
+once it has set off sideways by 8 pixels, or is lifted without having scrolled. A click on a number or
+word may slip by 3 pixels, and a longer move is a drag. The chart stays still during a drag, and while
+a mouse holds it the wheel and the keys don't scroll. If the caption shortens while the controls are
+scrolled, it leaves a gap until they're scrolled back.
 
-- *Only tested:* each way of changing the picture is tried while a save waits, and the file is compared
-  byte for byte with one that was left alone.
+This is only tested, with Chromium's emulation of touch.
 
-These are proved too.
+Everything else is only tested. That includes the formulas for cooling and the sun, that clouds drift
+and cirrus streams downwind, links, Undo, the keyboard, rain, lightning and a renderer that fails to
+download. It includes the word "Condensation" too, which moves from the left end of its line to the right if a
+temperature is in the way. A temperature that's level with it keeps to its own half of the plot. How
+the picture looks was judged by eye.
 
-- A bubble cools all the way up, and stalls just when it ends its climb cooler than the air, at 16 km
-  too. No billow's top is higher than its bubble went, so none passes 16 km.
-- The first bubble starts as warm as the chart's, and mixes as little. That it follows the chart's
-  curve, and that no other goes higher, is only tested.
-- A bubble that goes on climbing for its own radius after it condenses leaves a billow, if that
-  radius is at least 2 m. One spreads just when it mixes little enough, and stalls and settles at
-  or above the condensation height. So one from the core spreads if it was ever as warm as the air
-  after it condensed, and ends its climb cooler. That any bubble gets that far is only tested.
-- The caption's base and top are the bubbles' cloud's, and it names a flat top only if that cloud is
-  flat. The bubbles' names are only given at the depths below. No stratocumulus cumulogenitus has its
-  top above 4 km, and an altocumulus cumulogenitus has it above that but not above 7 km. Choosing
-  among the names that those allow, such as whether a cloud is icy enough to be a cumulonimbus, is
-  only tested, on both sides of each edge.
-- The title goes to the bubbles or to the lowest layer by the rule below. It says that the sky is clear
-  just when there are no billows and no layers, and a cumulonimbus always keeps it. A layer's own name
-  and cover are only tested, the name on both sides of each edge.
-- Spread gives a figure just when the cloud is flat, whatever its name, and so never for a storm that
-  "has no anvil". It's "Slight" if a bubble has spread but the cloud isn't flat, and "None" if none
-  has. Measuring the width, from the leftmost sheet to the rightmost, is only tested.
+## The names
+
+The bubbles' cloud is flat if it has spread wider than nine tenths of its depth, and icy if a bubble
+has cooled below -30 °C.
 
 | From base to top | Name |
 |-|-|
@@ -159,17 +174,13 @@ These are proved too.
 | 3 to 4 km | Cumulus congestus, or by the next table if it's flat |
 | 4 km or more | The same, unless it's icy. Then cumulonimbus calvus, or incus if it's flat |
 
-| Top above the ground, before rounding | Name |
+| Top above the ground | Name |
 |-|-|
 | Up to and including 4 km | Stratocumulus cumulogenitus |
 | Above that, up to and including 7 km | Altocumulus cumulogenitus |
 | Above 7 km | The one that it would have if it weren't flat |
 
-A cloud is flat if it has spread wider than nine tenths of its depth, and icy if a bubble has cooled
-below -30 °C.
-
-A layer covers about a tenth of the sky for each point by which its stretch's wettest dot passes 90,
-even if that dot is under the condensation height. The first row that fits names it.
+A layer is named by the first row that fits it.
 
 | Layer | With gaps | Whole sky |
 |-|-|-|
@@ -178,54 +189,33 @@ even if that dot is under the condensation height. The first row that fits names
 | Top above 4 km, or base at least 2 km | Altocumulus | Altostratus |
 | Any other | Stratocumulus | Stratus |
 
-The caption lists the layers, lowest first, and its four figures describe only the bubbles. The lowest
-layer gets the title if there are no billows, or if it's stratus or nimbostratus and the bubbles make
-no cumulonimbus. Stratus, altostratus and nimbostratus hide what's above them, and dull what's beneath.
-Only cumulonimbus and nimbostratus rain, and only cumulonimbus flashes.
-
-Every figure in kilometers is rounded to the nearest tenth, and an exact half goes up. Names and titles
-go by the heights before rounding.
-
-Scud is dark, separate scraps over about two tenths of the sky. The wind halfway up them tears them out
-along its direction, and neither the hour nor New bubbles moves them. Whatever part of a heap is lower
-stands in front of them, and the rain falls in front of both. The caption lists them as "Pannus", just
-before the nimbostratus.
-
-The rest is only tested: the formulas for the dew point, cooling and the sun; that dry air starves a
-tower; that clouds drift downwind, and cirrus streams along its wind; the framing of shallow heaps;
-the dulling under a gray sheet; the caption's updraft and its rounding; the chart, and that
-"Condensation" stays clear of its temperatures; Undo and links; the keyboard; rain and lightning; a
-renderer that fails to download; and the canvases, at sample pixels. How it looks was judged by eye.
+Stratus, altostratus and nimbostratus are the gray sheets, which hide what's above them and dull what's
+beneath. Other layers cast no shadows. Only cumulonimbus and nimbostratus rain, and only cumulonimbus
+flashes.
 
 ## Where it takes liberties
 
 It's a painting, and no forecast. The cooling rates are the textbook's, but the bubbles' sizes, their
 mixing and how far they spread were chosen to look right.
 
-- All the bubbles condense at one height, which comes from the air at the ground.
-- A bubble that stalls just above that height may leave no billow.
-- Only the few bubbles in the tower's core spread. The rest evaporate, or small puffs would have flat
-  tops too.
-- A bubble that only turns cooler just under 16 km has little room to spread in, so its anvil is wispy.
-- The view steps back to fit a taller cloud. The scale of heights is true at the main tower, so
-  farther clouds look lower than they are, and a layer sinks into haze at the horizon.
-- It also steps back from low heaps that are under 1.5 km deep, and further for shallower ones.
-- A layer's heights decide what it hides and how it's lit, but not the size or thickness of its dapples
-  or rolls. Those are the same at any height, but shrink with the view when New bubbles makes it step
-  back for a wider anvil.
-- Scud's heights don't size or place its scraps either, so even a few meters of it cover two tenths of
-  the sky. The scraps keep their places in the picture when the view steps back.
+- All the bubbles condense at one height, and one that stalls just above it may leave no billow.
+- Only the few bubbles in the tower's core spread, or small puffs would have flat tops too. One that
+  turns cooler just under 16 km has little room, so its anvil is wispy.
+- The view steps back for a tall cloud, a wide anvil, or low heaps under 1.5 km deep. It doesn't follow
+  a leaning tower, so a gale can carry a corner of a storm out of the picture.
+- Heights are true at the main tower, so farther clouds look lower, and a layer sinks into haze.
+- A layer's heights decide what it hides and how it's lit, but not the size of its dapples or rolls.
+  Those shrink with the view when New bubbles makes it step back for a wider anvil.
 - A tower fades out over a layer's lowest 700 m. So if a gray sheet starts at the condensation height,
   only the feet of the heaps show, even of a storm.
-- Only a gray sheet changes the light. Other layers cast no shadows.
-- The bubbles' rings and trails are drawn over everything, a gray sheet too.
-- The view makes room for an anvil, but doesn't follow a leaning tower. So a gale can carry a corner
-  of a storm out of the picture.
-- The rain and lightning are decoration. Rain isn't cloud, and falls below the base.
+- The bubbles' rings and trails are drawn over everything. Rain and lightning are decoration, and fall
+  below the base.
 - With reduced motion there's no lightning, and the growth plays only when it's asked for.
 
 ## Limits
 
+- The page has been tried only in Chromium.
+- A painting has at most 1.8 million pixels, on the screen or saved.
 - Under about 345 pixels of width, three of the ready-made skies' buttons are cut off.
 - In a light high-contrast theme, the hour's strip vanishes but for its knob, and the chart's titles
   are faint.
@@ -233,20 +223,25 @@ mixing and how far they spread were chosen to look right.
 
 ## The code
 
-It's all in site/src.
+The program and its tests are in site/src. The scripts in test/ try what a page test can't.
 
-| Where | What |
+| Where | What it holds |
 |-|-|
 | air, bubble, thermals, cloud, layers, scud, scene | The weather and its rules, with no vars or views |
-| daylight, report, heading, plot, labels, link, presets | The sun, the caption, the chart's geometry, links and ready-made skies |
-| press | Tells a press that's meant to change the air from one that isn't |
-| sitting | Carries a scene's cloud, layers and scud to the renderer, unchanged |
-| vapor/ | Turns billows, layers and scud into pixels by following rays. It runs as Wasm, in a worker |
-| paint/ | The camera, the palette, and what's brushed straight onto the 2D canvases |
-| state, growth, sharing, canvases | What the page knows |
-| app, desk, chart, moisture, tools, picture, cloud_layer | The views |
+| daylight, report, heading, link, presets, numbers | The sun, the caption's contents, links, ready-made skies and helpers |
+| plot, labels, grip, gestures | The chart's geometry, when a press counts, and what it then does |
+| state, growth, address | What the page knows, and its address |
+| order, sitting, painter | Which picture of the clouds is meant, and its way to the renderer |
+| saving, commissions | Save, and the pictures that it's waiting for |
+| vapor/ | The renderer, which follows rays through the clouds, as Wasm in a worker |
+| paint/ | The camera, the palette, and what's brushed straight onto the canvases |
+| app, desk, chart, moisture, caption, tools, picture, canvases, cloud_canvas | The views, and the stack of canvases |
+| testing/ | The skies, steps and questions that the tests share |
 
-The page uses Stet's look, icons, tooltips, toasts, shortcuts and undo. It leaves out tabs and
-dialogs, since the controls fit one column and the picture should stay in view while they're used.
-"Saving the picture…" isn't a toast, since the page can't take a plain one down when the file comes.
-The chart is drawn by hand, as there's no part for one.
+In the code, a billow is a round *heap* or a flat top's *slab*, and a *deck* is a layer or the scud as
+the renderer sees it.
+
+The page uses Stet's look, icons, tooltips, toasts, shortcuts and undo. It leaves out tabs and dialogs,
+since the controls fit one column and the picture should stay in view. The notice of a save isn't a
+toast, since the page can't take a plain one down when the file comes. The chart is drawn by hand, as
+there's no part for one.

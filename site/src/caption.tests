@@ -7,7 +7,7 @@ import ./testing/pixels { cloud_at, outline }
 import ./testing/pointer { chart, humidities, mouse_on }
 import ./testing/skies {
   cold_noon, desert_day, gray_day, hidden_storm, mackerel_sky, rainy_day, stable_evening,
-  trade_winds, tropical_day, wet_day, wet_day_with, windy_noon,
+  stormy_day, trade_winds, tropical_day, wet_day, wet_day_with, windy_noon,
 }
 import ./testing/steps { open_page, open_still, wait_for_paint }
 
@@ -21,6 +21,16 @@ test "the caption names and measures the cloud that was ordered" {
   expect tab.texts(css("dt")) == ["Condenses", "Top", "Spread", "Updraft"]
   expect tab.texts(css("dd")) == ["1.3 km", top, "18.9 km", "{report.updraft} km/h"]
   expect tab.name_of(css("#backdrop")) == "Cumulonimbus incus over a plain, at 5:45 pm"
+}
+
+test "the example in README.md gives the caption that it shows" {
+  tab = open_page(address: "/?sky={stormy_day}_55_55_96_55_55_55_55_55")
+  expect tab.texts(css(".caption h2, .caption p, .caption li")) == [
+    "Cumulonimbus incus",
+    "The bubbles freeze, turn cooler than the air around them, and spread into an anvil.",
+    "Altocumulus, 5.7 to 6.3 km",
+  ]
+  expect tab.texts(css("dd")) == ["1.3 km", "12.5 km", "18.6 km", "122 km/h"]
 }
 
 // The name, the top and the spread.
