@@ -87,13 +87,13 @@ export fn Studio.paint(self, camera: Camera, first_row: Int, rows: Int) -> List<
 }
 
 // `eye` is a place in the volume.
-inline fn Studio.clouds_on(self, sight: Sight, eye: Vec3, lighting: Lighting) -> Rgba {
+fn Studio.clouds_on(self, sight: Sight, eye: Vec3, lighting: Lighting) -> Rgba {
   passages = @canopy?.passages(lighting, sight) else []
   billows = look(@vapor, lighting, passages, eye, sight.ray)
   backed_by(passages, billows, clearness_at(sight.camera, sight.y))
 }
 
-inline fn Studio.shadow_on(self, camera: Camera, x: F64, y: F64, lighting: Lighting) -> Rgba {
+fn Studio.shadow_on(self, camera: Camera, x: F64, y: F64, lighting: Lighting) -> Rgba {
   if lighting.is_overcast { return transparent }
   shadow_at(@vapor, camera.ground_at(x, y), lighting.toward_light)
 }
