@@ -32,7 +32,7 @@ const profile = fs.mkdtempSync(join(tmpdir(), "thunderhead-"))
 const browser = spawn(
   CHROME ?? CHROME_PATH ?? "chromium",
   ["--headless", "--no-sandbox", "--remote-debugging-pipe", `--user-data-dir=${profile}`],
-  { stdio: ["ignore", "ignore", "ignore", "pipe", "pipe"], timeout: 180_000 },
+  { stdio: ["ignore", "ignore", "ignore", "pipe", "pipe"], timeout: 540_000 },
 )
 
 // In the DevTools protocol, each message is JSON that ends with a zero byte. One with an id answers
@@ -63,11 +63,11 @@ function heard(method, tab) {
 const downloadPath = join(profile, "downloads")
 await send("Browser.setDownloadBehavior", { behavior: "allowAndName", downloadPath })
 
-// Opens the page in a window of 1280 by 800. `without` names a file that fails to download, and
-// `isStill` asks for reduced motion, which spares the wait for a cloud to grow.
+// Opens the page in its own window of 1280 by 800. `without` names a file that fails to download,
+// and `isStill` asks for reduced motion, which spares the wait for a cloud to grow.
 export async function openTab({ page = builtPage, query = "", without = null, isStill = false }) {
   missing = without
-  const { targetId } = await send("Target.createTarget", { url: "about:blank" })
+  const { targetId } = await send("Target.createTarget", { url: "about:blank", newWindow: true })
   const { sessionId: tab } = await send("Target.attachToTarget", { targetId, flatten: true })
   const screen = { width: 1280, height: 800, deviceScaleFactor: 1, mobile: false }
   await send("Emulation.setDeviceMetricsOverride", screen, tab)

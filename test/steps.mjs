@@ -1,5 +1,6 @@
 // Steps and questions for a page in a real browser. A wait fails as soon as the page has an error.
 import assert from "node:assert/strict"
+import { hash } from "node:crypto"
 import { downloadsOf, errorsIn, run, send, until } from "./browser.mjs"
 
 export function waitFor(tab, what, condition) {
@@ -21,23 +22,45 @@ export function waitForPaint(tab) {
   return waitFor(tab, "the painting should be finished", () => isPainted(tab))
 }
 
-export async function press(tab, label) {
-  const place = await run(tab, (label) => {
-    const buttons = [...document.querySelectorAll("button")]
-    const button = buttons.find((it) => (it.ariaLabel ?? it.textContent) === label)
-    button.scrollIntoView({ block: "nearest" })
-    const { x, y, width, height } = button.getBoundingClientRect()
-    return { x: x + width / 2, y: y + height / 2 }
-  }, label)
+// The page's buttons and sliders, which include the chart's dots and arrows.
+export function controlsOn(tab) {
+  return run(tab, () => {
+    return [...document.querySelectorAll("button, input, [role=slider]")].map((control) => {
+      const label = control.ariaLabel ?? (control.labels[0] ?? control).textContent
+      const handle = control.querySelector(".halo") ?? control
+      const { x, y, width, height } = handle.getBoundingClientRect()
+      return { label, isButton: control.matches("button"), x: x + width / 2, y: y + height / 2 }
+    })
+  })
+}
 
-  assert(place, `there should be a button called ${label}`)
-  for (const type of ["mousePressed", "mouseReleased"]) {
-    await send("Input.dispatchMouseEvent", { type, button: "left", ...place, clickCount: 1 }, tab)
-  }
+// Clicks a control, or drags it some pixels to the right.
+export async function press(tab, label, across = 0) {
+  const { x, y } = (await controlsOn(tab)).find((it) => it.label === label)
+  const mouse = { button: "left", clickCount: 1, y }
+  await send("Input.dispatchMouseEvent", { ...mouse, type: "mousePressed", x }, tab)
+  await send("Input.dispatchMouseEvent", { ...mouse, type: "mouseMoved", x: x + across }, tab)
+  await send("Input.dispatchMouseEvent", { ...mouse, type: "mouseReleased", x: x + across }, tab)
 }
 
 export function textsOf(tab, selector) {
   return run(tab, (it) => [...document.querySelectorAll(it)].map((it) => it.textContent), selector)
+}
+
+// The page's words and a checksum of each canvas, once it has come to rest.
+export async function lookAt(tab) {
+  await waitFor(tab, "the page should come to rest", async () => {
+    return (await isPainted(tab)) && (await textsOf(tab, ".saving span")).length === 0
+  })
+
+  const canvases = await run(tab, () => {
+    return [...document.querySelectorAll("canvas")].map((it) => [it.id, it.toDataURL()])
+  })
+
+  return {
+    words: await textsOf(tab, ".hour, .desk"),
+    canvases: canvases.map(([id, picture]) => `${id} ${hash("sha256", picture)}`),
+  }
 }
 
 // Presses Save, takes any steps in `meanwhile`, and gives the file that comes.

@@ -18,7 +18,7 @@ export async function whileWatching(use) {
   const watcher = spawn("stet", ["run", "--watch", "--", `${await freePort()}`], {
     cwd: folder,
     stdio: ["ignore", "pipe", "inherit"],
-    timeout: 180_000,
+    timeout: 540_000,
   })
   const ended = once(watcher, "close")
   try {
