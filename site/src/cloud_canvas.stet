@@ -32,20 +32,21 @@ pub view CloudCanvas() {
 task keep_painting {
   claim never uses Studio.pose except [painter.pose]
 
-  var hired = await Painter.hire() else {
+  var studio = await painter.keep_studio() else {
     @has_no_worker = true
     return
   }
 
+  var hired = Painter()
   loop {
     await until @wanted != @finished or commissions.is_any_waiting
     job = next_job() else continue
     @finished = none
-    dissolve_to(await hired.draft(job))
+    dissolve_to(await hired.draft(job, edit studio))
 
     // A cloud that's still growing gets no further than a draft.
     if job.order.stage == 1.0 {
-      picture = await hired.finish(is_needed) else continue
+      picture = await hired.finish(is_needed, edit studio) else continue
       dissolve_to(picture)
       await until not dissolve_to.running or @wanted != job.order
       commissions.deliver(job.order, picture)

@@ -13,29 +13,34 @@ pub const pixels_in_a_draft = 70_000.0
 // The finished picture is made in strips, so that it can be given up between any two.
 const pixels_in_a_strip = 40_000
 
-// `drafted` is the order that the studio is posed and lit for.
-pub unique type Painter { studio: Kept<Studio>, drafted: Order? = none }
+// A painter is always given the same studio. `drafted` is the order that it's posed and lit for.
+pub type Painter { drafted: Order? }
 
-// It's none if the renderer couldn't be loaded.
-pub fn Painter.hire() -> Painter? {
-  Painter { studio: try await worker.keep(() => open_studio()) }
-}
+pub fn Painter.new() -> Painter { Painter { drafted: none } }
+
+// It's none if the renderer couldn't be loaded. It has to stay in a local. In a record's field,
+// `stet run --watch` would copy it before each edit, and a copy can't reach the worker.
+pub fn keep_studio() -> Kept<Studio>? { await worker.keep(() => open_studio()) }
 
 // Takes on a job, and gives a rough, small picture of it.
-pub fn Painter.draft(edit self, job: Job) -> OffscreenCanvas {
+pub fn Painter.draft(edit self, job: Job, edit studio: Kept<Studio>) -> OffscreenCanvas {
   order = job.order
-  if @drafted?.has_pose_of(order) != true { await pose(job.sitting, edit @studio) }
+  if @drafted?.has_pose_of(order) != true { await pose(job.sitting, edit studio) }
   sun = Sun.at(order.time)
-  await @studio.run((edit it) => it.light(sun))
+  await studio.run((edit it) => it.light(sun))
   @drafted = order
   camera = order.camera.shrunk_to(pixels_in_a_draft)
   pen = canvases.offscreen_pen(camera.width, camera.height)
-  await @paint_rows(pen, camera, 0, camera.height)
+  await paint_rows(pen, camera, 0, camera.height, edit studio)
   pen.canvas
 }
 
 // The sharp picture of the last draft, or none if that stops being needed on the way.
-pub fn Painter.finish(edit self, is_needed: fn(Order) -> Bool) -> OffscreenCanvas? {
+pub fn Painter.finish(
+  self,
+  is_needed: fn(Order) -> Bool,
+  edit studio: Kept<Studio>,
+) -> OffscreenCanvas? {
   order = @drafted else panic("a picture is drafted before it's finished")
   camera = order.camera
   pen = canvases.offscreen_pen(camera.width, camera.height)
@@ -45,7 +50,7 @@ pub fn Painter.finish(edit self, is_needed: fn(Order) -> Bool) -> OffscreenCanva
   rows = 2 * pixels_in_a_strip.ceil_div(2 * camera.width)
   for first_row in 0..camera.height by rows {
     if not is_needed(order) { return none }
-    await @paint_rows(pen, camera, first_row, min(rows, camera.height - first_row))
+    await paint_rows(pen, camera, first_row, min(rows, camera.height - first_row), edit studio)
   }
 
   pen.canvas
@@ -59,13 +64,13 @@ fn pose(sitting: Sitting, edit studio: Kept<Studio>) {
   })
 }
 
-fn Painter.paint_rows(
-  edit self,
+fn paint_rows(
   pen: OffscreenCanvasRenderingContext2D,
   camera: Camera,
   first_row: Int,
   rows: Int,
+  edit studio: Kept<Studio>,
 ) {
-  bytes = await @studio.run((edit it) => it.paint(camera, first_row, rows))
+  bytes = await studio.run((edit it) => it.paint(camera, first_row, rows))
   pen.put_image_data(ImageData(Uint8ClampedArray(bytes), camera.width), 0, first_row)
 }
