@@ -7,8 +7,8 @@ import { tmpdir } from "node:os"
 import { join } from "node:path"
 import { createInterface } from "node:readline"
 
-// Calls `use` with the page's address. It's served from a copy of the project, since two watchers
-// in one folder would write over each other's build.
+// Calls `use` with the page's address and the folder that's watched. That's a copy of the project,
+// since two watchers in one folder would write over each other's build.
 export async function whileWatching(use) {
   const folder = fs.mkdtempSync(join(tmpdir(), "thunderhead-"))
   for (const path of ["package.stet", "site"]) {
@@ -22,7 +22,7 @@ export async function whileWatching(use) {
   })
   const ended = once(watcher, "close")
   try {
-    await use(await addressFrom(watcher.stdout))
+    await use(await addressFrom(watcher.stdout), folder)
   } finally {
     watcher.kill()
     await ended
