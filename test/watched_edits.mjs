@@ -5,7 +5,7 @@ import assert from "node:assert/strict"
 import fs from "node:fs"
 import { join } from "node:path"
 import { closeBrowser, openTab, run } from "./browser.mjs"
-import { lookAt, save, waitFor } from "./steps.mjs"
+import { controlsOn, lookAt, press, save, waitFor } from "./steps.mjs"
 import { whileWatching } from "./watcher.mjs"
 
 // Adds a mark to a label that isn't drawn, and waits until the page has it.
@@ -25,6 +25,19 @@ try {
     const before = [await lookAt(tab), await save(tab)]
     await edit(tab, folder)
     assert.deepEqual([await lookAt(tab), await save(tab)], before)
+
+    // An edit may come while a cloud is growing.
+    await press(tab, "Watch it grow")
+    await edit(tab, folder)
+    assert.deepEqual([await lookAt(tab), await save(tab)], before)
+
+    // Whatever a button has left in the vars, the page should come back as it was.
+    for (const { label } of (await controlsOn(tab)).filter((it) => it.isButton)) {
+      await press(tab, label)
+      const wanted = await lookAt(tab)
+      await edit(tab, folder)
+      assert.deepEqual({ after: label, ...(await lookAt(tab)) }, { after: label, ...wanted })
+    }
   })
 } finally {
   await closeBrowser()
