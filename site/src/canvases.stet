@@ -16,8 +16,14 @@ pub table Canvas | is_saved: Bool {
   workings       | true
 }
 
+data Measurement { frame: HTMLElement, size: (Int, Int) }
+
+// After an edit, `stet run --watch` reloads the page and keeps each var that's plain data. Holding
+// the frame makes this one start over, so that nothing paints before the new canvases are there.
+var measured: Measurement? = none
+
 // In the canvases' own pixels. It's none until the page has been laid out.
-pub var size: (Int, Int)? = none
+pub live size = @measured?.size
 
 pub live framing = @size.map(((width, height)) => Camera.framing(state.scene.cloud, width, height))
 
@@ -26,7 +32,8 @@ pub fn follow_size_of(frame: HTMLElement) { ResizeObserver(_ => measure(frame)).
 fn measure(frame: HTMLElement) {
   (width, height) = (F64(max(frame.client_width, 1)), F64(max(frame.client_height, 1)))
   ratio = min(window.device_pixel_ratio, (most_pixels / (width * height)).sqrt())
-  @size = ((width * ratio).to_int_clamped(1), (height * ratio).to_int_clamped(1))
+  pixels = ((width * ratio).to_int_clamped(1), (height * ratio).to_int_clamped(1))
+  @measured = Measurement { frame, size: pixels }
 }
 
 pub fn Canvas.element(self) -> HTMLCanvasElement {

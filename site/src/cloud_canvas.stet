@@ -32,6 +32,9 @@ pub view CloudCanvas() {
 task keep_painting {
   claim never uses Studio.pose except [painter.pose]
 
+  // When `stet run --watch` reloads the page, this var is kept, but the canvas is blank.
+  @finished = none
+
   var studio = await painter.keep_studio() else {
     @has_no_worker = true
     return
