@@ -16,6 +16,9 @@ The page is written in Stet, whose pages are experimental. It needs Node 22.15 o
     stet test --scripts # runs the tests, many of which need Chromium
     stet release        # writes the site to site/dist
 
+Under `--watch`, an edit to the code reloads the page and repaints the sky that it had. That sky's
+billows may be kept too, so reload by hand to see a change to the weather's rules.
+
 ## Ordering a sky
 
 Start from one of the nine ready-made skies, and then change it on the chart.
@@ -156,6 +159,14 @@ scrolled, it leaves a gap until they're scrolled back.
 
 This is only tested, with Chromium's emulation of touch.
 
+**10. Under `stet run --watch` the page paints and saves the same skies as the built site, with no
+error.** An edit that doesn't change the painting leaves it as it was.
+
+This is only tested, by the scripts test/watched_*.mjs, which start the page with that command. They
+work every control with a mouse, edit the source, and compare the canvases and saved files byte for
+byte. `stet test --scripts` compares with a development build, and `stet release --scripts` with the
+release. No other test sees what `--watch` builds.
+
 Everything else is only tested. That includes the formulas for cooling and the sun, that clouds drift
 and cirrus streams downwind, links, Undo, the keyboard, rain, lightning and a renderer that fails to
 download. It includes the word "Condensation" too, which moves from the left end of its line to the right if a
@@ -223,7 +234,8 @@ mixing and how far they spread were chosen to look right.
 
 ## The code
 
-The program and its tests are in site/src. The scripts in test/ try what a page test can't.
+The program and its tests are in site/src. The scripts in test/ try what a page test can't. To run
+one alone, use `stet build && SITE=site/tmp/site test/watched_page.mjs`.
 
 | Where | What it holds |
 |-|-|
